@@ -1,0 +1,37 @@
+import ./geometry { Cell, Digit, House, all_cells, all_houses, one_to_nine }
+
+// A finished grid that obeys the rules of the puzzle.
+pub type Solution { digits: List<Digit> }
+  claim @digits.size == 81
+  claim every a: Cell {
+    every b: Cell {
+      if a.sees(b) { @digits[a.index()] != @digits[b.index()] }
+    }
+  }
+  claim every house: House {
+    every digit: Digit { has_digit(@digits, house, digit) }
+  }
+
+// Takes the digits in reading order, and returns none if they break the rules.
+pub fn Solution.of(take digits: List<Digit>) -> Solution? {
+  if digits.size != 81 { return none }
+  cells = all_cells()
+  if cells.any(a => cells.any(b => a.sees(b) and digits[a.index()] == digits[b.index()])) {
+    return none
+  }
+
+  // This follows from the test above, but it's far easier to test than to prove.
+  if not all_houses().all(house => one_to_nine.all(digit => has_digit(digits, house, digit))) {
+    return none
+  }
+
+  Solution { digits }
+}
+
+pub fn Solution.at(self, cell: Cell) -> Digit { @digits[cell.index()] }
+
+fn has_digit(digits: [Digit], house: House, digit: Digit) -> Bool {
+  require digits.size == 81
+
+  one_to_nine.any(place => digits[house.cell(place).index()] == digit)
+}
