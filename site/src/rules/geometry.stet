@@ -84,8 +84,13 @@ pub fn House.place_of(self, cell: Cell) -> Nine {
   }
 }
 
-pub fn House.cells(self) -> List<Cell> { one_to_nine.map(place => @cell(place)) }
+pub fn House.cells(self) -> List<Cell> {
+  claim every cell: Cell { result.has(cell) == @has(cell) }
 
-pub proof fn every_cell_has_a_place(house: House, cell: Cell) {
-  claim house.has(cell) == (house.cell(house.place_of(cell)) == cell)
+  cells = List.filled_by(9, index => @cell(index + 1))
+  prove every cell: Cell {
+    if @has(cell) { cells[@place_of(cell) - 1] == cell }
+  }
+
+  cells
 }

@@ -52,6 +52,10 @@ pub fn Grid.all_marks(self) -> List<Mark> {
 
 // The marks that a digit has in a house.
 pub fn Grid.marks_in(self, house: House, digit: Digit) -> List<Mark> {
+  claim every mark: Mark {
+    result.has(mark) == (@has(mark) and mark.digit == digit and house.has(mark.cell))
+  }
+
   house.cells().map(cell => Mark { cell, digit }).filter(mark => @has(mark))
 }
 

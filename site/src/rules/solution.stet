@@ -30,6 +30,16 @@ pub fn Solution.of(take digits: List<Digit>) -> Solution? {
 
 pub fn Solution.at(self, cell: Cell) -> Digit { @digits[cell.index()] }
 
+pub spec fn Solution.cell_of(self, house: House, digit: Digit) -> Cell {
+  opaque
+
+  claim house.has(result) and @at(result) == digit
+
+  prove has_digit(@digits, house, digit)
+
+  house.cell(one_to_nine.first_where(place => @at(house.cell(place)) == digit) else 1)
+}
+
 fn has_digit(digits: [Digit], house: House, digit: Digit) -> Bool {
   require digits.size == 81
 
