@@ -66,7 +66,7 @@ fn overlaps_of(grid: Grid, home: House, digit: Digit) -> List<Overlap> {
 
 pub proof fn Overlap.spares_the_answer(self, grid: Grid, solution: Solution, mark: Mark) {
   require grid.leads_to(solution) and @holds(grid) and @aims_at(mark)
-  claim solution.at(mark.cell) != mark.digit
+  claim not solution.has(mark)
 
   // The digit isn't written in `home` yet, so it ends up on one of its marks, which sees this one.
   spec place = solution.cell_of(@home, @digit)

@@ -1,4 +1,4 @@
-import ./geometry { Cell, Digit, House, all_cells, all_houses, one_to_nine }
+import ./geometry { Cell, Digit, House, Mark, all_cells, all_houses, one_to_nine }
 
 // A finished grid that obeys the rules of the puzzle.
 pub type Solution { digits: List<Digit> }
@@ -29,6 +29,8 @@ pub fn Solution.of(take digits: List<Digit>) -> Solution? {
 }
 
 pub fn Solution.at(self, cell: Cell) -> Digit { @digits[cell.index()] }
+
+pub fn Solution.has(self, mark: Mark) -> Bool { @at(mark.cell) == mark.digit }
 
 pub spec fn Solution.cell_of(self, house: House, digit: Digit) -> Cell {
   opaque
