@@ -1,3 +1,4 @@
+import ./exercise { Exercise }
 import ./geometry { Cell, Digit, Mark, Nine }
 import ./grid { Grid }
 
@@ -13,3 +14,14 @@ pub fn mark(digit: Digit, name: Str) -> Mark { Mark { cell: cell(name), digit } 
 
 // Reads 81 characters, of which any that isn't a digit is an empty cell.
 pub fn grid_of(text: Str) -> Grid { Grid(text.bytes.map(byte => Digit.of(Int(byte) - '0'))) }
+
+pub fn exercise_of(text: Str) -> Exercise { Exercise.parse(text) else panic("not an exercise") }
+
+// The easiest step here is pointing: box 5 has its 9s in r5c4 and r6c4, which erases the 9 in r9c4.
+// There's also a claiming, a hidden pair, a naked triple, an X-wing and a swordfish.
+pub const many_ways =
+  "1hgdbc569492g561c8c561h924gec964g8b1g64b1hiec218i356g4h4c5ibg169g5c614h2621hgdci5"
+
+// The easiest step here is the hidden pair of 8 and 9 in r8c1 and r8c3.
+pub const hidden_eight_nine =
+  "72eA96dH3dfc2H5iGai8aCG4e2fcgbIDha6e1I65B38D7e4hFAgbcif3d8eAg9bhai7f2ced2eg43If18"

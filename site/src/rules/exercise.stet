@@ -1,0 +1,48 @@
+import ./geometry { Cell, Mark }
+import ./grid { Grid, marks_include_the_answer }
+import ./pattern { Pattern, find_uses }
+import ./position { Position }
+import ./technique { Technique }
+
+// A position that's been filed under a technique. Only these are ever shown to a player.
+pub type Exercise {
+  pub readonly position: Position,
+  pub readonly grid: Grid,
+  pub readonly intended: Pattern,
+  pub readonly uses: List<Pattern>,
+}
+  claim @grid.leads_to(@position.solution)
+
+  // Every empty cell has its true digit among its marks.
+  claim every cell: Cell {
+    @grid.digit_at(cell) is not none or @grid.has(Mark { cell, digit: @position.solution.at(cell) })
+  }
+
+  // The technique that it's filed under erases something, and no easier one does.
+  claim @intended.applies(@grid)
+  claim every pattern: Pattern {
+    not (pattern.applies(@grid) and pattern.technique().is_easier_than(@intended.technique()))
+  }
+
+  claim every pattern: Pattern { @uses.has(pattern) == pattern.applies(@grid) }
+  claim not @grid.has_single()
+
+// Returns none if the player wouldn't be stuck here, or if no supported technique would help.
+pub fn Exercise.of(take position: Position) -> Exercise? {
+  grid = position.grid()
+  if grid.has_single() { return none }
+
+  uses = find_uses(grid)
+  intended = try uses.min_by(pattern => Int(pattern.technique()))
+  prove every cell: Cell {
+    grid.digit_at(cell) is not none or grid.has(Mark { cell, digit: position.solution.at(cell) })
+  } by {
+    marks_include_the_answer(grid, position.solution, cell)
+  }
+
+  Exercise { position, grid, intended, uses }
+}
+
+pub fn Exercise.parse(text: Str) -> Exercise? { Exercise.of(try Position.parse(text)) }
+
+pub fn Exercise.technique(self) -> Technique { @intended.technique() }

@@ -1,0 +1,24 @@
+import ./helpers { cells, exercise_of, hidden_eight_nine, many_ways }
+
+test "an exercise is filed under the easiest technique that applies" {
+  exercise = exercise_of(many_ways)
+  expect exercise.technique() == :pointing
+  expect exercise.intended.cells(exercise.grid) == cells("r5c4 r6c4")
+  expect exercise_of(hidden_eight_nine).technique() == :hidden_pair
+}
+
+test "a position where a digit can just be written in isn't an exercise" {
+  expect Exercise.parse("a" + many_ways[1..]) is none
+}
+
+test "nor is one that's too hard for every technique" {
+  too_hard = "1fbhe7d9ce3da2ifg8gh96dc5badg53ab9hfi1ce8fgd26bhgi4ace3efdghb1ib4Aicehf7hi7bfa3ed"
+  expect Position.parse(too_hard)?.grid().has_single() == false
+  expect Exercise.parse(too_hard) is none
+}
+
+test "nor is one that's finished" {
+  solved = "534678912672195348198342567859761423426853791713924856961537284287419635345286179"
+  expect Position.parse(solved) is not none
+  expect Exercise.parse(solved) is none
+}
