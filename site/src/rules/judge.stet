@@ -1,0 +1,87 @@
+import ./exercise { Exercise }
+import ./geometry { Cell, Mark }
+import ./grid { Grid }
+import ./pattern { Pattern }
+
+// A mark to erase, and the cells that are meant to justify that, in any order.
+pub data Answer { mark: Mark, cells: List<Cell> }
+
+pub type Verdict = accepted(Pattern) | refused(Flaw)
+
+pub type Flaw =
+  | true_digit            // The mark is its cell's answer.
+  | other_marks(Pattern)  // The cells make a pattern, which only erases other marks.
+  | too_few_cells         // The mark can go, and the cells are part of a reason.
+  | too_many_cells        // The mark can go, and a reason is among the cells.
+  | other_cells           // The mark can go, for a reason that's elsewhere.
+  | no_reason             // No supported technique erases the mark.
+
+// An answer is valid if a pattern erases its mark, and it names just that pattern's cells. A hidden
+// set includes the cell of the mark that it erases, so that cell may always be named or left out.
+pub spec fn Answer.is_use_of(self, pattern: Pattern, grid: Grid) -> Bool {
+  pattern.erases(grid, @mark) and every cell: Cell {
+    cell == @mark.cell or @cells.has(cell) == pattern.cells(grid).has(cell)
+  }
+}
+
+pub fn judge(exercise: Exercise, answer: Answer) -> Verdict {
+  spec grid = exercise.grid
+
+  // Any valid use is accepted, whatever was intended, and nothing else is.
+  claim every pattern: Pattern {
+    if answer.is_use_of(pattern, grid) { result is :accepted(_) }
+  }
+
+  claim if result is :accepted(found) { answer.is_use_of(found, grid) }
+
+  // If the same cells make several patterns, the easiest is the one that's named.
+  claim if result is :accepted(found) {
+    every pattern: Pattern {
+      not (answer.is_use_of(pattern, grid)
+        and pattern.technique().is_easier_than(found.technique()))
+    }
+  }
+
+  // Nobody is ever praised for erasing the right digit.
+  claim if exercise.position.solution.has(answer.mark) { result is :refused(_) }
+
+  matching = exercise.uses.filter(pattern => answer.matches(pattern, exercise.grid))
+  found = matching.min_by(pattern => Int(pattern.technique()))
+    else return :refused(diagnose(exercise, answer))
+  proof found.spares_the_answer(exercise.grid, exercise.position.solution, answer.mark)
+  :accepted(found)
+}
+
+fn Answer.matches(self, pattern: Pattern, grid: Grid) -> Bool {
+  claim result == @is_use_of(pattern, grid)
+
+  pattern.erases(grid, @mark) and @has_cells(pattern.cells(grid))
+}
+
+fn Answer.has_cells(self, cells: [Cell]) -> Bool { @covers(cells) and @is_within(cells) }
+
+fn Answer.covers(self, cells: [Cell]) -> Bool {
+  cells.all(cell => cell == @mark.cell or @cells.has(cell))
+}
+
+fn Answer.is_within(self, cells: [Cell]) -> Bool {
+  @cells.all(cell => cell == @mark.cell or cells.has(cell))
+}
+
+// Finds the most helpful thing to say about an answer that isn't valid.
+fn diagnose(exercise: Exercise, answer: Answer) -> Flaw {
+  if exercise.position.solution.has(answer.mark) { return :true_digit }
+
+  grid = exercise.grid
+  spotted = exercise.uses.filter(pattern => answer.has_cells(pattern.cells(grid)))
+  if spotted.min_by(pattern => Int(pattern.technique())) is some(pattern) {
+    return :other_marks(pattern)
+  }
+
+  reasons = exercise.uses
+    .filter(pattern => pattern.erases(grid, answer.mark))
+    .map(pattern => pattern.cells(grid))
+  if reasons.is_empty() { return :no_reason }
+  if reasons.any(cells => answer.is_within(cells)) { return :too_few_cells }
+  if reasons.any(cells => answer.covers(cells)) { :too_many_cells } else { :other_cells }
+}
