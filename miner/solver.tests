@@ -1,4 +1,7 @@
-pub fn board_of(text: Str) -> Board {
+import /site/src/rules/bank { positions_for }
+import /site/src/rules/technique { Technique }
+
+fn board_of(text: Str) -> Board {
   var board = Board()
   for at, byte in text.bytes {
     if Digit.of(Int(byte) - '0') is some(digit) { board.write(Cell.at(at), digit) }
@@ -25,4 +28,10 @@ test "singles are enough for an easy puzzle" {
   board.write_singles()
   expect board.filled_count() == 81
   expect board.digit_at(Cell { row: 1, column: 3 }) == 4
+}
+
+test "the printed clues of each position in the bank have exactly one solution" {
+  for text in Technique.all.flat_map(technique => positions_for(technique)) {
+    expect solutions(text) == 1
+  }
 }
