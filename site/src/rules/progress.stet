@@ -1,0 +1,79 @@
+// A player's records at all the techniques, and the lottery that chooses the next one.
+import json { Json }
+import ./record { Effort, Record }
+import ./technique { Technique }
+
+// A newcomer starts with the easiest techniques, and the others join one at a time.
+const starting_techniques = 4
+const finds_per_technique = 3
+
+pub data Progress { records: Map<Technique, Record> = Map() }
+
+pub Progress is Json
+
+pub fn Progress.record(self, technique: Technique) -> Record {
+  @records.get(technique) else Record {}
+}
+
+pub fn Progress.total_finds(self) -> Int {
+  Technique.all.sum(technique => Int(@record(technique).finds))
+}
+
+// How many more finds it takes for a technique to join the lottery. One that's been tried is in.
+pub fn Progress.finds_to_join(self, technique: Technique) -> Int {
+  if not @record(technique).recent.is_empty() { return 0 }
+  max((Int(technique) + 1 - starting_techniques) * finds_per_technique - @total_finds(), 0)
+}
+
+pub fn Progress.tickets(self, technique: Technique) -> Int {
+  claim 0 <= result <= 31
+
+  // No technique that a player has met is ever dropped, and there's always something to draw.
+  claim if technique == :pointing or not @record(technique).recent.is_empty() { result >= 1 }
+
+  if @finds_to_join(technique) > 0 { 0 } else { @record(technique).tickets() }
+}
+
+pub fn Progress.total_tickets(self) -> Int {
+  claim result >= 1
+
+  Technique.all.sum(technique => @tickets(technique))
+}
+
+// The tickets are numbered from 0, and each technique holds a run of them.
+pub fn Progress.holder_of(self, ticket: Int) -> Technique {
+  require 0 <= ticket < @total_tickets()
+  spec earlier = Technique.all[..Int(result)].sum(technique => @tickets(technique))
+  claim earlier <= ticket < earlier + @tickets(result)
+
+  var rest = ticket
+  for at, technique in Technique.all {
+    invariant rest >= 0 and rest == ticket - Technique.all[..at].sum(other => @tickets(other))
+
+    if rest < @tickets(technique) { return technique }
+    rest -= @tickets(technique)
+  }
+
+  panic("every ticket has a holder")
+}
+
+// A technique's chance of being drawn, to the nearest percent.
+pub fn Progress.percent(self, technique: Technique) -> Int {
+  (@tickets(technique) * 200 + @total_tickets()) / (@total_tickets() * 2)
+}
+
+pub fn Progress.add_miss(edit self, intended: Technique) {
+  claim @record(intended) == (old @record(intended)).after(:missed)
+  claim every other: Technique { other == intended or @record(other) == old @record(other) }
+
+  @records[intended] = @record(intended).after(:missed)
+}
+
+// The technique that was used gets the credit, whichever was intended.
+pub fn Progress.add_find(edit self, intended: Technique, used: Technique, effort: Effort) {
+  claim @record(used) == (old @record(used)).after_finding(used, effort)
+  claim used == intended or @record(intended) == (old @record(intended)).after(:overlooked)
+
+  @records[used] = @record(used).after_finding(used, effort)
+  if used != intended { @records[intended] = @record(intended).after(:overlooked) }
+}

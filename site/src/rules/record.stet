@@ -1,0 +1,80 @@
+// How a player has done at one technique, and how much practice that calls for.
+import json { Json }
+import ./technique { Technique }
+
+// `overlooked` is for the technique that was intended, when the player used a harder one.
+pub table Outcome | trouble: Int | label: Str {
+  quick           | 0            | "Found quickly"
+  slow            | 3            | "Found slowly"
+  overlooked      | 3            | "Overlooked"
+  helped          | 4            | "Found after a hint or a slip"
+  missed          | 6            | "Missed"
+}
+
+pub Outcome is Json
+
+// What a player has spent on an exercise so far.
+pub data Effort { seconds: u32 = 0, slips: u32 = 0, hints: u32 = 0 }
+
+pub Effort is Json
+
+pub fn Effort.has_struggled(self) -> Bool { @slips > 0 or @hints > 0 }
+
+pub fn Effort.outcome_of_finding(self, technique: Technique) -> Outcome {
+  if @has_struggled() { return :helped }
+  if @seconds > technique.par_seconds { :slow } else { :quick }
+}
+
+pub const remembered = 5
+
+// Each of the five outcomes that a player hasn't had yet counts as a little trouble.
+const untried_trouble = 1
+
+// `recent` is oldest first.
+pub data Record { recent: List<Outcome> = [], finds: u32 = 0, best_seconds: u32? = none }
+  where recent.size <= remembered
+
+pub Record is Json
+
+// The next technique is drawn by lottery, and this is how many tickets the technique holds.
+pub fn Record.tickets(self) -> Int {
+  claim 1 <= result <= 31
+
+  1 + @recent.sum(outcome => outcome.trouble) + (remembered - @recent.size) * untried_trouble
+}
+
+pub fn Record.after(self, outcome: Outcome) -> Record {
+  claim result.recent.last() == outcome
+
+  // A miss never leads to less practice, and a quick find never leads to more.
+  claim if outcome == :missed { result.tickets() >= @tickets() }
+  claim if outcome == :quick { result.tickets() <= @tickets() }
+
+  kept = if @recent.size == remembered { @recent[1..] } else { @recent[..] }
+  Record { ..self, recent: kept + [outcome] }
+}
+
+// The time only counts toward the best if there was no help.
+pub fn Record.after_finding(self, technique: Technique, effort: Effort) -> Record {
+  var record = @after(effort.outcome_of_finding(technique))
+  record.finds = @finds.saturating_add(1)
+  if not effort.has_struggled() {
+    record.best_seconds = min(effort.seconds, @best_seconds else effort.seconds)
+  }
+
+  record
+}
+
+// Whatever came before, a slow find earns more practice than a quick one, and a miss more than any
+// find.
+pub proof fn trouble_earns_practice(
+  record: Record,
+  technique: Technique,
+  fast: Effort,
+  slow: Effort,
+) {
+  require not fast.has_struggled() and fast.seconds <= technique.par_seconds < slow.seconds
+  claim record.after_finding(technique, fast).tickets()
+    < record.after_finding(technique, slow).tickets()
+  claim record.after_finding(technique, slow).tickets() < record.after(:missed).tickets()
+}
