@@ -1,0 +1,27 @@
+.paper {
+  display: block;
+  width: 100%;
+  user-select: none;
+}
+
+text {
+  text-anchor: middle;
+  dominant-baseline: central;
+  font-variant-numeric: lining-nums;
+}
+
+.ground { fill: var(--paper) }
+.ruling { fill: none; stroke: var(--rule) }
+.ruling.heavy { stroke: light-dark(#2b2a28, #8d887c); stroke-width: 2.2 }
+.coordinate { fill: var(--pencil); font-size: 11px }
+
+.digit { font-family: "Times New Roman", "Liberation Serif", serif; font-size: 38px }
+.printed { fill: var(--ink); font-weight: 700 }
+.written { fill: var(--blue); font-style: italic }
+
+.mark { fill: var(--pencil); font-size: 14.5px }
+
+@media (max-width: 520px) {
+  .mark { fill: var(--ink); font-size: 17px }
+  .coordinate { font-size: 14px }
+}

@@ -1,0 +1,38 @@
+// The picture of a grid. It has no controls, so the guide can use it too.
+import ../drawing/layout { cell_size, center_of, grid_size, place_of }
+import ../rules/exercise { Exercise }
+import ../rules/geometry { all_cells, one_to_nine }
+
+pub view Sheet(exercise: Exercise) {
+  <svg class="paper" viewBox="-18 -18 562 562" aria-hidden="true">
+    <rect class="ground" width={grid_size} height={grid_size}/>
+    <Rulings/>
+    <Digits exercise={exercise}/>
+    for mark in exercise.grid.all_marks() key mark {
+      at = place_of(mark)
+      <text class="mark" x={at.x} y={at.y}>"{mark.digit}"</text>
+    }
+  </svg>
+}
+
+view Rulings() {
+  for line in 1..9 {
+    at = F64(line) * cell_size
+    <path class="ruling" d="M {at} 0 V {grid_size} M 0 {at} H {grid_size}"/>
+  }
+  <path class="ruling heavy" d="M 180 0 V 540 M 360 0 V 540 M 0 180 H 540 M 0 360 H 540"/>
+  <rect class="ruling heavy" width={grid_size} height={grid_size} rx="2"/>
+  for number in one_to_nine {
+    at = (F64(number) - 0.5) * cell_size
+    <text class="coordinate" x={at} y="-11">"{number}"</text>
+    <text class="coordinate" x="-11" y={at}>"{number}"</text>
+  }
+}
+
+view Digits(exercise: Exercise) {
+  for cell in all_cells() key cell {
+    digit = exercise.grid.digit_at(cell) else continue
+    at = center_of(cell)
+    <text class="digit {exercise.position.ink_at(cell).name}" x={at.x} y={at.y}>"{digit}"</text>
+  }
+}
