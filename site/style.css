@@ -4,6 +4,7 @@
 
 /* The page is a sheet of paper on a desk, marked with a pencil, a red pencil and two highlighters. */
 :root {
+  --font-size: 15px;
   --font-heading: "Iowan Old Style", "Palatino Linotype", Palatino, Georgia, "Liberation Serif", serif;
   --desk: light-dark(#f3eee2, #1b1a18);
   --paper: light-dark(#fffdf7, #262522);
@@ -19,6 +20,22 @@
   --blue-wash: light-dark(#7db8f5, #4f8fdb66);
 }
 
+html,
 body {
   background: var(--desk);
+}
+
+.panel {
+  display: grid;
+  gap: 0.85rem;
+  padding: 1.1rem 1.2rem 1.2rem;
+  border: 1px solid var(--rule);
+  border-radius: 0.8rem;
+  background: var(--paper);
+}
+
+.panel h2 {
+  margin: 0;
+  font-family: var(--font-heading);
+  font-size: 1.55rem;
 }

@@ -1,5 +1,7 @@
 import ./session
-import ./views/sheet { Sheet }
+import ./views/board { Board }
+import ./views/question { Question }
+import ./views/review { Review }
 
 view Page() {
   <div class="desk">
@@ -8,7 +10,10 @@ view Page() {
       <h1>"One Good Pencil Mark"</h1>
     </header>
     <main class="practice">
-      <Sheet exercise={session.current}/>
+      <Board/>
+      <section class="panel" aria-label="Your answer">
+        if session.ending is some(ending) { <Review ending={ending}/> } else { <Question/> }
+      </section>
     </main>
   </div>
 }

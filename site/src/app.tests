@@ -1,7 +1,107 @@
 import test_tabs { css, open_tab }
+import ./helpers { fill_in, give_answer, heading, open_on, tap_cells }
+import ./rules/helpers as positions { hidden_eight_nine, many_ways }
 
-test "the page opens on a grid that's partly solved and penciled in" with test_tabs {
+with test_tabs
+
+test "the page opens on a grid that's partly solved and penciled in" {
   tab = open_tab("/")
   expect 36 <= tab.count(css(".digit")) <= 54
   expect tab.count(css(".mark")) >= 2 * (81 - tab.count(css(".digit")))
+}
+
+test "the grid shows the position's digits and marks, and not its answers" {
+  tab = open_on(hidden_eight_nine)
+  expect tab.texts(css(".printed")).join("") == "7296325842616538743897224318"
+  expect tab.texts(css(".written")).join("") == "188737949246119"
+  expect tab.texts(css(".mark"))[..8].join("") == "45453469"
+  expect tab.name_of(css("#r8c1")) == "r8c1, marked 4 5 6 8 9"
+  expect tab.name_of(css("#r8c4")) == "r8c4, filled with 7"
+}
+
+test "a mark and the cells that justify it are accepted" {
+  tab = open_on(many_ways)
+  fill_in(tab, 9, "r9c4", "r5c4 r6c4")
+  expect tab.texts(css(".given")) == ["the 9 in r9c4", "r5c4 and r6c4"]
+  expect tab.count(css(".tint.reason")) == 2 and tab.count(css(".strike")) == 1
+  tab.click("Check")
+  expect heading(tab) == "Pointing"
+}
+
+test "so is a technique other than the one intended" {
+  tab = open_on(many_ways)
+  give_answer(tab, 7, "r1c4", "r2c4 r2c8 r6c4 r6c8")
+  expect heading(tab) == "X-wing"
+}
+
+test "the cells can come first, and the mark can be chosen from its cell's buttons" {
+  tab = open_on(hidden_eight_nine)
+  tab.click("Because of")
+  tap_cells(tab, "r8c1 r8c3")
+  expect tab.is_disabled("Check")
+  tab.click("Erase")
+  tap_cells(tab, "r8c3")
+  expect tab.texts(css(".picker button")) == ["1", "4", "5", "8", "9"]
+  tab.click("Erase 5")
+  tab.click("Check")
+  expect heading(tab) == "Hidden pair"
+}
+
+test "a mouse can choose a mark directly, and after that its clicks are for cells" {
+  tab = open_on(many_ways)
+  tab.click(css("#r9c4 .digit-9"))
+  tab.click(css("#r5c4 .digit-2"))
+  tab.click(css("#r6c4"))
+  expect tab.texts(css(".given")) == ["the 9 in r9c4", "r5c4 and r6c4"]
+}
+
+test "a finger that lands on a mark opens its cell instead" {
+  tab = open_on(many_ways)
+  tab.tap(css("#r9c4 .digit-9"))
+  expect tab.texts(css(".picker button")) == ["3", "4", "7", "8", "9"]
+  expect tab.count(css(".strike")) == 0
+}
+
+test "a wrong answer is explained, can't be checked twice, and can be mended" {
+  tab = open_on(many_ways)
+  give_answer(tab, 9, "r9c4", "r5c4 r6c4 r1c2")
+  expect tab.has_text(
+    css(".refusal"),
+    "the 9 in r9c4 among those cells, but they aren't all part of it",
+  )
+  expect tab.is_disabled("Check")
+  tap_cells(tab, "r1c2")
+  expect tab.count(css(".refusal")) == 0
+  tab.click("Check")
+  expect heading(tab) == "Pointing"
+}
+
+test "a filled cell can't be a reason, and the mark's own cell isn't enough of one" {
+  tab = open_on(many_ways)
+  fill_in(tab, 9, "r9c4", "r1c1 r9c4")
+  expect tab.texts(css(".given")) == ["the 9 in r9c4", "r9c4"]
+  expect tab.is_disabled("Check")
+}
+
+test "Clear takes back the whole answer" {
+  tab = open_on(many_ways)
+  fill_in(tab, 9, "r9c4", "r5c4")
+  tab.click("Clear")
+  expect tab.count(css(".given, .tint, .strike")) == 0
+  expect tab.attribute("Erase", "aria-pressed") == "true"
+}
+
+test "a reload keeps an open exercise, but not one that's over" {
+  tab = open_on(many_ways)
+  digits = tab.texts(css(".digit"))
+  tab.reload()
+  expect tab.texts(css(".digit")) == digits
+  give_answer(tab, 9, "r9c4", "r5c4 r6c4")
+  tab.reload()
+  expect tab.texts(css(".digit")) != digits
+}
+
+test "a saved position that's damaged is replaced" {
+  tab = open_on("3" + many_ways[1..])
+  expect heading(tab) == "Which pencil mark can go?"
 }

@@ -3,15 +3,17 @@ import ../drawing/layout { cell_size, center_of, grid_size, place_of }
 import ../rules/exercise { Exercise }
 import ../rules/geometry { all_cells, one_to_nine }
 
-pub view Sheet(exercise: Exercise) {
+pub view Sheet(exercise: Exercise, under: view(), over: view()) {
   <svg class="paper" viewBox="-18 -18 562 562" aria-hidden="true">
     <rect class="ground" width={grid_size} height={grid_size}/>
+    under()
     <Rulings/>
     <Digits exercise={exercise}/>
     for mark in exercise.grid.all_marks() key mark {
       at = place_of(mark)
       <text class="mark" x={at.x} y={at.y}>"{mark.digit}"</text>
     }
+    over()
   </svg>
 }
 

@@ -1,0 +1,26 @@
+import test_tabs { BrowserTab, css, open_tab }
+
+// Opens the page as if it had been reloaded partway through this position.
+pub fn open_on(position: Str) -> BrowserTab {
+  tab = open_tab("/")
+  tab.store(:session, "round", "\{\"position\": \"{position}\"}", is_heard: false)
+  tab.reload()
+  tab
+}
+
+pub fn tap_cells(tab: BrowserTab, names: Str) {
+  for name in names.words() { tab.press_in(css("#{name}"), "space") }
+}
+
+pub fn fill_in(tab: BrowserTab, digit: Int, cell: Str, reason: Str) {
+  tap_cells(tab, cell)
+  tab.click("Erase {digit}")
+  tap_cells(tab, reason)
+}
+
+pub fn give_answer(tab: BrowserTab, digit: Int, cell: Str, reason: Str) {
+  fill_in(tab, digit, cell, reason)
+  tab.click("Check")
+}
+
+pub fn heading(tab: BrowserTab) -> Text { tab.texts(css(".panel h2"))[0] }

@@ -1,0 +1,49 @@
+// The grid that's played on: a Sheet, under a transparent button for each cell.
+import ../rules/geometry { Cell, Mark, all_cells }
+import ../session
+import ./annotations { Strike, Tint }
+import ./sheet { Sheet }
+
+pub view Board() {
+  <div class="board" class.erasing={session.ending is none and session.sketch.part == :mark}>
+    <Sheet exercise={session.current}>
+      view under() {
+        for cell in session.sketch.cells key cell { <Tint cell={cell} kind="reason"/> }
+        if session.sketch.opened is some(cell) { <Tint cell={cell} kind="opened"/> }
+      }
+      view over() {
+        if session.sketch.mark is some(mark) { <Strike mark={mark} key={mark}/> }
+      }
+    </Sheet>
+    <div class="cells" role="group" aria-label="Grid">
+      for cell in all_cells() key cell { <CellButton cell={cell}/> }
+    </div>
+  </div>
+}
+
+view CellButton(cell: Cell) {
+  <button
+    class="plain cell"
+    id="r{cell.row}c{cell.column}"
+    aria-label={label_of(cell)}
+    aria-pressed={session.sketch.cells.has(cell)}
+    on.click={session.tap(cell)}
+  >
+    for digit in session.current.grid.marks_at(cell) {
+      <span class="target digit-{digit}" on.click={click_mark(Mark { cell, digit }, event)}></span>
+    }
+  </button>
+}
+
+fn label_of(cell: Cell) -> Text {
+  grid = session.current.grid
+  if grid.digit_at(cell) is some(digit) { return "{cell.name()}, filled with {digit}" }
+  "{cell.name()}, marked {grid.marks_at(cell).map(digit => "{digit}").join(" ")}"
+}
+
+// Only a mouse is exact enough to choose a mark directly. Any other click goes on to the cell.
+fn click_mark(mark: Mark, event: PointerEvent) {
+  if event.touch or session.sketch.part != :mark { return }
+  event.stop_propagation()
+  session.choose(mark)
+}

@@ -1,0 +1,66 @@
+// The panel beside the grid while an exercise is open.
+import ../rules/draft { Part }
+import ../rules/geometry { Cell, Mark }
+import ../session
+import ../words/feedback { feedback }
+import ../words/phrases { cell_names, mark_name }
+
+pub view Question() {
+  <h2>"Which pencil mark can go?"</h2>
+  <div class="parts">
+    <PartOfAnswer part={:mark} number={1} title="Erase">
+      if session.sketch.opened is some(cell) {
+        <MarkPicker cell={cell}/>
+      } else if session.sketch.mark is some(mark) {
+        <p class="given">{mark_name(mark)}</p>
+      } else {
+        <p>"Tap a mark that can't be right."</p>
+      }
+    </PartOfAnswer>
+    <PartOfAnswer part={:reason} number={2} title="Because of">
+      if session.sketch.cells.is_empty() {
+        <p>"Then tap the cells that prove it."</p>
+      } else {
+        <p class="given">{cell_names(session.sketch.cells)}</p>
+      }
+    </PartOfAnswer>
+  </div>
+  <div class="buttons">
+    <button class="primary" disabled={not session.can_check} on.click={session.check()}>
+      "Check"
+    </button>
+    <button class="ghost" on.click={session.clear()}>"Clear"</button>
+  </div>
+  <div class="notes" role="status">
+    if session.refusal is some(refusal) {
+      <p class="refusal">{feedback(refusal.flaw, refusal.answer.mark)}</p>
+    }
+  </div>
+}
+
+view PartOfAnswer(part: Part, number: Int, title: Str, children: view()) {
+  live is_active = session.sketch.part == part
+
+  <div class="part part-{part.name}" class.active={@is_active}>
+    <button
+      class="plain switch"
+      aria-label={title}
+      aria-pressed={@is_active}
+      on.click={session.switch_to(part)}
+    >
+      <span class="number">"{number}"</span>
+      {title}
+    </button>
+    children()
+  </div>
+}
+
+view MarkPicker(cell: Cell) {
+  <div class="picker" role="group" aria-label="Marks in {cell.name()}">
+    for digit in session.current.grid.marks_at(cell) {
+      <button aria-label="Erase {digit}" on.click={session.choose(Mark { cell, digit })}>
+        "{digit}"
+      </button>
+    }
+  </div>
+}
