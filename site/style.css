@@ -39,3 +39,12 @@ body {
   font-family: var(--font-heading);
   font-size: 1.55rem;
 }
+
+@keyframes fade-in {
+  from { opacity: 0 }
+}
+
+/* This draws a path whose pathLength and stroke-dasharray are both 1. */
+@keyframes draw {
+  from { stroke-dashoffset: 1; stroke-opacity: 0 }
+}

@@ -2,23 +2,32 @@
 import ../rules/geometry { Cell, Mark, all_cells }
 import ../session
 import ./annotations { Strike, Tint }
+import ./argument { Argument }
 import ./sheet { Sheet }
 
 pub view Board() {
-  <div class="board" class.erasing={session.ending is none and session.sketch.part == :mark}>
-    <Sheet exercise={session.current}>
-      view under() {
-        for cell in session.sketch.cells key cell { <Tint cell={cell} kind="reason"/> }
-        if session.sketch.opened is some(cell) { <Tint cell={cell} kind="opened"/> }
-      }
-      view over() {
-        if session.sketch.mark is some(mark) { <Strike mark={mark} key={mark}/> }
-      }
-    </Sheet>
-    <div class="cells" role="group" aria-label="Grid">
-      for cell in all_cells() key cell { <CellButton cell={cell}/> }
-    </div>
+  <div class="board" class.erasing={session.sketch.part == :mark}>
+    if session.ending is some(ending) {
+      <Argument exercise={session.current} pattern={ending.pattern} erased={ending.mark}/>
+    } else {
+      <OpenSheet/>
+      <div class="cells" role="group" aria-label="Grid">
+        for cell in all_cells() key cell { <CellButton cell={cell}/> }
+      </div>
+    }
   </div>
+}
+
+view OpenSheet() {
+  <Sheet exercise={session.current}>
+    view under() {
+      for cell in session.sketch.cells key cell { <Tint cell={cell} kind="reason"/> }
+      if session.sketch.opened is some(cell) { <Tint cell={cell} kind="opened"/> }
+    }
+    view over() {
+      if session.sketch.mark is some(mark) { <Strike mark={mark} key={mark}/> }
+    }
+  </Sheet>
 }
 
 view CellButton(cell: Cell) {
@@ -30,7 +39,11 @@ view CellButton(cell: Cell) {
     on.click={session.tap(cell)}
   >
     for digit in session.current.grid.marks_at(cell) {
-      <span class="target digit-{digit}" on.click={click_mark(Mark { cell, digit }, event)}></span>
+      <span
+        role="presentation"
+        class="target digit-{digit}"
+        on.click={click_mark(Mark { cell, digit }, event)}
+      ></span>
     }
   </button>
 }

@@ -20,6 +20,9 @@ text {
 .written { fill: var(--blue); font-style: italic }
 
 .mark { fill: var(--pencil); font-size: 14.5px }
+.focused .mark { opacity: 0.6 }
+.focused .digit { opacity: 0.42 }
+.focused .mark.lit { fill: var(--ink); font-weight: 700; opacity: 1 }
 
 @media (max-width: 520px) {
   .mark { fill: var(--ink); font-size: 17px }

@@ -1,17 +1,23 @@
 // The picture of a grid. It has no controls, so the guide can use it too.
 import ../drawing/layout { cell_size, center_of, grid_size, place_of }
 import ../rules/exercise { Exercise }
-import ../rules/geometry { all_cells, one_to_nine }
+import ../rules/geometry { Mark, all_cells, one_to_nine }
 
-pub view Sheet(exercise: Exercise, under: view(), over: view()) {
-  <svg class="paper" viewBox="-18 -18 562 562" aria-hidden="true">
+// If any marks are `lit`, the others fade.
+pub view Sheet(exercise: Exercise, lit: List<Mark> = [], under: view(), over: view()) {
+  <svg
+    class="paper"
+    class.focused={not lit.is_empty()}
+    viewBox="-18 -18 562 562"
+    aria-hidden="true"
+  >
     <rect class="ground" width={grid_size} height={grid_size}/>
     under()
     <Rulings/>
     <Digits exercise={exercise}/>
     for mark in exercise.grid.all_marks() key mark {
       at = place_of(mark)
-      <text class="mark" x={at.x} y={at.y}>"{mark.digit}"</text>
+      <text class="mark" class.lit={lit.has(mark)} x={at.x} y={at.y}>"{mark.digit}"</text>
     }
     over()
   </svg>
