@@ -105,3 +105,37 @@ test "a saved position that's damaged is replaced" {
   tab = open_on("3" + many_ways[1..])
   expect heading(tab) == "Which pencil mark can go?"
 }
+
+test "the first hint names the technique, and the second shows where it is" {
+  tab = open_on(hidden_eight_nine)
+  expect tab.count(css(".hint")) == 0
+  tab.click("Hint")
+  expect tab.texts(css(".hint strong")) == ["Hidden pair."] and tab.count(css(".wash")) == 0
+  tab.click("Hint")
+  expect tab.texts(css(".hint"))[0] == "Look in row 8."
+  expect tab.attribute(css(".wash"), "y") == "420"
+  expect tab.is_disabled("Hint")
+}
+
+test "Show me draws the easiest way, and the next position starts afresh" {
+  tab = open_on(many_ways)
+  tab.click("Hint")
+  give_answer(tab, 9, "r9c4", "r1c2")
+  tab.click("Show me")
+  expect heading(tab) == "Pointing" and tab.is_visible("Here's the easiest way")
+  tab.click("Next position")
+  expect heading(tab) == "Which pencil mark can go?"
+  expect tab.count(css(".hint, .refusal, .given, .strike, .strand")) == 0
+}
+
+test "afterward, each technique that would have worked can be looked at" {
+  tab = open_on(many_ways)
+  give_answer(tab, 7, "r9c8", "r2c4 r2c8 r6c4 r6c8")
+  expect tab.texts(css(".ways button"))
+    == ["Pointing", "Claiming", "Hidden pair", "Naked triple", "X-wing", "Swordfish"]
+  tab.click("Hidden pair")
+  expect heading(tab) == "Hidden pair" and tab.is_visible("Another way forward")
+  expect tab.has_text(css(".explanation"), "the digits 2 and 5 only fit in r4c8 and r5c8")
+  tab.click("X-wing")
+  expect tab.has_text(css(".conclusion"), "the 7 in r9c8") and tab.count(css(".verdict.found")) == 1
+}

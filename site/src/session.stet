@@ -7,8 +7,8 @@ import ./rules/draft { Draft, Part }
 import ./rules/exercise { Exercise }
 import ./rules/geometry { Cell, Mark }
 import ./rules/judge { Answer, Flaw, judge }
-import ./rules/pattern { Pattern }
 import ./rules/record { Effort }
+import ./rules/step { Step, intended_step }
 import ./rules/technique { Technique }
 
 // An unfinished exercise outlasts a reload. Each tab has its own.
@@ -19,7 +19,13 @@ SavedRound is Json
 live saved = storage.slot("round", SavedRound {}, area: :session)
 
 pub data Refusal { answer: Answer, flaw: Flaw }
-pub data Ending { pattern: Pattern, mark: Mark }
+
+// `answer` is the player's step, or the intended one if they gave up. `shown` is the step that's
+// drawn, since they can look through the others.
+pub data Ending { was_found: Bool, answer: Step, shown: Step }
+
+// The first hint names the technique, and the second says where it is.
+const hint_count = 2
 
 pub var current = Exercise.parse(@saved.value.position) else deal(:naked_pair)
 pub var effort = @saved.value.effort
@@ -35,6 +41,10 @@ pub live refusal: Refusal? = if @last_refusal?.answer == @sketch.answer() {
 }
 
 pub live can_check = @ending is none and @sketch.answer() is not none and @refusal is none
+
+pub live is_technique_told = @effort.hints >= 1
+pub live is_place_told = @effort.hints >= hint_count
+pub live can_hint = @ending is none and not @is_place_told
 
 task save_round {
   restart on @current, @effort, @ending
@@ -64,7 +74,7 @@ pub fn check() {
   if not @can_check { return }
   answer = @sketch.answer() else return
   match judge(@current, answer) {
-    :accepted(pattern) => finish(Ending { pattern, mark: answer.mark })
+    :accepted(pattern) => finish(Step { pattern, mark: answer.mark }, true)
     :refused(flaw) => {
       @effort.slips += 1
       @last_refusal = Refusal { answer, flaw }
@@ -72,9 +82,21 @@ pub fn check() {
   }
 }
 
-fn finish(take how: Ending) {
-  @ending = how
+pub fn take_hint() {
+  if @can_hint { @effort.hints += 1 }
+}
+
+pub fn give_up() {
+  if @ending is none { finish(intended_step(@current), false) }
+}
+
+fn finish(answer: Step, was_found: Bool) {
+  @ending = Ending { was_found, answer, shown: answer }
   clear()
+}
+
+pub fn look_at(way: Step) {
+  if edit @ending is some(over) { over.shown = way }
 }
 
 pub fn next() {

@@ -1,14 +1,21 @@
 // The grid that's played on: a Sheet, under a transparent button for each cell.
+import ../drawing/figure { figure_of }
 import ../rules/geometry { Cell, Mark, all_cells }
+import ../rules/step { intended_step }
 import ../session
-import ./annotations { Strike, Tint }
+import ./annotations { Strike, Tint, Wash }
 import ./argument { Argument }
 import ./sheet { Sheet }
 
 pub view Board() {
   <div class="board" class.erasing={session.sketch.part == :mark}>
     if session.ending is some(ending) {
-      <Argument exercise={session.current} pattern={ending.pattern} erased={ending.mark}/>
+      <Argument
+        exercise={session.current}
+        pattern={ending.shown.pattern}
+        erased={ending.shown.mark}
+        key={ending.shown}
+      />
     } else {
       <OpenSheet/>
       <div class="cells" role="group" aria-label="Grid">
@@ -21,6 +28,7 @@ pub view Board() {
 view OpenSheet() {
   <Sheet exercise={session.current}>
     view under() {
+      if session.is_place_told { <PlaceHint/> }
       for cell in session.sketch.cells key cell { <Tint cell={cell} kind="reason"/> }
       if session.sketch.opened is some(cell) { <Tint cell={cell} kind="opened"/> }
     }
@@ -28,6 +36,15 @@ view OpenSheet() {
       if session.sketch.mark is some(mark) { <Strike mark={mark} key={mark}/> }
     }
   </Sheet>
+}
+
+view PlaceHint() {
+  live (pattern, mark) = (session.current.intended, intended_step(session.current).mark)
+
+  for house in figure_of(@pattern, session.current.grid, @mark).homes key house {
+    <Wash house={house} kind="home"/>
+  }
+  if @pattern is :wing(wing) { <Tint cell={wing.pivot.cell} kind="key"/> }
 }
 
 view CellButton(cell: Cell) {

@@ -38,8 +38,9 @@
 .picker { position: relative; gap: 0.3rem }
 .picker button { flex: 0 1 2.8rem; min-width: 0; min-height: 2.4rem; padding: 0; color: var(--red); font-size: 1.15rem }
 
-.buttons { display: flex; gap: 0.4rem }
-.buttons .primary { flex: 1 }
+.buttons { display: flex; gap: 0.15rem }
+.buttons .primary { flex: 1; margin-right: 0.3rem }
+.buttons .ghost { padding-inline: 0.6rem }
 
 .notes { display: grid; gap: 0.5rem }
 .notes:empty { margin-top: -0.85rem }

@@ -3,6 +3,8 @@ import ../rules/draft { Part }
 import ../rules/geometry { Cell, Mark }
 import ../session
 import ../words/feedback { feedback }
+import ../words/hints { where_to_look }
+import ../words/lessons { what_to_look_for, what_to_tap }
 import ../words/phrases { cell_names, mark_name }
 
 pub view Question() {
@@ -30,10 +32,24 @@ pub view Question() {
       "Check"
     </button>
     <button class="ghost" on.click={session.clear()}>"Clear"</button>
+    <button class="ghost" disabled={not session.can_hint} on.click={session.take_hint()}>
+      "Hint"
+    </button>
+    <button class="ghost" on.click={session.give_up()}>"Show me"</button>
   </div>
   <div class="notes" role="status">
     if session.refusal is some(refusal) {
       <p class="refusal">{feedback(refusal.flaw, refusal.answer.mark)}</p>
+    }
+    if session.is_place_told {
+      <p class="hint">{where_to_look(session.current.intended)}</p>
+    }
+    if session.is_technique_told {
+      technique = session.current.technique()
+      <p class="hint">
+        <strong>"{technique.title}. "</strong>
+        "{what_to_look_for(technique)} {what_to_tap(technique)}"
+      </p>
     }
   </div>
 }

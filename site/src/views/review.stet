@@ -1,12 +1,41 @@
 // The panel beside the grid once an exercise is over.
+import icons { Icon }
+import ../rules/step { Step, ways_forward }
 import ../session { Ending }
 import ../words/explanation { conclusion, explain }
 
 pub view Review(ending: Ending) {
   live grid = session.current.grid
+  live ways = ways_forward(session.current, ending.answer)
+  live (pattern, mark) = (ending.shown.pattern, ending.shown.mark)
 
-  <h2>{ending.pattern.technique().title}</h2>
-  <p class="explanation">{explain(ending.pattern, @grid)}</p>
-  <p class="conclusion">{conclusion(ending.pattern, @grid, ending.mark)}</p>
-  <button class="primary" on.click={session.next()}>"Next position"</button>
+  <div class="account" role="status">
+    <Verdict ending={ending}/>
+    <h2>{@pattern.technique().title}</h2>
+    <p class="explanation">{explain(@pattern, @grid)}</p>
+    <p class="conclusion">{conclusion(@pattern, @grid, @mark)}</p>
+  </div>
+  <button class="primary" autofocus on.click={session.next()}>"Next position"</button>
+  if @ways.size > 1 { <Ways ways={@ways} shown={ending.shown}/> }
+}
+
+view Verdict(ending: Ending) {
+  if ending.shown != ending.answer {
+    <p class="verdict">"Another way forward"</p>
+  } else if ending.was_found {
+    <p class="verdict found"><Icon name={icons.circle_check}/>"That's a good mark to lose"</p>
+  } else {
+    <p class="verdict"><Icon name={icons.eye}/>"Here's the easiest way"</p>
+  }
+}
+
+view Ways(ways: [Step], shown: Step) {
+  <div class="ways" role="group" aria-label="Ways forward">
+    <p>"All of these work here, from the easiest:"</p>
+    for way in ways key way {
+      <button class="small" aria-pressed={way == shown} on.click={session.look_at(way)}>
+        {way.pattern.technique().title}
+      </button>
+    }
+  </div>
 }

@@ -1,11 +1,10 @@
 // An argument, in words.
 import ../rules/geometry { Mark }
 import ../rules/grid { Grid }
-import ../rules/group { Group }
 import ../rules/pattern { Pattern }
 import ../rules/subset { Subset }
 import ../rules/wing { Wing }
-import ./phrases { cell_names, listed, mark_name }
+import ./phrases { cell_names, mark_name, numbers }
 
 pub fn explain(pattern: Pattern, grid: Grid) -> Text {
   cells = pattern.cells(grid)
@@ -30,8 +29,6 @@ fn explain_subset(subset: Subset, cells: Str) -> Text {
     :fish_columns(digit) => "In columns {things}, the {digit} only fits in rows {spots}. So those columns use up the {digit}s of those rows."
   }
 }
-
-fn numbers(group: Group) -> Text { listed(group.members().map(number => "{number}")) }
 
 fn explain_wing(wing: Wing) -> Text {
   (pivot, left, right, digit) =

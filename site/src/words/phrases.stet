@@ -1,4 +1,5 @@
 import ../rules/geometry { Cell, Mark }
+import ../rules/group { Group }
 
 // Joins items as in "a, b and c".
 pub fn listed(items: [Text], conjunction: Str = "and") -> Text {
@@ -11,6 +12,8 @@ pub fn cell_names(cells: [Cell], conjunction: Str = "and") -> Text {
 }
 
 pub fn mark_name(mark: Mark) -> Text { "the {mark.digit} in {mark.cell.name()}" }
+
+pub fn numbers(group: Group) -> Text { listed(group.members().map(number => "{number}")) }
 
 expect listed(["a"]) == "a"
 expect listed(["a", "b", "c"], conjunction: "or") == "a, b or c"

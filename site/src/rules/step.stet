@@ -1,0 +1,23 @@
+import ./exercise { Exercise }
+import ./geometry { Mark }
+import ./pattern { Pattern }
+import ./technique { Technique }
+
+// A pattern, and the one of its erasures that's being talked about.
+pub data Step { pattern: Pattern, mark: Mark }
+
+pub fn intended_step(exercise: Exercise) -> Step { first_step(exercise, exercise.intended) }
+
+// One step for each technique that applies, easiest first. `chosen` stands for its own technique.
+pub fn ways_forward(exercise: Exercise, chosen: Step) -> List<Step> {
+  Technique.all.filter_map(technique => {
+    if technique == chosen.pattern.technique() { return chosen }
+    if technique == exercise.technique() { return intended_step(exercise) }
+    first_step(exercise, try exercise.uses.first_where(pattern => pattern.technique() == technique))
+  })
+}
+
+fn first_step(exercise: Exercise, pattern: Pattern) -> Step {
+  mark = pattern.erased(exercise.grid).first() else panic("an exercise's uses all erase something")
+  Step { pattern, mark }
+}
