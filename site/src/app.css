@@ -23,3 +23,9 @@ h1 {
   align-items: start;
   gap: 2rem;
 }
+
+.side {
+  display: grid;
+  gap: 1.1rem;
+  padding-top: 1.2rem;
+}

@@ -1,5 +1,7 @@
+import widgets/tooltips
 import ./session
 import ./views/board { Board }
+import ./views/mix { Mix }
 import ./views/question { Question }
 import ./views/review { Review }
 
@@ -11,9 +13,13 @@ view Page() {
     </header>
     <main class="practice">
       <Board/>
-      <section class="panel" aria-label="Your answer">
-        if session.ending is some(ending) { <Review ending={ending}/> } else { <Question/> }
-      </section>
+      <div class="side">
+        <section class="panel" aria-label="Your answer">
+          if session.ending is some(ending) { <Review ending={ending}/> } else { <Question/> }
+        </section>
+        <Mix/>
+      </div>
     </main>
+    <tooltips.Tooltips/>
   </div>
 }

@@ -2,6 +2,7 @@
 import json { Json }
 import random
 import storage
+import ./history
 import ./rules/bank
 import ./rules/draft { Draft, Part }
 import ./rules/exercise { Exercise }
@@ -27,7 +28,7 @@ pub data Ending { was_found: Bool, answer: Step, shown: Step }
 // The first hint names the technique, and the second says where it is.
 const hint_count = 2
 
-pub var current = Exercise.parse(@saved.value.position) else deal(:naked_pair)
+pub var current = Exercise.parse(@saved.value.position) else deal(history.draw_technique())
 pub var effort = @saved.value.effort
 pub var sketch = Draft {}
 pub var ending: Ending? = none
@@ -58,6 +59,8 @@ fn deal(technique: Technique) -> Exercise {
   bank.deal(technique, edit rng)
 }
 
+pub fn add_second() { @effort.seconds = @effort.seconds.saturating_add(1) }
+
 pub fn tap(cell: Cell) {
   if @ending is none and @current.grid.digit_at(cell) is none { @sketch.tap(cell) }
 }
@@ -76,7 +79,7 @@ pub fn check() {
   match judge(@current, answer) {
     :accepted(pattern) => finish(Step { pattern, mark: answer.mark }, true)
     :refused(flaw) => {
-      @effort.slips += 1
+      @effort.slips = @effort.slips.saturating_add(1)
       @last_refusal = Refusal { answer, flaw }
     }
   }
@@ -91,6 +94,12 @@ pub fn give_up() {
 }
 
 fn finish(answer: Step, was_found: Bool) {
+  if was_found {
+    history.add_find(@current.technique(), answer.pattern.technique(), @effort)
+  } else {
+    history.add_miss(@current.technique())
+  }
+
   @ending = Ending { was_found, answer, shown: answer }
   clear()
 }
@@ -100,7 +109,7 @@ pub fn look_at(way: Step) {
 }
 
 pub fn next() {
-  @current = deal(:naked_pair)
+  @current = deal(history.draw_technique())
   @effort = Effort {}
   @ending = none
   @last_refusal = none

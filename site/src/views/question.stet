@@ -8,6 +8,14 @@ import ../words/lessons { what_to_look_for, what_to_tap }
 import ../words/phrases { cell_names, mark_name }
 
 pub view Question() {
+  // The clock only runs while the question can be seen.
+  task count_seconds {
+    loop {
+      await sleep(1s)
+      if Window.is_visible() { session.add_second() }
+    }
+  }
+
   <h2>"Which pencil mark can go?"</h2>
   <div class="parts">
     <PartOfAnswer part={:mark} number={1} title="Erase">

@@ -3,6 +3,7 @@ import icons { Icon }
 import ../rules/step { Step, ways_forward }
 import ../session { Ending }
 import ../words/explanation { conclusion, explain }
+import ../words/feedback { praise }
 
 pub view Review(ending: Ending) {
   live grid = session.current.grid
@@ -14,6 +15,9 @@ pub view Review(ending: Ending) {
     <h2>{@pattern.technique().title}</h2>
     <p class="explanation">{explain(@pattern, @grid)}</p>
     <p class="conclusion">{conclusion(@pattern, @grid, @mark)}</p>
+    if ending.shown == ending.answer and @pattern.technique() != session.current.technique() {
+      <p class="easier">"There was an easier way too: {session.current.technique().title}."</p>
+    }
   </div>
   <button class="primary" autofocus on.click={session.next()}>"Next position"</button>
   if @ways.size > 1 { <Ways ways={@ways} shown={ending.shown}/> }
@@ -23,7 +27,9 @@ view Verdict(ending: Ending) {
   if ending.shown != ending.answer {
     <p class="verdict">"Another way forward"</p>
   } else if ending.was_found {
-    <p class="verdict found"><Icon name={icons.circle_check}/>"That's a good mark to lose"</p>
+    <p class="verdict found">
+      <Icon name={icons.circle_check}/>{praise(ending.answer.pattern.technique(), session.effort)}
+    </p>
   } else {
     <p class="verdict"><Icon name={icons.eye}/>"Here's the easiest way"</p>
   }

@@ -1,7 +1,18 @@
-// What's said about an answer that's refused.
+// What's said about an answer.
 import ../rules/geometry { Mark }
 import ../rules/judge { Flaw }
-import ./phrases { mark_name }
+import ../rules/record { Effort }
+import ../rules/technique { Technique }
+import ./phrases { clock_time, mark_name }
+
+pub fn praise(technique: Technique, effort: Effort) -> Text {
+  time = clock_time(effort.seconds)
+  match effort.outcome_of_finding(technique) {
+    :quick => "Right, in {time}"
+    :slow => "Right, in {time}, where par is {clock_time(technique.par_seconds)}"
+    else => "Right, after a hint or a slip"
+  }
+}
 
 pub fn feedback(flaw: Flaw, mark: Mark) -> Text {
   name = mark_name(mark)

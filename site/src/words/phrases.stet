@@ -15,5 +15,7 @@ pub fn mark_name(mark: Mark) -> Text { "the {mark.digit} in {mark.cell.name()}" 
 
 pub fn numbers(group: Group) -> Text { listed(group.members().map(number => "{number}")) }
 
+pub fn clock_time(seconds: Int) -> Text { "{seconds / 60}:{(seconds % 60).zero_pad(2)}" }
+
 expect listed(["a"]) == "a"
 expect listed(["a", "b", "c"], conjunction: "or") == "a, b or c"

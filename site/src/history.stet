@@ -1,0 +1,21 @@
+// The player's progress, which is kept in the browser and shared by its tabs.
+import storage
+import ./rules/progress { Progress }
+import ./rules/record { Effort }
+import ./rules/technique { Technique }
+
+live saved = storage.slot("progress", Progress {})
+
+pub live so_far = @saved.value
+pub live is_newcomer = @so_far.records.is_empty()
+
+// A newcomer starts on the pattern that they're likeliest to know.
+pub fn draw_technique() -> Technique {
+  if @is_newcomer { :naked_pair } else { @so_far.holder_of(Random.below(@so_far.total_tickets())) }
+}
+
+pub fn add_find(intended: Technique, used: Technique, effort: Effort) {
+  @saved.change(it => it.add_find(intended, used, effort))
+}
+
+pub fn add_miss(intended: Technique) { @saved.change(it => it.add_miss(intended)) }

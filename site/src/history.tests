@@ -1,0 +1,105 @@
+import test_tabs { BrowserTab, css, open_tab, wait }
+import ./helpers { give_answer, heading, open_on }
+import ./rules/helpers as positions { hidden_eight_nine, many_ways }
+
+with test_tabs
+
+fn chances(tab: BrowserTab) -> Text { tab.texts(css(".chance"))[..4].join(" ") }
+
+fn outcomes(tab: BrowserTab, row: Int) -> Text {
+  tab.name_of(css(".mix li:nth-child({row}) .dots"))
+}
+
+fn verdict(tab: BrowserTab) -> Text { tab.texts(css(".verdict"))[0] }
+
+test "a newcomer's mix is the four easiest techniques" {
+  tab = open_tab("/")
+  expect chances(tab) == "25% 25% 25% 25%"
+  expect tab.texts(css(".joins"))[..2] == ["joins after 3 more finds", "joins after 6 more finds"]
+  tab.click("Show me")
+  expect heading(tab) == "Naked pair"
+}
+
+test "a miss makes its technique likelier, and is remembered" {
+  tab = open_on(hidden_eight_nine)
+  tab.click("Show me")
+  tab.reload()
+  expect outcomes(tab, 4) == "Missed"
+  expect chances(tab) == "21% 21% 21% 38%"
+  expect tab.attribute(css(".mix li:nth-child(4) .bar span"), "style")?.contains("38%") == true
+}
+
+test "a quick find makes its technique less likely" {
+  tab = open_on(many_ways)
+  wait(42.5s)
+  give_answer(tab, 9, "r9c4", "r5c4 r6c4")
+  expect verdict(tab) == "Right, in 0:42"
+  expect chances(tab) == "22% 26% 26% 26%"
+  expect tab.texts(css(".joins"))[0] == "joins after 2 more finds"
+}
+
+test "a slow find makes it likelier, and a reload doesn't reset the clock" {
+  tab = open_on(many_ways)
+  wait(40.5s)
+  tab.reload()
+  wait(25.5s)
+  give_answer(tab, 9, "r9c4", "r5c4 r6c4")
+  expect verdict(tab) == "Right, in 1:05, where par is 1:00"
+  expect chances(tab) == "31% 23% 23% 23%"
+}
+
+test "the clock stops while the page is hidden, and once the exercise is over" {
+  tab = open_on(many_ways)
+  wait(3.5s)
+  tab.hide()
+  wait(10m)
+  tab.show()
+  give_answer(tab, 9, "r9c4", "r5c4 r6c4")
+  wait(1m)
+  expect verdict(tab) == "Right, in 0:03"
+}
+
+test "a slip counts against a find, even across a reload" {
+  tab = open_on(many_ways)
+  give_answer(tab, 9, "r9c4", "r5c4")
+  tab.reload()
+  give_answer(tab, 9, "r9c4", "r5c4 r6c4")
+  expect verdict(tab) == "Right, after a hint or a slip"
+  expect outcomes(tab, 1) == "Found after a hint or a slip"
+}
+
+test "a harder technique gets the credit, and the easier one counts as overlooked" {
+  tab = open_on(many_ways)
+  give_answer(tab, 7, "r9c8", "r2c4 r2c8 r6c4 r6c8")
+  expect outcomes(tab, 7) == "Found quickly" and outcomes(tab, 1) == "Overlooked"
+  expect tab.texts(css(".easier")) == ["There was an easier way too: Pointing."]
+}
+
+test "two tabs that are played at once both add to the progress" {
+  first = open_on(many_ways)
+  second = open_on(hidden_eight_nine)
+  first.click("Show me")
+  second.click("Show me")
+  for tab in [first, second] {
+    expect outcomes(tab, 1) == "Missed" and outcomes(tab, 4) == "Missed"
+  }
+}
+
+test "the positions that are served follow the mix" {
+  tab = open_tab("/")
+  mastered = `{"recent": ["quick", "quick", "quick", "quick", "quick"]}`
+  missed = `{"recent": ["missed", "missed", "missed", "missed", "missed"]}`
+  records = "[\"pointing\", {mastered}], [\"claiming\", {missed}], [\"naked_pair\", {mastered}], [\"hidden_pair\", {mastered}]"
+  tab.store(:local, "progress", "\{\"records\": [{records}]}")
+  expect chances(tab) == "3% 91% 3% 3%"
+
+  var served = List<Text>()
+  tab.click("Show me")
+  for _ in 0..10 {
+    tab.click("Next position")
+    tab.click("Show me")
+    served.push(heading(tab))
+  }
+
+  expect served.count(title => title == "Claiming") >= 6
+}
