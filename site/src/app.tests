@@ -139,3 +139,16 @@ test "afterward, each technique that would have worked can be looked at" {
   tab.click("X-wing")
   expect tab.has_text(css(".conclusion"), "the 7 in r9c8") and tab.count(css(".verdict.found")) == 1
 }
+
+test "a digit is highlighted by its button, or by a cell that's filled with it" {
+  tab = open_on(many_ways)
+  tab.click("Highlight 5")
+  expect tab.count(css(".glow.faint")) == 7
+  expect tab.count(css(".glow:not(.faint)")) == 4
+    and tab.count(css(".glow[cx='450'][cy='210']")) == 1
+  tap_cells(tab, "r1c1")
+  expect tab.attribute("Highlight 1", "aria-pressed") == "true"
+  expect tab.count(css(".glow.faint")) == 9 and tab.count(css(".glow")) == 9
+  tab.click("Highlight 1")
+  expect tab.count(css(".glow")) == 0
+}

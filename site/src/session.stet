@@ -6,7 +6,7 @@ import ./history
 import ./rules/bank
 import ./rules/draft { Draft, Part }
 import ./rules/exercise { Exercise }
-import ./rules/geometry { Cell, Mark }
+import ./rules/geometry { Cell, Digit, Mark }
 import ./rules/judge { Answer, Flaw, judge }
 import ./rules/record { Effort }
 import ./rules/step { Step, intended_step }
@@ -32,6 +32,7 @@ pub var current = Exercise.parse(@saved.value.position) else deal(history.draw_t
 pub var effort = @saved.value.effort
 pub var sketch = Draft {}
 pub var ending: Ending? = none
+pub var highlighted: Digit? = none
 var last_refusal: Refusal? = none
 
 // A refusal is only shown for as long as the answer stays as it was.
@@ -61,8 +62,18 @@ fn deal(technique: Technique) -> Exercise {
 
 pub fn add_second() { @effort.seconds = @effort.seconds.saturating_add(1) }
 
+// A filled cell is never part of an answer, so a tap on one highlights its digit.
 pub fn tap(cell: Cell) {
-  if @ending is none and @current.grid.digit_at(cell) is none { @sketch.tap(cell) }
+  if @ending is not none { return }
+  if @current.grid.digit_at(cell) is some(digit) {
+    toggle_highlight(digit)
+  } else {
+    @sketch.tap(cell)
+  }
+}
+
+pub fn toggle_highlight(digit: Digit) {
+  @highlighted = if @highlighted == digit { none } else { digit }
 }
 
 pub fn choose(mark: Mark) {
@@ -101,6 +112,7 @@ fn finish(answer: Step, was_found: Bool) {
   }
 
   @ending = Ending { was_found, answer, shown: answer }
+  @highlighted = none
   clear()
 }
 
@@ -109,6 +121,7 @@ pub fn look_at(way: Step) {
 }
 
 pub fn next() {
+  if @ending is none { return }
   @current = deal(history.draw_technique())
   @effort = Effort {}
   @ending = none

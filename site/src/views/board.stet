@@ -5,7 +5,9 @@ import ../rules/step { intended_step }
 import ../session
 import ./annotations { Strike, Tint, Wash }
 import ./argument { Argument }
+import ./cursor
 import ./sheet { Sheet }
+import ./spotlight { Glow }
 
 pub view Board() {
   <div class="board" class.erasing={session.sketch.part == :mark}>
@@ -18,7 +20,7 @@ pub view Board() {
       />
     } else {
       <OpenSheet/>
-      <div class="cells" role="group" aria-label="Grid">
+      <div class="cells" role="group" aria-label="Grid" on.keydown={cursor.hear(event)}>
         for cell in all_cells() key cell { <CellButton cell={cell}/> }
       </div>
     }
@@ -31,6 +33,7 @@ view OpenSheet() {
       if session.is_place_told { <PlaceHint/> }
       for cell in session.sketch.cells key cell { <Tint cell={cell} kind="reason"/> }
       if session.sketch.opened is some(cell) { <Tint cell={cell} kind="opened"/> }
+      if session.highlighted is some(digit) { <Glow digit={digit}/> }
     }
     view over() {
       if session.sketch.mark is some(mark) { <Strike mark={mark} key={mark}/> }
@@ -53,7 +56,12 @@ view CellButton(cell: Cell) {
     id="r{cell.row}c{cell.column}"
     aria-label={label_of(cell)}
     aria-pressed={session.sketch.cells.has(cell)}
-    on.click={session.tap(cell)}
+    tabindex={if cursor.at == cell { 0 } else { -1 }}
+    on.focus={cursor.move_to(cell)}
+    on.click={
+      cursor.move_to(cell)
+      session.tap(cell)
+    }
   >
     for digit in session.current.grid.marks_at(cell) {
       <span

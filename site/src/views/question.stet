@@ -6,6 +6,7 @@ import ../words/feedback { feedback }
 import ../words/hints { where_to_look }
 import ../words/lessons { what_to_look_for, what_to_tap }
 import ../words/phrases { cell_names, mark_name }
+import ./cursor
 
 pub view Question() {
   // The clock only runs while the question can be seen.
@@ -82,7 +83,13 @@ view PartOfAnswer(part: Part, number: Int, title: Str, children: view()) {
 view MarkPicker(cell: Cell) {
   <div class="picker" role="group" aria-label="Marks in {cell.name()}">
     for digit in session.current.grid.marks_at(cell) {
-      <button aria-label="Erase {digit}" on.click={session.choose(Mark { cell, digit })}>
+      <button
+        aria-label="Erase {digit}"
+        on.click={
+          session.choose(Mark { cell, digit })
+          cursor.focus()
+        }
+      >
         "{digit}"
       </button>
     }

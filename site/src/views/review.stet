@@ -1,5 +1,6 @@
 // The panel beside the grid once an exercise is over.
 import icons { Icon }
+import ../commands
 import ../rules/step { Step, ways_forward }
 import ../session { Ending }
 import ../words/explanation { conclusion, explain }
@@ -19,7 +20,7 @@ pub view Review(ending: Ending) {
       <p class="easier">"There was an easier way too: {session.current.technique().title}."</p>
     }
   </div>
-  <button class="primary" autofocus on.click={session.next()}>"Next position"</button>
+  <button class="primary" autofocus on.click={commands.next()}>"Next position"</button>
   if @ways.size > 1 { <Ways ways={@ways} shown={ending.shown}/> }
 }
 

@@ -1,0 +1,42 @@
+import test_tabs { css }
+import ../helpers { fill_in, heading, open_on }
+import ../rules/helpers as positions { many_ways }
+
+with test_tabs
+
+test "an exercise can be played with the keys alone" {
+  tab = open_on(many_ways)
+  tab.focus(css(".cell[tabindex='0']"))
+  for key in "left down down down down down".words() { tab.press(key) }
+  expect tab.is_focused(css("#r9c4"))
+  for key in "9 up up up space up space".words() { tab.press(key) }
+  expect tab.texts(css(".given")) == ["the 9 in r9c4", "r6c4 and r5c4"]
+  tab.press("enter")
+  expect heading(tab) == "Pointing" and tab.is_focused("Next position")
+  tab.press("n")
+  expect heading(tab) == "Which pencil mark can go?" and tab.is_focused(css("#r5c4"))
+}
+
+test "a digit that isn't marked in the cell does nothing" {
+  tab = open_on(many_ways)
+  tab.press_in(css("#r9c4"), "5")
+  expect tab.count(css(".given")) == 0
+  tab.press("4")
+  expect tab.texts(css(".given")) == ["the 4 in r9c4"]
+}
+
+test "the focus goes back to the grid after a mark's button is pressed" {
+  tab = open_on(many_ways)
+  fill_in(tab, 9, "r9c4", "")
+  expect tab.is_focused(css("#r9c4"))
+}
+
+test "the shortcuts hint, clear and check, but don't skip an open exercise" {
+  tab = open_on(many_ways)
+  fill_in(tab, 9, "r9c4", "r1c2")
+  for key in "h escape n".words() { tab.press(key) }
+  expect tab.count(css(".hint")) == 1 and tab.count(css(".given")) == 0
+  fill_in(tab, 9, "r9c4", "r5c4 r6c4")
+  tab.press("c")
+  expect heading(tab) == "Pointing"
+}
