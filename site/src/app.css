@@ -1,31 +1,14 @@
-.desk {
-  max-width: 72rem;
-  margin-inline: auto;
-  padding: 0 1.5rem 2rem;
-}
+.desk { max-width: 76rem; margin-inline: auto; padding: 0 1.5rem 1rem }
 
-header {
-  display: flex;
-  align-items: center;
-  gap: 0.7rem;
-  padding-block: 0.9rem;
-}
+header { display: flex; align-items: center; gap: 0.7rem; padding-block: 0.7rem }
+h1 { margin: 0 auto 0 0; font-size: 1.6rem }
 
-h1 {
-  margin: 0 auto 0 0;
-  font-size: 1.6rem;
-}
+header :global([role="tablist"]) { flex: none; margin: 0 }
+main :global([role="tabpanel"]) { margin: 0; padding: 0 }
 
-.practice {
-  display: grid;
-  grid-template-columns: minmax(0, max(26rem, 100dvh - 9.5rem)) minmax(19rem, 24rem);
-  justify-content: center;
-  align-items: start;
-  gap: 2rem;
-}
-
-.side {
-  display: grid;
-  gap: 1.1rem;
-  padding-top: 1.2rem;
+@media (max-width: 520px) {
+  .desk { padding-inline: 0.5rem }
+  header { gap: 0.45rem; padding: 0.3rem 0.2rem }
+  header img { width: 24px; height: 24px }
+  h1 { font-size: 1.05rem; line-height: 1.1 }
 }

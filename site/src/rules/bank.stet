@@ -12,6 +12,11 @@ pub fn positions_for(technique: Technique) -> List<Text> {
   bank_text.lines().filter_map(line => Text(try line.strip_prefix("{technique.name} ")))
 }
 
+// The same exercise every time, to teach from.
+pub fn example_of(technique: Technique) -> Exercise {
+  Exercise.parse(positions_for(technique)[0]) else panic("the bank's positions are exercises")
+}
+
 pub fn deal(technique: Technique, edit rng: Rng) -> Exercise {
   text = rng.choice(positions_for(technique)) else panic("the bank has every technique")
   position = Position.parse(text) else panic("the bank's positions are lawful")

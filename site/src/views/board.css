@@ -1,4 +1,4 @@
-.board { position: relative }
+.board { position: relative; container-type: inline-size }
 
 /* This lies exactly over the sheet's grid, which is inset in its viewBox to leave room for labels. */
 .cells {

@@ -24,7 +24,7 @@ text {
 .focused .digit { opacity: 0.42 }
 .focused .mark.lit { fill: var(--ink); font-weight: 700; opacity: 1 }
 
-@media (max-width: 520px) {
+@container (max-width: 460px) {
   .mark { fill: var(--ink); font-size: 17px }
   .coordinate { font-size: 14px }
 }

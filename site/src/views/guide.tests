@@ -1,0 +1,35 @@
+import test_tabs { css, open_tab, wait }
+import ../helpers { fill_in, give_answer, open_on }
+import ../rules/helpers as positions { many_ways }
+
+with test_tabs
+
+test "each pattern has a worked example" {
+  tab = open_tab("/")
+  tab.click("Patterns")
+  expect tab.texts(css(".lesson h3")) == Technique.all.map(technique => Text(technique.title))
+  expect tab.count(css(".lesson .strike circle")) == 9
+  expect tab.texts(css("#lesson-x_wing figcaption"))[0]
+    .starts_with("In rows 1 and 5, the 1 only fits in columns 6 and 9.")
+}
+
+test "reading the guide keeps the answer so far, and doesn't count toward the time" {
+  tab = open_on(many_ways)
+  wait(7.5s)
+  fill_in(tab, 9, "r9c4", "r5c4 r6c4")
+  tab.click("Patterns")
+  tab.press("h")
+  wait(5m)
+  tab.click("Practice")
+  tab.click("Check")
+  tab.click("Patterns")
+  expect tab.texts(css(".tally"))[..2] == ["1 find, best 0:07", "Not found yet"]
+}
+
+test "a find that had help sets no best time" {
+  tab = open_on(many_ways)
+  tab.click("Hint")
+  give_answer(tab, 9, "r9c4", "r7c5 r9c5")
+  tab.click("Patterns")
+  expect tab.texts(css(".tally"))[..2] == ["Not found yet", "1 find"]
+}

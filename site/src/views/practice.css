@@ -1,0 +1,15 @@
+/* The grid is as large as it can be without scrolling. */
+.practice {
+  display: grid;
+  grid-template-columns: minmax(0, max(28rem, 100dvh - 8.5rem)) minmax(20rem, 24rem);
+  justify-content: center;
+  align-items: start;
+  gap: 2rem;
+}
+
+.side { display: grid; gap: 1.1rem; padding-top: 1.2rem }
+
+@media (max-width: 820px) {
+  .practice { grid-template-columns: minmax(0, 36rem); gap: 0.6rem }
+  .side { padding-top: 0 }
+}
