@@ -1,18 +1,12 @@
 import widgets/tabs
 import widgets/tooltips
 import ./commands
+import ./screens { Screen }
 import ./views/guide { Guide }
 import ./views/practice { Practice }
 
-table Screen | title: Str {
-  practice   | "Practice"
-  patterns   | "Patterns"
-}
-
-var screen = Screen.practice
-
 view Page() {
-  <div class="desk" on.keydown={if @screen == :practice { commands.hear(event) }}>
+  <div class="desk" on.keydown={if screens.screen == :practice { commands.hear(event) }}>
     <header>
       <img src="/icon.svg" alt="" width="32" height="32"/>
       <h1>"One Good Pencil Mark"</h1>
@@ -20,15 +14,15 @@ view Page() {
         id="screens"
         aria-label="Screens"
         items={Screen.all}
-        selected={@screen}
-        on.select={@screen = value}
+        selected={screens.screen}
+        on.select={screens.open(value)}
       >
         view label(item) { {item.title} }
       </tabs.Tabs>
     </header>
     <main>
       <tabs.Panel id="screens">
-        match @screen {
+        match screens.screen {
           :practice => <Practice/>
           :patterns => <Guide/>
         }

@@ -108,6 +108,7 @@ test "a saved position that's damaged is replaced" {
 
 test "the first hint names the technique, and the second shows where it is" {
   tab = open_on(hidden_eight_nine)
+  tab.store(:local, "progress", `{"records": [["pointing", {"recent": ["quick"]}]]}`)
   expect tab.count(css(".hint")) == 0
   tab.click("Hint")
   expect tab.texts(css(".hint strong")) == ["Hidden pair."] and tab.count(css(".wash")) == 0

@@ -24,3 +24,8 @@ pub fn give_answer(tab: BrowserTab, digit: Int, cell: Str, reason: Str) {
 }
 
 pub fn heading(tab: BrowserTab) -> Text { tab.texts(css(".panel h2"))[0] }
+
+// The recent outcomes of the technique in this row of the mix.
+pub fn outcomes(tab: BrowserTab, row: Int) -> Text {
+  tab.name_of(css(".mix li:nth-child({row}) .dots"))
+}

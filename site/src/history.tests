@@ -1,14 +1,10 @@
 import test_tabs { BrowserTab, css, open_tab, wait }
-import ./helpers { give_answer, heading, open_on }
+import ./helpers { give_answer, heading, open_on, outcomes }
 import ./rules/helpers as positions { hidden_eight_nine, many_ways }
 
 with test_tabs
 
 fn chances(tab: BrowserTab) -> Text { tab.texts(css(".chance"))[..4].join(" ") }
-
-fn outcomes(tab: BrowserTab, row: Int) -> Text {
-  tab.name_of(css(".mix li:nth-child({row}) .dots"))
-}
 
 fn verdict(tab: BrowserTab) -> Text { tab.texts(css(".verdict"))[0] }
 
@@ -90,12 +86,15 @@ test "the positions that are served follow the mix" {
   mastered = `{"recent": ["quick", "quick", "quick", "quick", "quick"]}`
   missed = `{"recent": ["missed", "missed", "missed", "missed", "missed"]}`
   records = "[\"pointing\", {mastered}], [\"claiming\", {missed}], [\"naked_pair\", {mastered}], [\"hidden_pair\", {mastered}]"
-  tab.store(:local, "progress", "\{\"records\": [{records}]}")
+  lopsided = "\{\"records\": [{records}]}"
+  tab.store(:local, "progress", lopsided)
   expect chances(tab) == "3% 91% 3% 3%"
 
   var served = List<Text>()
   tab.click("Show me")
   for _ in 0..10 {
+    // Giving up changes the mix, so it's put back before each draw.
+    tab.store(:local, "progress", lopsided)
     tab.click("Next position")
     tab.click("Show me")
     served.push(heading(tab))

@@ -12,8 +12,8 @@ import ./rules/record { Effort }
 import ./rules/step { Step, intended_step }
 import ./rules/technique { Technique }
 
-// An unfinished exercise outlasts a reload. Each tab has its own.
-data SavedRound { position: Text = "", effort: Effort = Effort {} }
+// A drill and an unfinished exercise outlast a reload. Each tab has its own.
+data SavedRound { drilled: Technique? = none, position: Text = "", effort: Effort = Effort {} }
 
 SavedRound is Json
 
@@ -25,10 +25,8 @@ pub data Refusal { answer: Answer, flaw: Flaw }
 // drawn, since they can look through the others.
 pub data Ending { was_found: Bool, answer: Step, shown: Step }
 
-// The first hint names the technique, and the second says where it is.
-const hint_count = 2
-
-pub var current = Exercise.parse(@saved.value.position) else deal(history.draw_technique())
+pub var drilled = @saved.value.drilled
+pub var current = Exercise.parse(@saved.value.position) else deal(@drilled)
 pub var effort = @saved.value.effort
 pub var sketch = Draft {}
 pub var ending: Ending? = none
@@ -44,20 +42,25 @@ pub live refusal: Refusal? = if @last_refusal?.answer == @sketch.answer() {
 
 pub live can_check = @ending is none and @sketch.answer() is not none and @refusal is none
 
-pub live is_technique_told = @effort.hints >= 1
-pub live is_place_told = @effort.hints >= hint_count
+// The first hint names the technique, and the second says where it is. The first is free in a
+// drill, and for a newcomer.
+live hints_shown = Int(@effort.hints)
+  + if @drilled is not none or history.is_newcomer { 1 } else { 0 }
+
+pub live is_technique_told = @hints_shown >= 1
+pub live is_place_told = @hints_shown >= 2
 pub live can_hint = @ending is none and not @is_place_told
 
 task save_round {
-  restart on @current, @effort, @ending
+  restart on @drilled, @current, @effort, @ending
 
-  round = SavedRound { position: @current.position.text(), effort: @effort }
-  @saved.set(if @ending is none { round } else { SavedRound {} })
+  round = SavedRound { drilled: @drilled, position: @current.position.text(), effort: @effort }
+  @saved.set(if @ending is none { round } else { SavedRound { drilled: @drilled } })
 }
 
-fn deal(technique: Technique) -> Exercise {
+fn deal(chosen: Technique?) -> Exercise {
   var rng = random.new(Random.bytes(8).load_le64(0))
-  bank.deal(technique, edit rng)
+  bank.deal(chosen else history.draw_technique(), edit rng)
 }
 
 pub fn add_second() { @effort.seconds = @effort.seconds.saturating_add(1) }
@@ -121,10 +124,21 @@ pub fn look_at(way: Step) {
 }
 
 pub fn next() {
-  if @ending is none { return }
-  @current = deal(history.draw_technique())
+  if @ending is not none { start_exercise() }
+}
+
+// With none, this goes back to the mix. Walking away from a struggle counts as a miss.
+pub fn drill(chosen: Technique?) {
+  if @ending is none and @effort.has_struggled() { history.add_miss(@current.technique()) }
+  @drilled = chosen
+  start_exercise()
+}
+
+fn start_exercise() {
+  @current = deal(@drilled)
   @effort = Effort {}
   @ending = none
   @last_refusal = none
+  @highlighted = none
   clear()
 }

@@ -35,7 +35,7 @@ test "the shortcuts hint, clear and check, but don't skip an open exercise" {
   tab = open_on(many_ways)
   fill_in(tab, 9, "r9c4", "r1c2")
   for key in "h escape n".words() { tab.press(key) }
-  expect tab.count(css(".hint")) == 1 and tab.count(css(".given")) == 0
+  expect tab.is_visible("Look at the 9s in box 5.") and tab.count(css(".given")) == 0
   fill_in(tab, 9, "r9c4", "r5c4 r6c4")
   tab.press("c")
   expect heading(tab) == "Pointing"

@@ -4,6 +4,8 @@ import ../rules/bank { example_of }
 import ../rules/record { Record }
 import ../rules/step { intended_step }
 import ../rules/technique { Technique }
+import ../screens
+import ../session
 import ../words/explanation { conclusion, explain }
 import ../words/lessons { what_to_look_for, what_to_tap }
 import ../words/phrases { clock_time }
@@ -41,6 +43,15 @@ view Lesson(technique: Technique) {
     <footer>
       <Dots outcomes={@so_far.recent}/>
       <span class="tally">{tally(@so_far)}</span>
+      <button
+        aria-label="Drill {technique.title}"
+        on.click={
+          session.drill(technique)
+          screens.open(:practice)
+        }
+      >
+        "Drill"
+      </button>
     </footer>
   </article>
 }

@@ -6,7 +6,7 @@ import ../rules/technique { Technique }
 pub view Mix() {
   <section class="mix" aria-labelledby="mix-title">
     <header>
-      <h2 id="mix-title">"What's coming"</h2>
+      <h2 id="mix-title">"Your mix"</h2>
       <p>"Patterns that you miss or find slowly come up more."</p>
     </header>
     <ul>

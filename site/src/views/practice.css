@@ -9,6 +9,17 @@
 
 .side { display: grid; gap: 1.1rem; padding-top: 1.2rem }
 
+.drill {
+  display: flex;
+  align-items: center;
+  justify-content: space-between;
+  padding: 0.3rem 0.8rem;
+  border-radius: 0.5rem;
+  background: color-mix(in srgb, var(--yellow-wash) 30%, var(--paper));
+  font-size: 0.9rem;
+  font-weight: 600;
+}
+
 @media (max-width: 820px) {
   .practice { grid-template-columns: minmax(0, 36rem); gap: 0.6rem }
   .side { padding-top: 0 }

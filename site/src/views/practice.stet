@@ -13,6 +13,12 @@ pub view Practice() {
     </div>
     <div class="side">
       <section class="panel" aria-label="Your answer">
+        if session.drilled is some(technique) {
+          <div class="drill">
+            <span>"Drilling: {technique.title}"</span>
+            <button class="link" on.click={session.drill(none)}>"Back to the mix"</button>
+          </div>
+        }
         if session.ending is some(ending) { <Review ending={ending}/> } else { <Question/> }
       </section>
       <Mix/>
