@@ -19,3 +19,5 @@ pub fn add_find(intended: Technique, used: Technique, effort: Effort) {
 }
 
 pub fn add_miss(intended: Technique) { @saved.change(it => it.add_miss(intended)) }
+
+pub fn forget() { @saved.set(Progress {}) }

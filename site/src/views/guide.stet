@@ -11,6 +11,7 @@ import ../words/lessons { what_to_look_for, what_to_tap }
 import ../words/phrases { clock_time }
 import ./argument { Argument }
 import ./mix { Dots }
+import ./reference { Reference }
 
 pub view Guide() {
   <div class="introduction">
@@ -24,6 +25,7 @@ pub view Guide() {
   <div class="lessons">
     for technique in Technique.all { <Lesson technique={technique}/> }
   </div>
+  <Reference/>
 }
 
 view Lesson(technique: Technique) {

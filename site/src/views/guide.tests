@@ -33,3 +33,15 @@ test "a find that had help sets no best time" {
   tab.click("Patterns")
   expect tab.texts(css(".tally"))[..2] == ["Not found yet", "1 find"]
 }
+
+test "progress is only forgotten once that's been confirmed" {
+  tab = open_on(many_ways)
+  give_answer(tab, 9, "r9c4", "r5c4 r6c4")
+  tab.click("Patterns")
+  tab.click("Forget my progress")
+  tab.click("Cancel")
+  expect tab.texts(css(".tally"))[0] == "1 find, best 0:00"
+  tab.click("Forget my progress")
+  tab.click("Forget it")
+  expect tab.texts(css(".tally"))[0] == "Not found yet" and tab.is_disabled("Forget my progress")
+}

@@ -1,0 +1,52 @@
+// The notes at the foot of the guide.
+import widgets/dialog
+import widgets/shortcuts
+import ../commands
+import ../history
+import ../rules/record { Outcome }
+import ./mix { Dot }
+
+pub view Reference() {
+  <div class="reference">
+    <section>
+      <h3>"How the mix is chosen"</h3>
+      <p>
+        "Each position is filed under the easiest pattern that works in it. The next one is drawn "
+        "by lottery, and a pattern's last five outcomes decide how many tickets it has."
+      </p>
+      <ul>
+        for outcome in Outcome.all {
+          <li>
+            <Dot outcome={outcome}/>"{outcome.label}: {outcome.trouble.with_noun("extra ticket")}"
+          </li>
+        }
+      </ul>
+    </section>
+    <section>
+      <h3>"Keys"</h3>
+      <p>
+        "In the grid, the arrows move, a digit chooses that mark, Space taps the cell, and Enter checks."
+      </p>
+      <shortcuts.Sheet commands={commands.all}/>
+    </section>
+    <section>
+      <h3>"Your progress"</h3>
+      <p>"It's kept in this browser, and isn't sent anywhere."</p>
+      <button disabled={history.is_newcomer} on.click={await offer_to_forget()}>
+        "Forget my progress"
+      </button>
+    </section>
+  </div>
+  <dialog.ConfirmDialog/>
+}
+
+fn offer_to_forget() {
+  is_sure = await dialog.confirm(
+    "Forget your progress?",
+    detail: "Your finds, misses and best times will be erased for good.",
+    accept: "Forget it",
+    is_destructive: true,
+  )
+
+  if is_sure { history.forget() }
+}
