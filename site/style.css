@@ -16,8 +16,8 @@
   --green: light-dark(#1d7048, #79d3a3);
   --violet: light-dark(#7b3fb0, #cda4f5);
   --amber: light-dark(#b97a0a, #e8b64f);
-  --yellow-wash: light-dark(#ffd83d, #b8942055);
-  --blue-wash: light-dark(#7db8f5, #4f8fdb66);
+  --yellow-wash: light-dark(#ffd83d, #d9ae2a80);
+  --blue-wash: light-dark(#7db8f5, #4f8fdbaa);
 }
 
 html,
@@ -47,4 +47,9 @@ body {
 /* This draws a path whose pathLength and stroke-dasharray are both 1. */
 @keyframes draw {
   from { stroke-dashoffset: 1; stroke-opacity: 0 }
+}
+
+@media (max-width: 520px) {
+  .panel { gap: 0.55rem; padding: 0.7rem }
+  .panel h2 { font-size: 1.25rem }
 }

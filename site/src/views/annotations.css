@@ -7,7 +7,7 @@
 .cover { fill: var(--blue-wash); fill-opacity: 0.24 }
 
 .strike circle { fill: color-mix(in srgb, var(--red) 16%, transparent); stroke: var(--red); stroke-width: 1.3 }
-.strike path { stroke: var(--red); stroke-width: 1.7; stroke-linecap: round }
+.strike path { stroke: var(--red); stroke-width: 1.4; stroke-linecap: round }
 
 @media (prefers-reduced-motion: no-preference) {
   .wash { animation: fade-in 0.3s }

@@ -9,8 +9,9 @@ import ./sheet { Sheet }
 
 pub view Argument(exercise: Exercise, pattern: Pattern, erased: Mark) {
   live drawn = figure.figure_of(pattern, exercise.grid, erased)
+  live all_erased = pattern.erased(exercise.grid)
 
-  <Sheet exercise={exercise} lit={pattern.marks(exercise.grid) + pattern.erased(exercise.grid)}>
+  <Sheet exercise={exercise} lit={pattern.marks(exercise.grid)} erased={@all_erased}>
     view under() {
       for house in @drawn.covers key house { <Wash house={house} kind="cover"/> }
       for house in @drawn.homes key house { <Wash house={house} kind="home"/> }
@@ -21,7 +22,7 @@ pub view Argument(exercise: Exercise, pattern: Pattern, erased: Mark) {
       for from in @drawn.attackers key from {
         <path class="arrow" pathLength="1" d={arrow_between(place_of(from), place_of(erased))}/>
       }
-      for mark in pattern.erased(exercise.grid) key mark {
+      for mark in @all_erased key mark {
         <Strike mark={mark} is_ringed={mark == erased}/>
       }
     }

@@ -36,7 +36,7 @@
 .part .given { color: var(--tone); font-family: var(--font-heading); font-size: 1.2rem; line-height: 1.2 }
 
 .picker { position: relative; gap: 0.3rem }
-.picker button { flex: 0 1 2.8rem; min-width: 0; min-height: 2.4rem; padding: 0; color: var(--red); font-size: 1.15rem }
+.picker button { flex: 0 1 2.8rem; min-width: 0; min-height: 2.4rem; padding: 0; border: 1px solid var(--red); background: var(--paper); color: var(--red); font-size: 1.15rem }
 
 .buttons { display: flex; gap: 0.15rem }
 .buttons .primary { flex: 1; margin-right: 0.3rem }
@@ -46,3 +46,14 @@
 .notes:empty { margin-top: -0.85rem }
 .notes p { margin: 0; padding: 0.1rem 0 0.1rem 0.75rem; border-left: 3px solid var(--amber) }
 .notes .refusal { border-color: var(--red) }
+
+/* On a phone each part is one line, so that the whole answer fits under the grid. */
+@media (max-width: 520px) {
+  .parts { gap: 0.35rem }
+  .part { grid-template-columns: 7.1rem minmax(0, 1fr); align-items: center; padding: 0.2rem 0.3rem 0.2rem 0.5rem }
+  .part:has(.picker) { grid-template-columns: auto minmax(0, 1fr); column-gap: 0.6rem }
+  .switch { gap: 0.4rem }
+  .part p { padding-left: 0; font-size: 0.9rem }
+  .part .given { font-size: 1.1rem }
+  .picker { gap: 0.2rem }
+}

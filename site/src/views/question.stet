@@ -25,7 +25,7 @@ pub view Question() {
       } else if session.sketch.mark is some(mark) {
         <p class="given">{mark_name(mark)}</p>
       } else {
-        <p>"Tap a mark that can't be right."</p>
+        <p>"Tap a small digit that can't be right."</p>
       }
     </PartOfAnswer>
     <PartOfAnswer part={:reason} number={2} title="Because of">

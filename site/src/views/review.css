@@ -8,5 +8,5 @@ p { margin: 0 }
 
 .ways { display: flex; flex-wrap: wrap; gap: 0.35rem }
 .ways p { flex-basis: 100%; color: var(--pencil); font-size: 0.9rem }
-.ways button { border-radius: 1rem }
+.ways button { border: 1px solid var(--rule); border-radius: 1rem; background: none }
 .ways [aria-pressed="true"] { border-color: var(--amber); background: color-mix(in srgb, var(--yellow-wash) 35%, var(--paper)) }

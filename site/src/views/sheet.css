@@ -23,6 +23,7 @@ text {
 .focused .mark { opacity: 0.6 }
 .focused .digit { opacity: 0.42 }
 .focused .mark.lit { fill: var(--ink); font-weight: 700; opacity: 1 }
+.focused .mark.erased { fill: var(--red); font-weight: 700; opacity: 1 }
 
 @container (max-width: 460px) {
   .mark { fill: var(--ink); font-size: 17px }

@@ -3,8 +3,14 @@ import ../drawing/layout { cell_size, center_of, grid_size, place_of }
 import ../rules/exercise { Exercise }
 import ../rules/geometry { Mark, all_cells, one_to_nine }
 
-// If any marks are `lit`, the others fade.
-pub view Sheet(exercise: Exercise, lit: List<Mark> = [], under: view(), over: view()) {
+// If any marks are `lit`, the rest of the grid fades.
+pub view Sheet(
+  exercise: Exercise,
+  lit: List<Mark> = [],
+  erased: List<Mark> = [],
+  under: view(),
+  over: view(),
+) {
   <svg
     class="paper"
     class.focused={not lit.is_empty()}
@@ -17,7 +23,15 @@ pub view Sheet(exercise: Exercise, lit: List<Mark> = [], under: view(), over: vi
     <Digits exercise={exercise}/>
     for mark in exercise.grid.all_marks() key mark {
       at = place_of(mark)
-      <text class="mark" class.lit={lit.has(mark)} x={at.x} y={at.y}>"{mark.digit}"</text>
+      <text
+        class="mark"
+        class.lit={lit.has(mark)}
+        class.erased={erased.has(mark)}
+        x={at.x}
+        y={at.y}
+      >
+        "{mark.digit}"
+      </text>
     }
     over()
   </svg>

@@ -8,7 +8,7 @@
 
 span { padding-right: 0.3rem; color: var(--pencil); font-size: 0.85rem }
 
-button { min-width: 0; min-height: 2.3rem; padding: 0; border-color: var(--rule); background: var(--paper) }
+button { min-width: 0; min-height: 2.3rem; padding: 0; border: 1px solid var(--rule); background: var(--paper) }
 button[aria-pressed="true"] { border-color: var(--amber); background: var(--yellow-wash); font-weight: 700 }
 
 .glow { fill: var(--yellow-wash) }
