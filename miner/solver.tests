@@ -1,4 +1,4 @@
-import /site/src/rules/bank { positions_for }
+import /site/src/rules/bank { deal, positions_for }
 import /site/src/rules/technique { Technique }
 
 fn board_of(text: Str) -> Board {
@@ -34,4 +34,9 @@ test "the printed clues of each position in the bank have exactly one solution" 
   for text in Technique.all.flat_map(technique => positions_for(technique)) {
     expect solutions(text) == 1
   }
+}
+
+test "and so do those of a position that's been disguised" (technique: Technique, seed: Int) {
+  var rng = random.new(seed)
+  expect solutions(deal(technique, edit rng).position.text()) == 1
 }

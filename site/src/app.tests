@@ -153,3 +153,26 @@ test "a digit is highlighted by its button, or by a cell that's filled with it" 
   tab.click("Highlight 1")
   expect tab.count(css(".glow")) == 0
 }
+
+test "the page fits a small phone" {
+  tab = open_on(many_ways)
+  tab.resize(320, 640)
+  tap_cells(tab, "r9c4")
+  expect not tab.overflows_horizontally(css("html"))
+  tab.click("Show me")
+  expect not tab.overflows_horizontally(css("html"))
+  tab.click("Patterns")
+  expect not tab.overflows_horizontally(css("html"))
+}
+
+test "each mark's target lies over the digit that's drawn for it" {
+  tab = open_on(many_ways)
+  drawn = tab.bounding_boxes(css(".mark"))
+  targets = tab.bounding_boxes(css(".target"))
+  expect drawn.size == targets.size
+  for at, digit in drawn {
+    target = targets[at]
+    expect (digit.x + digit.width / 2.0 - target.x - target.width / 2.0).abs() < 2.0
+    expect (digit.y + digit.height / 2.0 - target.y - target.height / 2.0).abs() < 2.0
+  }
+}

@@ -1,5 +1,5 @@
 import test_tabs { BrowserTab, css, open_tab }
-import ./helpers { give_answer, heading, open_on, outcomes }
+import ./helpers { fill_in, give_answer, heading, open_on, outcomes }
 import ./rules/helpers as positions { many_ways }
 
 with test_tabs
@@ -55,4 +55,39 @@ test "a newcomer is told what to look for, but only the first time" {
   tab.click("Show me")
   tab.click("Next position")
   expect tab.count(css(".hint")) == 0
+}
+
+// Asking where something is moves a test to Chromium.
+fn use_real_layout(tab: BrowserTab) { _ = tab.bounding_box(css(".panel")) }
+
+// One panel replaces the other under the pointer, so a second click may land on something new.
+test "a double click on Show me or Next position does just the one thing" {
+  tab = open_on(many_ways)
+  use_real_layout(tab)
+  tab.double_click("Show me")
+  expect heading(tab) == "Pointing" and outcomes(tab, 1) == "Missed"
+  tab.double_click("Next position")
+  expect heading(tab) == "Which pencil mark can go?" and tab.count(css(".hint")) == 0
+}
+
+test "a double click on Check doesn't skip the explanation" {
+  tab = open_on(many_ways)
+  fill_in(tab, 7, "r9c8", "r2c4 r2c8 r6c4 r6c8")
+  use_real_layout(tab)
+  tab.double_click("Check")
+  expect heading(tab) == "X-wing" and outcomes(tab, 7) == "Found quickly"
+}
+
+test "holding Enter down doesn't skip it either" {
+  tab = open_on(many_ways)
+  fill_in(tab, 9, "r9c4", "r5c4 r6c4")
+  tab.key_down("enter")
+  tab.key_repeat("enter")
+  tab.key_up("enter")
+  expect heading(tab) == "Pointing"
+}
+
+test "the page survives being used at random" {
+  set_time_limit(120s)
+  open_tab("/").run_random_steps(80)
 }

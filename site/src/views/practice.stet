@@ -9,7 +9,7 @@ pub view Practice() {
   <div class="practice">
     <div>
       <Board/>
-      <SpotlightButtons/>
+      if session.ending is none { <SpotlightButtons/> }
     </div>
     <div class="side">
       <section class="panel" aria-label="Your answer">

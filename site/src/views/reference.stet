@@ -12,7 +12,8 @@ pub view Reference() {
       <h3>"How the mix is chosen"</h3>
       <p>
         "Each position is filed under the easiest pattern that works in it. The next one is drawn "
-        "by lottery, and a pattern's last five outcomes decide how many tickets it has."
+        "by lottery. A pattern has one ticket, and more for each of its last five outcomes, or one "
+        "for each that's still to come. It counts as overlooked when you use a harder one."
       </p>
       <ul>
         for outcome in Outcome.all {

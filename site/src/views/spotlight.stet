@@ -10,7 +10,6 @@ pub view SpotlightButtons() {
       <button
         aria-label="Highlight {digit}"
         aria-pressed={session.highlighted == digit}
-        disabled={session.ending is not none}
         on.click={session.toggle_highlight(digit)}
       >
         "{digit}"
