@@ -76,6 +76,20 @@ test "a wrong answer is explained, can't be checked twice, and can be mended" {
   expect heading(tab) == "Pointing"
 }
 
+test "each kind of wrong answer gets its own advice" {
+  (digit, cell, reason, advice) = each(
+    (9, "r6c4", "r5c4", "Nothing can erase the 9 in r6c4, because it's that cell's true answer."),
+    (7, "r9c4", "r5c4 r6c4", "Well spotted: Pointing. But those cells erase a different mark"),
+    (9, "r9c4", "r5c4", "it takes more cells than those."),
+    (9, "r9c4", "r5c4 r1c2", "does erase the 9 in r9c4, but not from those cells."),
+    (3, "r1c2", "r1c3 r3c1", "None of the nine patterns erases the 3 in r1c2 here."),
+  )
+
+  tab = open_on(many_ways)
+  give_answer(tab, digit, cell, reason)
+  expect tab.has_text(css(".refusal"), advice)
+}
+
 test "a filled cell can't be a reason, and the mark's own cell isn't enough of one" {
   tab = open_on(many_ways)
   fill_in(tab, 9, "r9c4", "r1c1 r9c4")

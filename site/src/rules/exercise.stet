@@ -28,7 +28,10 @@ pub type Exercise {
   claim not @grid.has_single()
 
 // Returns none if the player wouldn't be stuck here, or if no supported technique would help.
-pub fn Exercise.of(take position: Position) -> Exercise? {
+pub fn Exercise.of(position: Position) -> Exercise? {
+  spec can_be_helped = any pattern: Pattern { pattern.applies(position.grid()) }
+  claim (result is not none) == (can_be_helped and not position.grid().has_single())
+
   grid = position.grid()
   if grid.has_single() { return none }
 

@@ -126,3 +126,22 @@ test "a Y-wing follows both of its pivot's digits" {
     == "If r1c9 is 3, then r6c9 is 8. If it's 9, then r1c3 is 8. Either way, a cell "
       + "that sees both r6c9 and r1c3 can't be 8. That erases the 8 in r6c3."
 }
+
+test "a sideways X-wing is hinted at and drawn along its columns" {
+  tab = open_on("8da5giCfbIf7C42aEH5bCf1H49gd7HifC5ba6C9abE8g4aE2dHgI3fC86g5abD9Bid83f7aEGaEbi4fH3")
+  tab.click("Hint")
+  expect tab.is_visible("Look at the 7s in columns 5 and 8.")
+  give_answer(tab, 7, "r5c4", "r1c5 r1c8 r5c5 r5c8")
+  expect washes(tab, "home") == ["r1c5-r9c5", "r1c8-r9c8"]
+  expect washes(tab, "cover") == ["r1c1-r1c9", "r5c1-r5c9"]
+  expect strands(tab) == ["7r1c5 7r5c5", "7r1c8 7r5c8"] and struck(tab) == "7r1c6 7r1c9 7r5c4"
+  expect has_arrow(tab, (252, 288), (192, 288))
+  expect words(tab).starts_with("In columns 5 and 8, the 7 only fits in rows 1 and 5.")
+}
+
+test "the hint for a Y-wing marks its pivot" {
+  tab = open_on(y_wing)
+  tab.click("Hint")
+  expect tab.is_visible("Start from r1c3.")
+  expect tab.count(css(".tint")) == 1 and tab.count(css(".tint[x='122.5'][y='2.5']")) == 1
+}

@@ -22,7 +22,7 @@ pub fn feedback(flaw: Flaw, mark: Mark) -> Text {
     :too_few_cells =>
       "You're close. There is a reason to erase {name}, but it takes more cells than those."
     :too_many_cells => "You're close. There's a reason to erase {name} among those cells, but they aren't all part of it."
-    :other_cells => "There is a reason to erase {name}, but those cells aren't it."
+    :other_cells => "One of the nine patterns does erase {name}, but not from those cells."
     :no_reason => "None of the nine patterns erases {name} here. Try another mark."
   }
 }
