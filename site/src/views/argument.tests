@@ -145,3 +145,18 @@ test "the hint for a Y-wing marks its pivot" {
   expect tab.is_visible("Start from r1c3.")
   expect tab.count(css(".tint")) == 1 and tab.count(css(".tint[x='122.5'][y='2.5']")) == 1
 }
+
+test "the erased marks are red, and only the player's own is ringed" {
+  tab = open_on(many_ways)
+  give_answer(tab, 9, "r5c8", "r5c7 r5c9 r6c8")
+  expect tab.texts(css(".mark.erased")).join("") == "37379"
+  ring = css(".strike circle")
+  expect mark_near(number(tab, ring, "cx"), number(tab, ring, "cy")) == "9r5c8"
+}
+
+test "looking at another way forward draws that one" {
+  tab = open_on(many_ways)
+  give_answer(tab, 9, "r9c4", "r5c4 r6c4")
+  tab.click("Hidden pair")
+  expect strands(tab) == ["2r4c8 2r5c8", "5r4c8 5r5c8"]
+}
