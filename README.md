@@ -46,8 +46,8 @@ definitions are as wide as a textbook's, or that each pattern is given the right
   position in the bank (`textbook.tests`).
 - Each puzzle has exactly one solution, and no single is waiting in a position that's served.
 - A position that's dealt for a technique is filed under that technique.
-- The clock, what's saved, the percentages, and that outcomes are recorded against the right
-  technique.
+- That the page records each outcome against the right technique, and draws by those tickets.
+- The clock, the percentages, and what's saved.
 - Everything that's drawn or said: the grid, the arguments, the hints and the advice.
 
 ## Decisions where the brief is silent

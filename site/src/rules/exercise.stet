@@ -1,5 +1,5 @@
 import ./geometry { Cell, Mark }
-import ./grid { Grid, marks_include_the_answer }
+import ./grid { Grid }
 import ./pattern { Pattern, find_uses }
 import ./position { Position }
 import ./technique { Technique }
@@ -37,12 +37,6 @@ pub fn Exercise.of(position: Position) -> Exercise? {
 
   uses = find_uses(grid)
   intended = try uses.min_by(pattern => Int(pattern.technique()))
-  prove every cell: Cell {
-    grid.digit_at(cell) is not none or grid.has(Mark { cell, digit: position.solution.at(cell) })
-  } by {
-    marks_include_the_answer(grid, position.solution, cell)
-  }
-
   Exercise { position, grid, intended, uses }
 }
 

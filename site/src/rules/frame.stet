@@ -1,5 +1,5 @@
 import ./geometry { Cell, Digit, House, Mark, Nine, all_houses, one_to_nine }
-import ./grid { Grid, marks_include_the_answer }
+import ./grid { Grid }
 import ./solution { Solution }
 
 // A way to see part of the puzzle as nine things, each of which takes a different one of nine
@@ -19,14 +19,9 @@ pub fn all_frames() -> List<Frame> {
   rows = one_to_nine.map(digit => Frame.fish_rows(digit))
   columns = one_to_nine.map(digit => Frame.fish_columns(digit))
   prove every house: House { naked.has(:naked(house)) and hidden.has(:hidden(house)) }
-  prove every digit: Digit {
-    rows[digit - 1] == :fish_rows(digit) and columns[digit - 1] == :fish_columns(digit)
-  }
 
   prove every frame: Frame {
     naked.has(frame) or hidden.has(frame) or rows.has(frame) or columns.has(frame)
-  } by {
-    cases frame
   }
 
   naked + hidden + rows + columns
@@ -64,7 +59,6 @@ pub fn Frame.locate(self, mark: Mark) -> (Nine, Nine)? {
 pub fn Frame.spots_for(self, grid: Grid, thing: Nine) -> List<Nine> {
   claim every spot: Nine { result.has(spot) == grid.has(@mark(thing, spot)) }
 
-  prove every spot: Nine { one_to_nine.has(spot) }
   one_to_nine.filter(spot => grid.has(@mark(thing, spot)))
 }
 
@@ -97,6 +91,4 @@ pub proof fn Frame.true_spot_is_marked(
 ) {
   require grid.leads_to(solution) and grid.has(@mark(thing, spot))
   claim grid.has(@mark(thing, @true_spot(solution, thing)))
-
-  marks_include_the_answer(grid, solution, @mark(thing, @true_spot(solution, thing)).cell)
 }

@@ -87,10 +87,5 @@ pub fn House.place_of(self, cell: Cell) -> Nine {
 pub fn House.cells(self) -> List<Cell> {
   claim every cell: Cell { result.has(cell) == @has(cell) }
 
-  cells = List.filled_by(9, index => @cell(index + 1))
-  prove every cell: Cell {
-    if @has(cell) { cells[@place_of(cell) - 1] == cell }
-  }
-
-  cells
+  List.filled_by(9, index => @cell(index + 1))
 }

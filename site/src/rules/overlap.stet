@@ -71,8 +71,9 @@ pub proof fn Overlap.spares_the_answer(self, grid: Grid, solution: Solution, mar
   // The digit isn't written in `home` yet, so it ends up on one of its marks, which sees this one.
   spec place = solution.cell_of(@home, @digit)
   prove grid.has(@marks(grid)[0])
-  prove grid.digit_at(place) is none
   marks_include_the_answer(grid, solution, place)
   prove @marks(grid).has(Mark { cell: place, digit: @digit })
+
+  // Both cells are in `cover`.
   prove place.sees(mark.cell)
 }

@@ -81,7 +81,6 @@ fn things_confined_to(spots: Group, marked: [List<Nine>]) -> List<Group> {
         and is_confined(marked[things.last() - 1], spots))
   }
 
-  prove every thing: Nine { one_to_nine.has(thing) }
   confined = one_to_nine.filter(thing => is_confined(marked[thing - 1], spots))
   groups_among(confined).filter(things => things.is_pair() == spots.is_pair())
 }
@@ -93,22 +92,23 @@ pub proof fn Subset.spares_the_answer(self, grid: Grid, solution: Solution, mark
   (intruder, spot) = @frame.locate(mark) else return
   if not solution.has(mark) { return }
 
-  // The things take different spots of the group, so one of them takes the intruder's.
-  (a, b, c) = (@things.first, @things.second, @things.last())
-  @stays_confined(grid, solution, a)
-  @stays_confined(grid, solution, b)
-  @stays_confined(grid, solution, c)
+  // Each of the things ends up on one of the group's spots.
+  @stays_confined(grid, solution, @things.first)
+  @stays_confined(grid, solution, @things.second)
+  @stays_confined(grid, solution, @things.last())
+
+  // They end up on different ones, and so fill them all.
   prove every x: Nine {
     every y: Nine {
       if @frame.true_spot(solution, x) == @frame.true_spot(solution, y) { x == y }
     }
-  } by {
-    @frame.no_spot_is_shared(solution, x, y, @frame.true_spot(solution, x))
   }
 
+  // So one of them would share the intruder's spot.
   @frame.no_spot_is_shared(solution, intruder, @taker(solution, spot), spot)
 }
 
+// The one of the things that ends up on this spot.
 spec fn Subset.taker(self, solution: Solution, spot: Nine) -> Nine {
   if @frame.true_spot(solution, @things.first) == spot { return @things.first }
   if @frame.true_spot(solution, @things.second) == spot { @things.second } else { @things.last() }

@@ -109,5 +109,7 @@ pub proof fn Wing.spares_the_answer(self, grid: Grid, solution: Solution, mark: 
   marks_include_the_answer(grid, solution, @pivot.cell)
   marks_include_the_answer(grid, solution, @left.cell)
   marks_include_the_answer(grid, solution, @right.cell)
+
+  // Whichever digit the pivot takes, one of the ends is left with the wing's digit.
   prove solution.at(@left.cell) == @digit() or solution.at(@right.cell) == @digit()
 }
