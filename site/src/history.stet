@@ -11,6 +11,13 @@ pub live is_newcomer = @so_far.records.is_empty()
 
 // A newcomer starts on the pattern that they're likeliest to know.
 pub fn draw_technique() -> Technique {
+  // After that, every ticket is in the draw, and the one that's drawn decides.
+  claim before Random.below(tickets) { tickets == @so_far.total_tickets() }
+  claim Random.below.calls.size <= 1
+  claim if not @so_far.records.is_empty() {
+    last Random.below returned ticket and result == @so_far.holder_of(ticket)
+  }
+
   if @is_newcomer { :naked_pair } else { @so_far.holder_of(Random.below(@so_far.total_tickets())) }
 }
 

@@ -81,24 +81,40 @@ test "two tabs that are played at once both add to the progress" {
   }
 }
 
-test "the positions that are served follow the mix" {
-  tab = open_tab("/")
-  mastered = `{"recent": ["quick", "quick", "quick", "quick", "quick"]}`
-  missed = `{"recent": ["missed", "missed", "missed", "missed", "missed"]}`
-  records = "[\"pointing\", {mastered}], [\"claiming\", {missed}], [\"naked_pair\", {mastered}], [\"hidden_pair\", {mastered}]"
-  lopsided = "\{\"records\": [{records}]}"
-  tab.store(:local, "progress", lopsided)
-  expect chances(tab) == "3% 91% 3% 3%"
+// Saved progress in which these techniques have five misses, and those have five quick finds.
+fn saved_progress(missed: Str, mastered: Str) -> Text {
+  records = [(missed, `"missed"`), (mastered, `"quick"`)].flat_map(((names, outcome)) => {
+    recent = List.filled(5, Text(outcome)).join(", ")
+    names.words().list().map(name => "[\"{name}\", \{\"recent\": [{recent}]}]")
+  })
 
-  var served = List<Text>()
+  "\{\"records\": [{records.join(", ")}]}"
+}
+
+// The techniques of the next positions that a player with this progress is served.
+fn served(tab: BrowserTab, progress: Str, count: Int) -> List<Text> {
   tab.click("Show me")
-  for _ in 0..10 {
+  List.filled_by(count, _ => {
     // Giving up changes the mix, so it's put back before each draw.
-    tab.store(:local, "progress", lopsided)
+    tab.store(:local, "progress", progress)
     tab.click("Next position")
     tab.click("Show me")
-    served.push(heading(tab))
-  }
+    heading(tab)
+  })
+}
 
-  expect served.count(title => title == "Claiming") >= 6
+test "the positions that are served follow the mix" {
+  tab = open_tab("/")
+  lopsided = saved_progress("claiming", "pointing naked_pair hidden_pair")
+  tab.store(:local, "progress", lopsided)
+  expect chances(tab) == "3% 91% 3% 3%"
+  expect served(tab, lopsided, 10).count(title => title == "Claiming") >= 6
+}
+
+test "a player who misses several techniques is served them all, up to the hardest" {
+  progress = saved_progress("pointing x_wing swordfish", "claiming naked_pair hidden_pair")
+  titles = served(open_tab("/"), progress, 24)
+  for title in ["Pointing", "X-wing", "Swordfish"] {
+    expect titles.count(other => other == title) >= 3
+  }
 }

@@ -28,6 +28,11 @@ pub fn Progress.finds_to_join(self, technique: Technique) -> Int {
 pub fn Progress.tickets(self, technique: Technique) -> Int {
   claim 0 <= result <= 31
 
+  // The first four are always in, and each of the rest joins three finds after the one before.
+  spec has_joined =
+    not @record(technique).recent.is_empty() or @total_finds() >= 3 * (Int(technique) - 3)
+  claim result == if has_joined { @record(technique).tickets() } else { 0 }
+
   // No technique that a player has met is ever dropped, and there's always something to draw.
   claim if technique == :pointing or not @record(technique).recent.is_empty() { result >= 1 }
 
@@ -59,12 +64,19 @@ pub fn Progress.holder_of(self, ticket: Int) -> Technique {
 
 // A technique's chance of being drawn, to the nearest percent.
 pub fn Progress.percent(self, technique: Technique) -> Int {
+  spec error = result * @total_tickets() - 100 * @tickets(technique)
+  claim -@total_tickets() < 2 * error <= @total_tickets()
+
   (@tickets(technique) * 200 + @total_tickets()) / (@total_tickets() * 2)
 }
 
 pub fn Progress.add_miss(edit self, intended: Technique) {
   claim @record(intended) == (old @record(intended)).after(:missed)
   claim every other: Technique { other == intended or @record(other) == old @record(other) }
+
+  // So a miss never makes its technique less likely to be drawn.
+  claim @tickets(intended) >= old @tickets(intended)
+  claim every other: Technique { other == intended or @tickets(other) == old @tickets(other) }
 
   @records[intended] = @record(intended).after(:missed)
 }
@@ -73,7 +85,47 @@ pub fn Progress.add_miss(edit self, intended: Technique) {
 pub fn Progress.add_find(edit self, intended: Technique, used: Technique, effort: Effort) {
   claim @record(used) == (old @record(used)).after_finding(used, effort)
   claim used == intended or @record(intended) == (old @record(intended)).after(:overlooked)
+  claim every other: Technique {
+    other == used or other == intended or @record(other) == old @record(other)
+  }
+
+  // Getting one right never puts a technique out of reach.
+  claim every technique: Technique {
+    if old @tickets(technique) > 0 { @tickets(technique) > 0 }
+  }
 
   @records[used] = @record(used).after_finding(used, effort)
   if used != intended { @records[intended] = @record(intended).after(:overlooked) }
+}
+
+// Only the lemma below uses this, since a claim can't call a method that edits.
+fn Progress.after_find(self, technique: Technique, effort: Effort) -> Progress {
+  var progress = copy self
+  progress.add_find(technique, technique, effort)
+  progress
+}
+
+// Whatever came before, a technique is likelier to be drawn after a slow find than after a quick
+// one: it holds more tickets, and each of the others holds the same.
+pub proof fn a_slow_find_comes_back_sooner(
+  progress: Progress,
+  technique: Technique,
+  fast: Effort,
+  slow: Effort,
+) {
+  require not fast.has_struggled() and fast.seconds <= technique.par_seconds < slow.seconds
+
+  spec after_fast = progress.after_find(technique, fast)
+  spec after_slow = progress.after_find(technique, slow)
+  claim after_slow.tickets(technique) > after_fast.tickets(technique)
+  claim every other: Technique {
+    other == technique or after_slow.tickets(other) == after_fast.tickets(other)
+  }
+
+  // Both count as one find, so they bring in the same techniques.
+  prove every other: Technique {
+    after_slow.record(other).finds == after_fast.record(other).finds
+  }
+
+  prove after_slow.total_finds() == after_fast.total_finds()
 }

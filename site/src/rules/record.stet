@@ -45,6 +45,7 @@ pub fn Record.tickets(self) -> Int {
 
 pub fn Record.after(self, outcome: Outcome) -> Record {
   claim result.recent.last() == outcome
+  claim result.finds == @finds and result.best_seconds == @best_seconds
 
   // A miss never leads to less practice, and a quick find never leads to more.
   claim if outcome == :missed { result.tickets() >= @tickets() }
@@ -56,6 +57,8 @@ pub fn Record.after(self, outcome: Outcome) -> Record {
 
 // The time only counts toward the best if there was no help.
 pub fn Record.after_finding(self, technique: Technique, effort: Effort) -> Record {
+  claim result.finds == min(@finds + 1, u32.max_value())
+
   var record = @after(effort.outcome_of_finding(technique))
   record.finds = @finds.saturating_add(1)
   if not effort.has_struggled() {
