@@ -56,8 +56,10 @@ definitions are as wide as a textbook's, or that each pattern is given the right
 - An answer names exactly the pattern's cells, in any order. The erased mark's own cell may be
   included or left out. Arguments outside the nine, such as quads and chains, are refused.
 - Using a harder technique is a find for that technique, and counts as overlooking the intended one.
-- A find is slow if it's over its technique's par, which is from one to four minutes. The clock stops
-  while the page is hidden or the guide is open.
+- A find is slow if it's over the par of the technique that was used: 1:00 for pointing and a naked
+  pair, 1:15 for claiming, 1:30 for a hidden pair, 2:00 for a naked triple, 2:30 for an X-wing, 3:00
+  for a hidden triple and a Y-wing, and 4:00 for a swordfish. The clock stops while the page is
+  hidden or the guide is open.
 - A hint or a wrong answer makes a find count as helped. Show me is a miss, and so is starting or
   stopping a drill after a hint or a wrong answer.
 - A newcomer gets the four easiest techniques, and every third find brings in the next. One that's

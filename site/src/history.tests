@@ -71,6 +71,18 @@ test "a harder technique gets the credit, and the easier one counts as overlooke
   expect tab.texts(css(".easier")) == ["There was an easier way too: Pointing."]
 }
 
+test "a find is timed against the par of the technique that was used" {
+  (seconds, said, outcome) = each(
+    (150, "Right, in 2:30", "Found quickly"),
+    (151, "Right, in 2:31, where par is 2:30", "Found slowly"),
+  )
+
+  tab = open_on(many_ways)
+  wait(1s * seconds + 0.5s)
+  give_answer(tab, 7, "r9c8", "r2c4 r2c8 r6c4 r6c8")
+  expect verdict(tab) == said and outcomes(tab, 7) == outcome
+}
+
 test "two tabs that are played at once both add to the progress" {
   first = open_on(many_ways)
   second = open_on(hidden_eight_nine)

@@ -21,6 +21,9 @@ pub Effort is Json
 pub fn Effort.has_struggled(self) -> Bool { @slips > 0 or @hints > 0 }
 
 pub fn Effort.outcome_of_finding(self, technique: Technique) -> Outcome {
+  claim (result == :helped) == (@slips > 0 or @hints > 0)
+  claim result == :helped or result == if @seconds > technique.par_seconds { :slow } else { :quick }
+
   if @has_struggled() { return :helped }
   if @seconds > technique.par_seconds { :slow } else { :quick }
 }
@@ -47,6 +50,10 @@ pub fn Record.after(self, outcome: Outcome) -> Record {
   claim result.recent.last() == outcome
   claim result.finds == @finds and result.best_seconds == @best_seconds
 
+  // Only the oldest outcome is ever forgotten, and only to make room.
+  spec all = @recent + [outcome]
+  claim result.recent == all[max(all.size - 5, 0)..]
+
   // A miss never leads to less practice, and a quick find never leads to more.
   claim if outcome == :missed { result.tickets() >= @tickets() }
   claim if outcome == :quick { result.tickets() <= @tickets() }
@@ -57,6 +64,7 @@ pub fn Record.after(self, outcome: Outcome) -> Record {
 
 // The time only counts toward the best if there was no help.
 pub fn Record.after_finding(self, technique: Technique, effort: Effort) -> Record {
+  claim result.recent == @after(effort.outcome_of_finding(technique)).recent
   claim result.finds == min(@finds + 1, u32.max_value())
 
   var record = @after(effort.outcome_of_finding(technique))
@@ -68,8 +76,13 @@ pub fn Record.after_finding(self, technique: Technique, effort: Effort) -> Recor
   record
 }
 
-// Whatever came before, a slow find earns more practice than a quick one, and a miss more than any
-// find.
+// Whatever came before, a miss earns more practice than any find, even one that had help.
+pub proof fn a_miss_outweighs_any_find(record: Record, technique: Technique, effort: Effort) {
+  claim record.after_finding(technique, effort).tickets() < record.after(:missed).tickets()
+}
+
+// Whatever came before, a slow find earns more practice than a quick one, and a miss more than
+// either.
 pub proof fn trouble_earns_practice(
   record: Record,
   technique: Technique,
