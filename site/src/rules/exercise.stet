@@ -12,6 +12,9 @@ pub type Exercise {
   pub readonly uses: List<Pattern>,
 }
   claim @grid.leads_to(@position.solution)
+  claim every cell: Cell {
+    (@grid.digit_at(cell) is none) == (@position.ink_at(cell) == :blank)
+  }
 
   // Every empty cell has its true digit among its marks.
   claim every cell: Cell {
@@ -25,12 +28,15 @@ pub type Exercise {
   }
 
   claim every pattern: Pattern { @uses.has(pattern) == pattern.applies(@grid) }
-  claim not @grid.has_single()
+
+  // No digit can simply be written in.
+  claim every mark: Mark { not @grid.is_single(mark) }
 
 // Returns none if the player wouldn't be stuck here, or if no supported technique would help.
 pub fn Exercise.of(position: Position) -> Exercise? {
   spec can_be_helped = any pattern: Pattern { pattern.applies(position.grid()) }
   claim (result is not none) == (can_be_helped and not position.grid().has_single())
+  claim if result is some(exercise) { exercise.position == position }
 
   grid = position.grid()
   if grid.has_single() { return none }

@@ -11,6 +11,13 @@ pub type Grid { digits: List<Digit?>, marks: List<List<Digit>> }
       @marks[cell.index()].has(digit) == is_possible(@digits, cell, digit)
     }
   }
+  claim every marked in @marks { has_no_repeats(marked) }
+
+spec fn has_no_repeats<T: Equal>(items: [T]) -> Bool {
+  every later in 0..items.size {
+    every earlier in 0..later { items[earlier] != items[later] }
+  }
+}
 
 spec fn is_possible(digits: [Digit?], cell: Cell, digit: Digit) -> Bool {
   require digits.size == 81
@@ -31,6 +38,7 @@ pub fn Grid.new(take digits: List<Digit?>) -> Grid {
 fn candidates(digits: [Digit?], cell: Cell) -> List<Digit> {
   require digits.size == 81
   claim every digit: Digit { result.has(digit) == is_possible(digits, cell, digit) }
+  claim has_no_repeats(result)
 
   if digits[cell.index()] is not none { return [] }
   seen = all_cells().filter(other => cell.sees(other))
@@ -56,13 +64,79 @@ pub fn Grid.marks_in(self, house: House, digit: Digit) -> List<Mark> {
     result.has(mark) == (@has(mark) and mark.digit == digit and house.has(mark.cell))
   }
 
+  claim has_no_repeats(result)
+
   house.cells().map(cell => Mark { cell, digit }).filter(mark => @has(mark))
 }
 
 // Whether a digit could be written in at once, because it's alone in its cell or in a house.
 pub fn Grid.has_single(self) -> Bool {
+  claim result == any mark: Mark { @is_single(mark) }
+
+  @has_naked_single() or @has_hidden_single()
+}
+
+fn Grid.has_naked_single(self) -> Bool {
+  claim result == any mark: Mark { @is_alone_in_cell(mark) }
+
+  prove every cell: Cell {
+    marks = @marks_at(cell)
+    if marks.size == 1 { @is_alone_in_cell(Mark { cell, digit: marks[0] }) }
+  }
+
+  prove every mark: Mark {
+    if @is_alone_in_cell(mark) { @marks_at(mark.cell).size == 1 }
+  } by {
+    only_item(@marks_at(mark.cell), mark.digit)
+  }
+
   all_cells().any(cell => @marks_at(cell).size == 1)
-    or all_houses().any(house => one_to_nine.any(digit => @marks_in(house, digit).size == 1))
+}
+
+fn Grid.has_hidden_single(self) -> Bool {
+  claim result == any house: House {
+    any mark: Mark { @is_alone_in(house, mark) }
+  }
+
+  prove every house: House {
+    every digit: Digit {
+      marks = @marks_in(house, digit)
+      if marks.size == 1 { @is_alone_in(house, marks[0]) }
+    }
+  }
+
+  prove every house: House {
+    every mark: Mark {
+      if @is_alone_in(house, mark) { @marks_in(house, mark.digit).size == 1 }
+    }
+  } by {
+    only_item(@marks_in(house, mark.digit), mark)
+  }
+
+  all_houses().any(house => one_to_nine.any(digit => @marks_in(house, digit).size == 1))
+}
+
+proof fn only_item<T: Equal>(items: [T], item: T) {
+  require has_no_repeats(items)
+  claim if items.has(item) and every other in items { other == item } { items.size == 1 }
+
+  if items.size > 1 { prove items[0] != items[1] }
+}
+
+pub spec fn Grid.is_single(self, mark: Mark) -> Bool {
+  @is_alone_in_cell(mark) or any house: House { @is_alone_in(house, mark) }
+}
+
+spec fn Grid.is_alone_in_cell(self, mark: Mark) -> Bool {
+  @has(mark) and every digit: Digit {
+    digit == mark.digit or not @has(Mark { cell: mark.cell, digit })
+  }
+}
+
+spec fn Grid.is_alone_in(self, house: House, mark: Mark) -> Bool {
+  @has(mark) and house.has(mark.cell) and every cell: Cell {
+    cell == mark.cell or not house.has(cell) or not @has(Mark { cell, digit: mark.digit })
+  }
 }
 
 // Whether the solution keeps every digit that's already written.

@@ -1,3 +1,4 @@
+import ./geometry { HouseKind }
 import ./helpers { cell, grid_of }
 
 const classic = "53..7....6..195....98....6.8...6...34..8.3..17...2...6.6....28....419..5....8..79"
@@ -18,4 +19,17 @@ test "so is one that's alone in a house" {
   grid = grid_of(".23......" + "...1....." + "......1.." + ".".repeat(54))
   expect grid.marks_at(cell("r1c1")).size == 7
   expect grid.has_single()
+}
+
+test "a row, a column or a box is enough on its own" {
+  (kind, rows) = each(
+    (HouseKind.row, "..2345... ......... ......1.. .1......."),
+    (HouseKind.column, "...1..... ......... 2........ 3........ 4........ 5........ ..1......"),
+    (HouseKind.box, ".6....... 23....... 45....... ..1......"),
+  )
+
+  grid = grid_of(rows.replace(" ", "").pad_end(81, fill: '.'))
+  expect grid.has_single()
+  lonely = all_houses().filter(house => grid.marks_in(house, 1).size == 1)
+  expect lonely.map(house => house.kind) == [kind]
 }

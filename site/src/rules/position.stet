@@ -17,6 +17,7 @@ pub fn Position.ink_at(self, cell: Cell) -> Ink { @inks[cell.index()] }
 
 pub fn Position.grid(self) -> Grid {
   claim result.leads_to(@solution)
+  claim every cell: Cell { (result.digit_at(cell) is none) == (@ink_at(cell) == :blank) }
 
   Grid(List.filled_by(81, index => @visible_digit(Cell.at(index))))
 }
