@@ -25,6 +25,19 @@ test "a drill serves one technique, and says which, until it's stopped" {
   expect tab.count(css(".drill, .hint")) == 0
 }
 
+test "a drill doesn't keep serving one puzzle, however it's disguised" {
+  tab = open_tab("/")
+  start_drill(tab, "Pointing")
+  var sizes = Set<(Int, Int)>()
+  for _ in 0..8 {
+    sizes.add((tab.count(css(".digit")), tab.count(css(".mark"))))
+    tab.click("Show me")
+    tab.click("Next position")
+  }
+
+  expect sizes.size >= 4
+}
+
 test "in a drill, the one hint says where to look" {
   tab = open_tab("/")
   start_drill(tab, "X-wing")

@@ -1,4 +1,4 @@
-import ./helpers { cells, exercise_of, hidden_eight_nine, many_ways }
+import ./helpers { cells, exercise_of, hidden_eight_nine, many_ways, solved }
 
 test "an exercise is filed under the easiest technique that applies" {
   exercise = exercise_of(many_ways)
@@ -18,7 +18,6 @@ test "nor is one that's too hard for every technique" {
 }
 
 test "nor is one that's finished" {
-  solved = "534678912672195348198342567859761423426853791713924856961537284287419635345286179"
   expect Position.parse(solved) is not none
   expect Exercise.parse(solved) is none
 }

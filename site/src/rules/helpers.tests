@@ -25,3 +25,6 @@ pub const many_ways =
 // The easiest step here is the hidden pair of 8 and 9 in r8c1 and r8c3.
 pub const hidden_eight_nine =
   "72eA96dH3dfc2H5iGai8aCG4e2fcgbIDha6e1I65B38D7e4hFAgbcif3d8eAg9bhai7f2ced2eg43If18"
+
+pub const solved =
+  "534678912672195348198342567859761423426853791713924856961537284287419635345286179"

@@ -1,4 +1,4 @@
-const solved = "534678912672195348198342567859761423426853791713924856961537284287419635345286179"
+import ./helpers { solved }
 
 fn digits_of(text: Str) -> List<Digit> { text.bytes.map(byte => Digit(byte - '0')) }
 
