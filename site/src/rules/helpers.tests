@@ -1,6 +1,8 @@
+import ./bank { positions_for }
 import ./exercise { Exercise }
 import ./geometry { Cell, Digit, Mark, Nine }
 import ./grid { Grid }
+import ./technique { Technique }
 
 // Reads a name such as "r4c7".
 pub fn cell(name: Str) -> Cell {
@@ -28,3 +30,8 @@ pub const hidden_eight_nine =
 
 pub const solved =
   "534678912672195348198342567859761423426853791713924856961537284287419635345286179"
+
+// The bank's 30 exercises for a technique.
+pub fn banked(technique: Technique) -> List<Exercise> {
+  positions_for(technique).map(text => exercise_of(text))
+}

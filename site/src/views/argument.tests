@@ -1,5 +1,6 @@
 import test_tabs { BrowserTab, css }
 import ../helpers { give_answer, open_on }
+import ../rules/bank { example_of }
 import ../rules/helpers as positions { hidden_eight_nine, many_ways }
 
 with test_tabs
@@ -136,7 +137,16 @@ test "a sideways X-wing is hinted at and drawn along its columns" {
   expect washes(tab, "cover") == ["r1c1-r1c9", "r5c1-r5c9"]
   expect strands(tab) == ["7r1c5 7r5c5", "7r1c8 7r5c8"] and struck(tab) == "7r1c6 7r1c9 7r5c4"
   expect has_arrow(tab, (252, 288), (192, 288))
-  expect words(tab).starts_with("In columns 5 and 8, the 7 only fits in rows 1 and 5.")
+  expect words(tab)
+    == "In columns 5 and 8, the 7 only fits in rows 1 and 5. So those columns use up "
+      + "the 7s of those rows. That erases the 7 in r5c4, and 2 other marks."
+}
+
+test "the hint for a fish in rows names those rows, and washes them" {
+  tab = open_on(example_of(:x_wing).position.text())
+  tab.click("Hint")
+  expect tab.is_visible("Look at the 1s in rows 1 and 5.")
+  expect washes(tab, "home") == ["r1c1-r1c9", "r5c1-r5c9"]
 }
 
 test "the hint for a Y-wing marks its pivot" {
