@@ -1,7 +1,9 @@
+import ./agreement { agree, each_pattern_is_a_reason, each_reason_is_a_pattern, reason_for }
 import ./geometry { Cell, Mark }
 import ./grid { Grid }
 import ./pattern { Pattern, find_uses }
 import ./position { Position }
+import ./reason { Reason }
 import ./technique { Technique }
 
 // A position that's been filed under a technique. Only these are ever shown to a player.
@@ -44,6 +46,22 @@ pub fn Exercise.of(position: Position) -> Exercise? {
   uses = find_uses(grid)
   intended = try uses.min_by(pattern => Int(pattern.technique()))
   Exercise { position, grid, intended, uses }
+}
+
+// The same holds of the techniques as a book states them: the one that it's filed under has a use,
+// and no easier one has.
+pub proof fn Exercise.is_filed_by_the_book(self, reason: Reason, mark: Mark) {
+  claim reason_for(@intended).technique() == @technique()
+  claim any erased: Mark { reason_for(@intended).erases(@grid, erased) }
+  claim if reason.erases(@grid, mark) { not reason.technique().is_easier_than(@technique()) }
+
+  prove every erased: Mark {
+    if @intended.erases(@grid, erased) { agree(reason_for(@intended), @intended, @grid, erased) }
+  } by {
+    each_pattern_is_a_reason(@intended, @grid, erased)
+  }
+
+  if reason.erases(@grid, mark) { each_reason_is_a_pattern(reason, @grid, mark) }
 }
 
 pub fn Exercise.parse(text: Str) -> Exercise? { Exercise.of(try Position.parse(text)) }

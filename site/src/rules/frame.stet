@@ -62,6 +62,15 @@ pub fn Frame.spots_for(self, grid: Grid, thing: Nine) -> List<Nine> {
   one_to_nine.filter(spot => grid.has(@mark(thing, spot)))
 }
 
+pub fn Frame.marks_for(self, grid: Grid, thing: Nine) -> List<Mark> {
+  claim every mark: Mark {
+    result.has(mark) == (grid.has(mark) and @locate(mark) is some((owner, _)) and owner == thing)
+  }
+
+  prove every spot: Nine { @locate(@mark(thing, spot)) == some((thing, spot)) }
+  @spots_for(grid, thing).map(spot => @mark(thing, spot))
+}
+
 // The spot that a thing takes in the end.
 pub spec fn Frame.true_spot(self, solution: Solution, thing: Nine) -> Nine {
   opaque

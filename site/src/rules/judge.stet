@@ -1,7 +1,9 @@
+import ./agreement { each_pattern_is_a_reason, each_reason_is_a_pattern, pattern_for, reason_for }
 import ./exercise { Exercise }
 import ./geometry { Cell, Mark }
 import ./grid { Grid }
 import ./pattern { Pattern }
+import ./reason { Reason }
 
 // A mark to erase, and the cells that are meant to justify that, in any order.
 pub data Answer { mark: Mark, cells: List<Cell> }
@@ -50,6 +52,30 @@ pub fn judge(exercise: Exercise, answer: Answer) -> Verdict {
     else return :refused(diagnose(exercise, answer))
   proof found.spares_the_answer(exercise.grid, exercise.position.solution, answer.mark)
   :accepted(found)
+}
+
+// The same, for a technique as a book states it.
+spec fn Answer.gives(self, reason: Reason, grid: Grid) -> Bool {
+  reason.erases(grid, @mark) and every cell: Cell {
+    cell == @mark.cell or @cells.has(cell) == reason.rests_on(grid, cell)
+  }
+}
+
+pub proof fn accepts_every_reason(exercise: Exercise, answer: Answer, reason: Reason) {
+  require answer.gives(reason, exercise.grid)
+  claim judge(exercise, answer) is :accepted(found)
+    and not reason.technique().is_easier_than(found.technique())
+
+  each_reason_is_a_pattern(reason, exercise.grid, answer.mark)
+  prove answer.is_use_of(pattern_for(reason), exercise.grid)
+}
+
+pub proof fn accepts_nothing_else(exercise: Exercise, answer: Answer, found: Pattern) {
+  require judge(exercise, answer) == :accepted(found)
+  claim answer.gives(reason_for(found), exercise.grid)
+  claim reason_for(found).technique() == found.technique()
+
+  each_pattern_is_a_reason(found, exercise.grid, answer.mark)
 }
 
 fn Answer.matches(self, pattern: Pattern, grid: Grid) -> Bool {

@@ -1,5 +1,5 @@
 import ./frame { Frame }
-import ./geometry { Cell, Mark, all_cells }
+import ./geometry { Cell, Digit, Mark, all_cells }
 import ./grid { Grid }
 import ./overlap { Overlap, find_overlaps }
 import ./solution { Solution }
@@ -58,6 +58,10 @@ pub fn Pattern.marks(self, grid: Grid) -> List<Mark> {
 
 // The cells that those marks are in, in reading order.
 pub fn Pattern.cells(self, grid: Grid) -> List<Cell> {
+  claim every cell: Cell {
+    result.has(cell) == any digit: Digit { @marks(grid).has(Mark { cell, digit }) }
+  }
+
   marks = @marks(grid)
   all_cells().filter(cell => marks.any(mark => mark.cell == cell))
 }

@@ -29,8 +29,26 @@ pub fn Subset.aims_at(self, mark: Mark) -> Bool {
 }
 
 pub fn Subset.marks(self, grid: Grid) -> List<Mark> {
-  @things.members()
-    .flat_map(thing => @frame.spots_for(grid, thing).map(spot => @frame.mark(thing, spot)))
+  claim every mark: Mark {
+    result.has(mark) == (grid.has(mark) and @is_of_a_thing(mark))
+  }
+
+  var marks = List<Mark>()
+  things = @things.members()
+  for at, thing in things {
+    invariant every mark: Mark {
+      marks.has(mark)
+        == (grid.has(mark) and @frame.locate(mark) is some((owner, _)) and things[..at].has(owner))
+    }
+
+    marks.append(@frame.marks_for(grid, thing))
+  }
+
+  marks
+}
+
+spec fn Subset.is_of_a_thing(self, mark: Mark) -> Bool {
+  @frame.locate(mark) is some((thing, _)) and @things.has(thing)
 }
 
 pub fn find_subsets(grid: Grid) -> List<Subset> {
