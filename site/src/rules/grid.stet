@@ -133,7 +133,7 @@ spec fn Grid.is_alone_in_cell(self, mark: Mark) -> Bool {
   }
 }
 
-spec fn Grid.is_alone_in(self, house: House, mark: Mark) -> Bool {
+pub spec fn Grid.is_alone_in(self, house: House, mark: Mark) -> Bool {
   @has(mark) and house.has(mark.cell) and every cell: Cell {
     cell == mark.cell or not house.has(cell) or not @has(Mark { cell, digit: mark.digit })
   }

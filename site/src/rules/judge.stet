@@ -47,6 +47,8 @@ pub fn judge(exercise: Exercise, answer: Answer) -> Verdict {
   // Nobody is ever praised for erasing the right digit.
   claim if exercise.position.solution.has(answer.mark) { result is :refused(_) }
 
+  claim if result is :refused(flaw) { flaw.is_true_of(answer, exercise) }
+
   matching = exercise.uses.filter(pattern => answer.matches(pattern, exercise.grid))
   found = matching.min_by(pattern => Int(pattern.technique()))
     else return :refused(diagnose(exercise, answer))
@@ -94,8 +96,30 @@ fn Answer.is_within(self, cells: [Cell]) -> Bool {
   @cells.all(cell => cell == @mark.cell or cells.has(cell))
 }
 
+// Whether what the player is told about a refused answer is so.
+spec fn Flaw.is_true_of(self, answer: Answer, exercise: Exercise) -> Bool {
+  (grid, mark) = (exercise.grid, answer.mark)
+  (self == :true_digit) == exercise.position.solution.has(mark) and match self {
+    :true_digit => true
+    :other_marks(pattern) => pattern.applies(grid)
+      and answer.has_cells(pattern.cells(grid))
+      and not pattern.erases(grid, mark)
+    :too_few_cells => any pattern: Pattern {
+      pattern.erases(grid, mark) and answer.is_within(pattern.cells(grid))
+    }
+    :too_many_cells => any pattern: Pattern {
+      pattern.erases(grid, mark) and answer.covers(pattern.cells(grid))
+    }
+    :other_cells => any pattern: Pattern { pattern.erases(grid, mark) }
+    :no_reason => every pattern: Pattern { not pattern.erases(grid, mark) }
+  }
+}
+
 // Finds the most helpful thing to say about an answer that isn't valid.
 fn diagnose(exercise: Exercise, answer: Answer) -> Flaw {
+  proved require every pattern: Pattern { not answer.is_use_of(pattern, exercise.grid) }
+  claim result.is_true_of(answer, exercise)
+
   if exercise.position.solution.has(answer.mark) { return :true_digit }
 
   grid = exercise.grid

@@ -6,10 +6,29 @@ import ./technique { Technique }
 // A pattern, and the one of its erasures that's being talked about.
 pub data Step { pattern: Pattern, mark: Mark }
 
-pub fn intended_step(exercise: Exercise) -> Step { first_step(exercise, exercise.intended) }
+pub spec fn Step.works_in(self, exercise: Exercise) -> Bool {
+  @pattern.erases(exercise.grid, @mark)
+}
+
+pub fn intended_step(exercise: Exercise) -> Step {
+  claim result.pattern == exercise.intended and result.works_in(exercise)
+
+  first_step(exercise, exercise.intended)
+}
 
 // One step for each technique that applies, easiest first. `chosen` stands for its own technique.
 pub fn ways_forward(exercise: Exercise, chosen: Step) -> List<Step> {
+  claim if chosen.works_in(exercise) {
+    every step in result { step.works_in(exercise) }
+  }
+
+  claim result.has(chosen)
+  claim every pattern: Pattern {
+    if pattern.applies(exercise.grid) {
+      any step in result { step.pattern.technique() == pattern.technique() }
+    }
+  }
+
   Technique.all.filter_map(technique => {
     if technique == chosen.pattern.technique() { return chosen }
     if technique == exercise.technique() { return intended_step(exercise) }
@@ -18,6 +37,8 @@ pub fn ways_forward(exercise: Exercise, chosen: Step) -> List<Step> {
 }
 
 fn first_step(exercise: Exercise, pattern: Pattern) -> Step {
+  claim result.pattern == pattern and result.works_in(exercise)
+
   mark = pattern.erased(exercise.grid).first() else panic("an exercise's uses all erase something")
   Step { pattern, mark }
 }
