@@ -1,9 +1,17 @@
 import widgets/tabs
 import widgets/tooltips
 import ./commands
+import ./history
 import ./screens { Screen }
+import ./session
 import ./views/guide { Guide }
 import ./views/practice { Practice }
+import ./views/reference
+
+// Whatever handlers are added, only these change the player's progress.
+claim never uses history.add_find except [session.finish]
+claim never uses history.add_miss except [session.finish, session.drill]
+claim never uses history.forget except [reference.offer_to_forget]
 
 view Page() {
   <div class="desk" on.keydown={if screens.screen == :practice { commands.hear(event) }}>

@@ -59,6 +59,16 @@ task save_round {
 }
 
 fn deal(chosen: Technique?) -> Exercise {
+  claim before bank.deal(technique, _) {
+    if chosen is none {
+      last history.draw_technique returned drawn and technique == drawn
+    } else {
+      chosen == technique
+    }
+  }
+
+  claim last bank.deal returned dealt and result == dealt
+
   var rng = random.new(Random.bytes(8).load_le64(0))
   bank.deal(chosen else history.draw_technique(), edit rng)
 }
@@ -108,6 +118,10 @@ pub fn give_up() {
 }
 
 fn finish(answer: Step, was_found: Bool) {
+  // An exercise only ends once, so it's never counted twice.
+  proved require @ending is none
+  claim @ending == Ending { was_found, answer, shown: answer }
+
   if was_found {
     history.add_find(@current.technique(), answer.pattern.technique(), @effort)
   } else {
@@ -135,6 +149,8 @@ pub fn drill(chosen: Technique?) {
 }
 
 fn start_exercise() {
+  claim @effort == Effort {} and @sketch == Draft {} and @ending is none
+
   @current = deal(@drilled)
   @effort = Effort {}
   @ending = none
