@@ -120,6 +120,16 @@ test "a saved position that's damaged is replaced" {
   expect heading(tab) == "Which pencil mark can go?"
 }
 
+test "its replacement doesn't inherit its clock, hints or slips" {
+  tab = open_tab("/")
+  effort = `{"seconds": 500, "slips": 1, "hints": 1}`
+  round = "\{\"position\": \"3{many_ways[1..]}\", \"effort\": {effort}}"
+  tab.store(:session, "round", round, is_heard: false)
+  tab.reload()
+  expect tab.is_enabled("Hint")
+  expect tab.stored(:session, "round")?.contains("500") == false
+}
+
 test "the first hint names the technique, and the second shows where it is" {
   tab = open_on(hidden_eight_nine)
   tab.store(:local, "progress", `{"records": [["pointing", {"recent": ["quick"]}]]}`)

@@ -27,7 +27,10 @@ pub data Ending { was_found: Bool, answer: Step, shown: Step }
 
 pub var drilled = @saved.value.drilled
 pub var current = Exercise.parse(@saved.value.position) else deal(@drilled)
-pub var effort = @saved.value.effort
+
+// If the saved position couldn't be used, what was spent on it doesn't count against the new one.
+pub var effort = if @current.position.text() == @saved.value.position { @saved.value.effort } else { Effort {} }
+
 pub var sketch = Draft {}
 pub var ending: Ending? = none
 pub var highlighted: Digit? = none
