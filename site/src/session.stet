@@ -29,7 +29,11 @@ pub var drilled = @saved.value.drilled
 pub var current = Exercise.parse(@saved.value.position) else deal(@drilled)
 
 // If the saved position couldn't be used, what was spent on it doesn't count against the new one.
-pub var effort = if @current.position.text() == @saved.value.position { @saved.value.effort } else { Effort {} }
+pub var effort = if @current.position.text() == @saved.value.position {
+  @saved.value.effort
+} else {
+  Effort {}
+}
 
 pub var sketch = Draft {}
 pub var ending: Ending? = none

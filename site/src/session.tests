@@ -1,6 +1,9 @@
-import test_tabs { BrowserTab, css, open_tab }
+import json
+import test_tabs { BrowserTab, css, open_tab, wait }
 import ./helpers { fill_in, give_answer, heading, open_on, outcomes }
-import ./rules/helpers as positions { many_ways }
+import ./rules/helpers as positions { exercise_of, many_ways }
+import ./rules/progress { Progress }
+import ./rules/record { Outcome }
 
 with test_tabs
 
@@ -103,4 +106,188 @@ test "holding Enter down doesn't skip it either" {
 test "the page survives being used at random" {
   set_time_limit(120s)
   open_tab("/").run_random_steps(80)
+}
+
+type Move =
+  | answer_rightly(is_hardest: Bool)
+  | answer_wrongly
+  | hint
+  | dawdle
+  | give_up
+  | reload
+  | drill(Technique)
+  | press_idle_keys
+
+// What the README says should be remembered, kept as plainly as possible.
+data Ledger {
+  entries: List<(Technique, Outcome)> = [],
+  is_over: Bool = false,
+  has_struggled: Bool = false,
+  has_dawdled: Bool = false,
+}
+
+fn Ledger.start_next(edit self) { self = Ledger { entries: @entries } }
+
+fn Ledger.add_find(edit self, intended: Technique, used: Technique) {
+  outcome: Outcome = if @has_struggled { :helped } else if @has_dawdled { :slow } else { :quick }
+  @entries.push((used, outcome))
+  if used != intended { @entries.push((intended, :overlooked)) }
+  @is_over = true
+}
+
+fn open_exercise(tab: BrowserTab) -> Exercise {
+  round = json.try_decode<SavedRound>(tab.stored(:session, "round") else "")
+  exercise_of(round?.position else panic("no round is saved"))
+}
+
+fn enter(tab: BrowserTab, answer: Answer) {
+  tab.click("Clear")
+  names = answer.cells.map(cell => cell.name()).join(" ")
+  fill_in(tab, answer.mark.digit, answer.mark.cell.name(), names)
+
+  // The button would be disabled if this answer had just been refused.
+  tab.press("c")
+}
+
+fn make_move(tab: BrowserTab, move: Move, edit ledger: Ledger) {
+  if ledger.is_over and move is not :reload | :drill(_) | :press_idle_keys {
+    tab.click("Next position")
+    ledger.start_next()
+  }
+
+  if ledger.is_over {
+    match move {
+      :reload => tab.reload()
+      :drill(technique) => start_drill(tab, technique.title)
+      else => {
+        for key in ["c", "h", "escape"] { tab.press(key) }
+        return
+      }
+    }
+
+    ledger.start_next()
+    return
+  }
+
+  exercise = open_exercise(tab)
+  intended = exercise.technique()
+  match move {
+    :answer_rightly(is_hardest) => {
+      hardest = exercise.uses.max_by(pattern => Int(pattern.technique())) else panic("no uses")
+      pattern = if is_hardest { hardest } else { exercise.intended }
+      answer = Answer {
+        mark: pattern.erased(exercise.grid)[0],
+        cells: pattern.cells(exercise.grid),
+      }
+
+      :accepted(found) = judge(exercise, answer) else panic("a valid use was refused")
+      enter(tab, answer)
+      ledger.add_find(intended, found.technique())
+    }
+    :answer_wrongly => {
+      cells = exercise.intended.cells(exercise.grid)
+      mark = Mark { cell: cells[0], digit: exercise.position.solution.at(cells[0]) }
+      enter(tab, Answer { mark, cells })
+      ledger.has_struggled = true
+    }
+    :hint => {
+      tab.press("h")
+      ledger.has_struggled = true
+    }
+    :dawdle => {
+      wait(242s)
+      ledger.has_dawdled = true
+    }
+    :give_up => {
+      tab.click("Show me")
+      ledger.entries.push((intended, :missed))
+      ledger.is_over = true
+    }
+    :reload => {
+      tab.reload()
+      expect open_exercise(tab) == exercise
+    }
+    :drill(technique) => {
+      start_drill(tab, technique.title)
+      expect open_exercise(tab).technique() == technique
+      if ledger.has_struggled { ledger.entries.push((intended, :missed)) }
+      ledger.start_next()
+    }
+    :press_idle_keys => for key in ["c", "n"] { tab.press(key) }
+  }
+}
+
+fn expect_saved(tab: BrowserTab, ledger: Ledger) {
+  progress = json.try_decode<Progress>(tab.stored(:local, "progress") else "\{}")
+    else panic("the progress can't be read")
+  for technique in Technique.all {
+    earned = ledger.entries.filter(entry => entry.0 == technique).map(entry => entry.1)
+    expect progress.record(technique).recent == earned[max(earned.size - 5, 0)..]
+    expect progress.record(technique).finds == earned.count(it => it is :quick | :slow | :helped)
+  }
+}
+
+fn random_move(edit rng: random.Rng) -> Move {
+  moves: List<Move> = [
+    :answer_rightly(false),
+    :answer_rightly(true),
+    :answer_wrongly,
+    :hint,
+    :dawdle,
+    :give_up,
+    :reload,
+    :drill(Technique.all[rng.below(9)]),
+    :press_idle_keys,
+  ]
+
+  moves[rng.below(moves.size)]
+}
+
+fn play(moves: [Move]) {
+  tab = open_on(many_ways)
+  var ledger = Ledger {}
+  for move in moves {
+    make_move(tab, move, edit ledger)
+    expect_saved(tab, ledger)
+  }
+}
+
+// A move takes about half a second, so this plays a few long sittings and not hundreds of short
+// ones.
+test "through a random sitting, what's saved agrees with a plain ledger" {
+  set_time_limit(120s)
+  var rng = random.new(each(0..4))
+  play(List.filled_by(16, _ => random_move(edit rng)))
+}
+
+test "and so it does through a sitting that has every kind of move" {
+  set_time_limit(120s)
+  (easiest, hardest) = (Move.answer_rightly(false), Move.answer_rightly(true))
+  play([
+    :dawdle,
+    :reload,
+    hardest,
+    :press_idle_keys,
+    easiest,
+    :hint,
+    :drill(:y_wing),
+    easiest,
+    :answer_wrongly,
+    :answer_wrongly,
+    :press_idle_keys,
+    :reload,
+    easiest,
+    :reload,
+    :dawdle,
+    easiest,
+    :hint,
+    :give_up,
+    :drill(:y_wing),
+    easiest,
+    :dawdle,
+    :drill(:y_wing),
+    easiest,
+    :give_up,
+    :give_up,
+  ])
 }
