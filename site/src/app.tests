@@ -1,6 +1,8 @@
 import test_tabs { css, open_tab }
+import ./drawing/layout { center_of }
 import ./helpers { fill_in, give_answer, heading, open_on, tap_cells }
-import ./rules/helpers as positions { hidden_eight_nine, many_ways }
+import ./rules/geometry { all_cells }
+import ./rules/helpers as positions { exercise_of, hidden_eight_nine, many_ways }
 
 with test_tabs
 
@@ -17,6 +19,24 @@ test "the grid shows the position's digits and marks, and not its answers" {
   expect tab.texts(css(".mark"))[..8].join("") == "45453469"
   expect tab.name_of(css("#r8c1")) == "r8c1, marked 4 5 6 8 9"
   expect tab.name_of(css("#r8c4")) == "r8c4, filled with 7"
+}
+
+test "every empty cell shows all of its marks, and so its true digit" {
+  tab = open_on(many_ways)
+  exercise = exercise_of(many_ways)
+  for cell in all_cells() {
+    if exercise.grid.digit_at(cell) is not none { continue }
+    center = center_of(cell)
+    (xs, ys) = (keypad_lines("x", center.x), keypad_lines("y", center.y))
+    shown = tab.texts(css(".mark:is({xs}):is({ys})"))
+    expect shown == exercise.grid.marks_at(cell).map(digit => "{digit}")
+    expect shown.has("{exercise.position.solution.at(cell)}")
+  }
+}
+
+// Selects what lies on any of the three lines that a cell's marks are set on.
+fn keypad_lines(axis: Str, middle: F64) -> Text {
+  [-18.0, 0.0, 18.0].map(offset => "[{axis}='{(middle + offset).to_fixed(0)}']").join(", ")
 }
 
 test "a mark and the cells that justify it are accepted" {
@@ -60,6 +80,14 @@ test "a finger that lands on a mark opens its cell instead" {
   tab.tap(css("#r9c4 .digit-9"))
   expect tab.texts(css(".picker button")) == ["3", "4", "7", "8", "9"]
   expect tab.count(css(".strike")) == 0
+}
+
+test "a second tap closes a cell's buttons" {
+  tab = open_on(many_ways)
+  tap_cells(tab, "r9c4")
+  expect tab.count(css(".picker")) == 1
+  tap_cells(tab, "r9c4")
+  expect tab.count(css(".picker")) == 0
 }
 
 test "a wrong answer is explained, can't be checked twice, and can be mended" {

@@ -83,6 +83,21 @@ test "a find is timed against the par of the technique that was used" {
   expect verdict(tab) == said and outcomes(tab, 7) == outcome
 }
 
+test "progress that's damaged is set aside, and play goes on" {
+  damaged = each(
+    "\{",
+    `{"records": [["jellyfish", {}]]}`,
+    `{"records": [["pointing", {"recent": ["slow", "slow", "slow", "slow", "slow", "slow"]}]]}`,
+  )
+
+  tab = open_on(hidden_eight_nine)
+  tab.store(:local, "progress", damaged)
+  expect chances(tab) == "25% 25% 25% 25%"
+  tab.click("Show me")
+  expect chances(tab) == "21% 21% 21% 38%"
+  expect tab.stored(:local, "progress.unread") == damaged
+}
+
 test "two tabs that are played at once both add to the progress" {
   first = open_on(many_ways)
   second = open_on(hidden_eight_nine)

@@ -25,6 +25,12 @@ test "a digit that isn't marked in the cell does nothing" {
   expect tab.texts(css(".given")) == ["the 4 in r9c4"]
 }
 
+test "the browser's own shortcuts choose no mark and take no hint" {
+  tab = open_on(many_ways)
+  for key in ["ctrl+4", "alt+4", "meta+4", "ctrl+h"] { tab.press_in(css("#r9c4"), key) }
+  expect tab.count(css(".given")) == 0 and tab.is_enabled("Hint")
+}
+
 test "the focus goes back to the grid after a mark's button is pressed" {
   tab = open_on(many_ways)
   fill_in(tab, 9, "r9c4", "")
