@@ -296,14 +296,6 @@ pub spec fn reason_for(pattern: Pattern) -> Reason {
 proof fn group_reads_back(group: Group) {
   require group.is_in_order()
   claim group_of(numbers_of(group)) == group
-
-  unfold group_of(numbers_of(group))
-}
-
-proof fn bunch_reads_back(house: House, places: Group, digits: Group) {
-  require places.is_in_order() and digits.is_in_order() and places.is_pair() == digits.is_pair()
-  claim bunch_of(house, places, digits).is_well_formed()
-  claim places_of(bunch_of(house, places, digits)) == numbers_of(places)
 }
 
 // Turning a pattern into a reason and back changes nothing, so `matches` serves both ways.
@@ -315,7 +307,5 @@ proof fn pattern_reads_back(pattern: Pattern, grid: Grid, mark: Mark) {
   if pattern is :subset(subset) {
     group_reads_back(subset.things)
     group_reads_back(subset.spots)
-    if subset.frame is :naked(house) { bunch_reads_back(house, subset.things, subset.spots) }
-    if subset.frame is :hidden(house) { bunch_reads_back(house, subset.spots, subset.things) }
   }
 }

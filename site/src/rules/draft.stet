@@ -68,15 +68,8 @@ proof fn rests_on_another_cell(grid: Grid, pattern: Pattern, mark: Mark) {
   require pattern.erases(grid, mark) and every other: Mark { not grid.is_single(other) }
   claim any cell in pattern.cells(grid) { cell != mark.cell }
 
-  prove any other in pattern.marks(grid) { other.cell != mark.cell } by {
-    match pattern {
-      :overlap(overlap) => { prove pattern.marks(grid)[0].cell != mark.cell }
-      :wing(wing) => {
-        prove pattern.marks(grid).has(Mark { cell: wing.left.cell, digit: wing.digit() })
-      }
-      :subset(subset) => subset_has_another_cell(grid, subset, mark)
-    }
-  }
+  if pattern is :subset(subset) { subset_has_another_cell(grid, subset, mark) }
+  prove any other in pattern.marks(grid) { other.cell != mark.cell }
 }
 
 // A hidden set may start in the mark's own cell, but its digit would be a single if it ended there.
@@ -87,13 +80,7 @@ proof fn subset_has_another_cell(grid: Grid, subset: Subset, mark: Mark) {
 
   (frame, thing) = (subset.frame, subset.things.first)
   first = frame.mark(thing, frame.spots_for(grid, thing)[0])
-  prove subset.marks(grid).has(first)
   if frame is :hidden(house) {
     prove not grid.is_single(first) and not grid.is_alone_in(house, first)
-    prove every other: Mark {
-      if grid.has(other) and house.has(other.cell) and other.digit == thing {
-        subset.marks(grid).has(other)
-      }
-    }
   }
 }

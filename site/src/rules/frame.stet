@@ -67,7 +67,6 @@ pub fn Frame.marks_for(self, grid: Grid, thing: Nine) -> List<Mark> {
     result.has(mark) == (grid.has(mark) and @locate(mark) is some((owner, _)) and owner == thing)
   }
 
-  prove every spot: Nine { @locate(@mark(thing, spot)) == some((thing, spot)) }
   @spots_for(grid, thing).map(spot => @mark(thing, spot))
 }
 

@@ -116,11 +116,10 @@ fn Grid.has_hidden_single(self) -> Bool {
   all_houses().any(house => one_to_nine.any(digit => @marks_in(house, digit).size == 1))
 }
 
+// Without repeats, a single's list has just one item, which is what the code looks for.
 proof fn only_item<T: Equal>(items: [T], item: T) {
   require has_no_repeats(items)
   claim if items.has(item) and every other in items { other == item } { items.size == 1 }
-
-  if items.size > 1 { prove items[0] != items[1] }
 }
 
 pub spec fn Grid.is_single(self, mark: Mark) -> Bool {

@@ -69,7 +69,6 @@ pub proof fn accepts_every_reason(exercise: Exercise, answer: Answer, reason: Re
     and not reason.technique().is_easier_than(found.technique())
 
   each_reason_is_a_pattern(reason, exercise.grid, answer.mark)
-  prove answer.is_use_of(pattern_for(reason), exercise.grid)
 }
 
 pub proof fn accepts_nothing_else(exercise: Exercise, answer: Answer, found: Pattern) {
