@@ -57,6 +57,15 @@ test "leaving an exercise for a drill is only a miss if it had been a struggle" 
   expect outcomes(tab, 2) == "Missed"
 }
 
+test "a drill's position starts with no highlight or answer left over" {
+  tab = open_on(many_ways)
+  tab.click("Highlight 5")
+  fill_in(tab, 9, "r9c4", "r5c4")
+  expect tab.count(css(".glow")) > 0 and tab.count(css(".given")) == 2
+  start_drill(tab, "Claiming")
+  expect tab.count(css(".glow, .given")) == 0
+}
+
 test "an exercise that's over isn't counted again when a drill starts" {
   tab = open_on(many_ways)
   tab.click("Hint")
