@@ -26,29 +26,55 @@ with a screen reader.
 ### Proved
 
 - **Any valid use of a supported technique is accepted,** whichever was intended, and nothing else
-  is. If the same cells make several patterns, the easiest is named (`judge`).
+  is. If the same cells make several patterns, the easiest is named (`judge`). A valid use's cells
+  are all empty, and are enough to make an answer that can be checked (`any_use_can_be_given`).
 - **An exercise is filed under a technique only if that one erases something and no easier one
   does** (`Exercise`).
+- **The techniques are a book's.** reason.stet states the nine afresh, and on every grid the page
+  finds just those uses, with the same cells and names (agreement.stet). So the two rules above hold
+  of that statement too.
+- **No single is waiting** in an exercise: no mark is alone in its cell, row, column or box.
 - **An empty cell's marks always include its true digit.** They're exactly the digits that the cell
   can't see (`Exercise`, `Grid`).
 - **No technique erases a true digit,** so no accepted answer does (`Pattern.spares_the_answer`).
+- **A refusal doesn't mislead** about whether the mark is its cell's answer, or whether some
+  technique erases it (`Flaw`). The step that's chosen for Show me works. So does each of the other
+  ways forward, and no technique that applies is left out of them (step.stet).
+- **A find is graded by its par.** It's helped after a hint or a slip, and otherwise it's slow just
+  when it's over par. It changes only the records of the used and the intended techniques, and a
+  miss changes only the intended one's (`Effort`, `Progress`).
 - **Trouble earns practice.** The next technique is drawn by lottery. From the same record, a slow
-  find leaves a technique more tickets than a quick one, and a miss more than either. A miss never
-  takes tickets from it, and a technique that you've tried always keeps one (`Record`, `Progress`).
+  find leaves a technique more tickets than a quick one, and a miss more than any find. A miss never
+  makes it less likely, no find puts a technique out of reach, and one that you've tried always
+  keeps a ticket. Each chance is rounded to the nearest percent (`Record`, `Progress`).
+- **Every ticket is in the draw.** Apart from a drill and a newcomer's first position, the bank is
+  asked for the technique that holds the drawn ticket (`history.draw_technique`, `session.deal`).
 
-In the first two, a "valid use" is what `Pattern.erases` and `Pattern.cells` say it is. The proofs
-show that the search finds every such use, and that each is sound. They don't show that those
-definitions are as wide as a textbook's, or that each pattern is given the right name.
+The proofs stop in these places:
+
+- reason.stet is taken as the meaning of the techniques. It shares with the code the shape of the
+  grid (geometry.stet) and the order of difficulty, which are only tested.
+- They say nothing of a call that panics, or of what a view does with a proved answer.
+- The last rule rests on Stet's experimental model of a page, and on the browser's random numbers
+  being fair.
+
+### Checked as it runs
+
+- A position's solution obeys the rules of sudoku. That's checked whenever one is read or disguised.
+- A dealt position is still an exercise once it's disguised, or else the deal panics.
+- A saved position that isn't an exercise is replaced, and unreadable progress is set aside.
 
 ### Only tested
 
-- The definitions and names agree with a separate, plain version of the nine techniques, on every
-  position in the bank (`textbook.tests`).
-- Each puzzle has exactly one solution, and no single is waiting in a position that's served.
-- A position that's dealt for a technique is filed under that technique.
-- That the page records each outcome against the right technique, and draws by those tickets.
-- The clock, the percentages, and what's saved.
-- Everything that's drawn or said: the grid, the arguments, the hints and the advice.
+- A third, plain version of the techniques agrees on every position in the bank (`textbook.tests`).
+- Each puzzle has exactly one solution.
+- A position that's dealt for a technique is filed under that technique, and all 30 get dealt.
+- The pars, the order of difficulty, and the tickets that each outcome is worth.
+- That the page records each outcome once, against the right technique. Whole sittings are compared
+  with a plain ledger (`session.tests`).
+- The clock, the best times, what's saved, and that progress is only forgotten after a yes.
+- Everything that's drawn or said, including "too few cells" and "too many". The hint and the figure
+  are checked for every pattern in the bank, and the rest on examples.
 
 ## Decisions where the brief is silent
 
@@ -62,16 +88,17 @@ definitions are as wide as a textbook's, or that each pattern is given the right
   hidden or the guide is open.
 - A hint or a wrong answer makes a find count as helped. Show me is a miss, and so is starting or
   stopping a drill after a hint or a wrong answer.
-- A newcomer gets the four easiest techniques, and every third find brings in the next. One that's
-  been drilled or used joins at once.
+- A newcomer's first position is a naked pair. Then they get the four easiest techniques, and every
+  third find brings in the next. One that's been found or missed joins at once, as in a drill.
 - Progress stays in the browser. An unfinished position and its clock outlast a reload, but a
-  half-made answer doesn't.
+  half-made answer doesn't. If the position has to be replaced, its clock, hints and slips go too.
 
 ## The code
 
 | Where | What |
 |-|-|
 | site/src/rules | The grid, the techniques, the judge and the lottery, with their claims |
+| site/src/rules/reason.stet, agreement.stet | The techniques as a book states them, and the proof that they match. Neither runs |
 | site/src/drawing, site/src/words | What's drawn for an argument, and what's said about it |
 | site/src/session.stet, history.stet | The state of an exercise, and the saved progress |
 | site/src/views | The HTML and SVG |
