@@ -39,3 +39,18 @@ test "a wrong answer is told what's wrong with it" {
 test "a mark that isn't there can't be erased" {
   expect outcome(many_ways, mark(9, "r1c4"), "r5c4 r6c4") == "Pointing, but for other marks"
 }
+
+// Box 7 points twice along column 1: its 4s are in r7c1 and r9c1, and its 5s in r8c1 as well.
+const points_twice =
+  "cgde9a82faBI6d8c7efhegc29daB3H16E49G94FcBgE18G51D89B6Cda32eFGhIe9G8a4FcBh62I7caed"
+
+test "a near miss is told that it's close, even if its cells make another pattern" {
+  expect outcome(points_twice, mark(5, "r1c1"), "r7c1 r8c1 r9c1") == "Pointing"
+  expect outcome(points_twice, mark(4, "r1c1"), "r7c1 r9c1") == "Pointing"
+  expect outcome(points_twice, mark(5, "r1c1"), "r7c1 r9c1") == "too few"
+  expect outcome(points_twice, mark(4, "r1c1"), "r7c1 r8c1 r9c1") == "too many"
+
+  // One cell and the mark's own happen to be a naked pair.
+  expect outcome(points_twice, mark(1, "r9c6"), "r9c7 r9c9") == "Pointing"
+  expect outcome(points_twice, mark(1, "r9c6"), "r9c7") == "too few"
+}
