@@ -26,6 +26,20 @@ pub spec fn Answer.is_use_of(self, pattern: Pattern, grid: Grid) -> Bool {
   }
 }
 
+// The pattern erases the mark, and rests on every cell that's named.
+spec fn Answer.is_part_of(self, pattern: Pattern, grid: Grid) -> Bool {
+  pattern.erases(grid, @mark) and every cell: Cell {
+    if cell != @mark.cell and @cells.has(cell) { pattern.cells(grid).has(cell) }
+  }
+}
+
+// The pattern erases the mark, and every cell that it rests on is named.
+spec fn Answer.includes(self, pattern: Pattern, grid: Grid) -> Bool {
+  pattern.erases(grid, @mark) and every cell: Cell {
+    if cell != @mark.cell and pattern.cells(grid).has(cell) { @cells.has(cell) }
+  }
+}
+
 pub fn judge(exercise: Exercise, answer: Answer) -> Verdict {
   spec grid = exercise.grid
 
@@ -48,6 +62,13 @@ pub fn judge(exercise: Exercise, answer: Answer) -> Verdict {
   claim if exercise.position.solution.has(answer.mark) { result is :refused(_) }
 
   claim if result is :refused(flaw) { flaw.is_true_of(answer, exercise) }
+
+  // A player who only has to add cells, or take some back, is never sent to another mark.
+  claim every pattern: Pattern {
+    if answer.is_part_of(pattern, grid) or answer.includes(pattern, grid) {
+      result is :accepted(_) | :refused(:too_few_cells | :too_many_cells)
+    }
+  }
 
   matching = exercise.uses.filter(pattern => answer.matches(pattern, exercise.grid))
   found = matching.min_by(pattern => Int(pattern.technique()))
@@ -103,12 +124,8 @@ spec fn Flaw.is_true_of(self, answer: Answer, exercise: Exercise) -> Bool {
     :other_marks(pattern) => pattern.applies(grid)
       and answer.has_cells(pattern.cells(grid))
       and not pattern.erases(grid, mark)
-    :too_few_cells => any pattern: Pattern {
-      pattern.erases(grid, mark) and answer.is_within(pattern.cells(grid))
-    }
-    :too_many_cells => any pattern: Pattern {
-      pattern.erases(grid, mark) and answer.covers(pattern.cells(grid))
-    }
+    :too_few_cells => any pattern: Pattern { answer.is_part_of(pattern, grid) }
+    :too_many_cells => any pattern: Pattern { answer.includes(pattern, grid) }
     :other_cells => any pattern: Pattern { pattern.erases(grid, mark) }
     :no_reason => every pattern: Pattern { not pattern.erases(grid, mark) }
   }
@@ -118,10 +135,21 @@ spec fn Flaw.is_true_of(self, answer: Answer, exercise: Exercise) -> Bool {
 fn diagnose(exercise: Exercise, answer: Answer) -> Flaw {
   proved require every pattern: Pattern { not answer.is_use_of(pattern, exercise.grid) }
   claim result.is_true_of(answer, exercise)
+  claim every pattern: Pattern {
+    if answer.is_part_of(pattern, exercise.grid) or answer.includes(pattern, exercise.grid) {
+      result is :too_few_cells | :too_many_cells
+    }
+  }
 
-  if exercise.position.solution.has(answer.mark) { return :true_digit }
+  (grid, solution) = (exercise.grid, exercise.position.solution)
+  prove every pattern: Pattern {
+    if pattern.erases(grid, answer.mark) { not solution.has(answer.mark) }
+  } by {
+    pattern.spares_the_answer(grid, solution, answer.mark)
+  }
 
-  grid = exercise.grid
+  if solution.has(answer.mark) { return :true_digit }
+
   spotted = exercise.uses.filter(pattern => answer.has_cells(pattern.cells(grid)))
   if spotted.min_by(pattern => Int(pattern.technique())) is some(pattern) {
     return :other_marks(pattern)
