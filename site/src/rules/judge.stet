@@ -109,10 +109,18 @@ fn Answer.matches(self, pattern: Pattern, grid: Grid) -> Bool {
 fn Answer.has_cells(self, cells: [Cell]) -> Bool { @covers(cells) and @is_within(cells) }
 
 fn Answer.covers(self, cells: [Cell]) -> Bool {
+  claim result == every cell: Cell {
+    if cell != @mark.cell and cells.has(cell) { @cells.has(cell) }
+  }
+
   cells.all(cell => cell == @mark.cell or @cells.has(cell))
 }
 
 fn Answer.is_within(self, cells: [Cell]) -> Bool {
+  claim result == every cell: Cell {
+    if cell != @mark.cell and @cells.has(cell) { cells.has(cell) }
+  }
+
   @cells.all(cell => cell == @mark.cell or cells.has(cell))
 }
 
@@ -150,15 +158,18 @@ fn diagnose(exercise: Exercise, answer: Answer) -> Flaw {
 
   if solution.has(answer.mark) { return :true_digit }
 
+  reasons = exercise.uses.filter(pattern => pattern.erases(grid, answer.mark))
+  if reasons.any(pattern => answer.is_within(pattern.cells(grid))) { return :too_few_cells }
+  if reasons.any(pattern => answer.covers(pattern.cells(grid))) { return :too_many_cells }
+
+  prove every pattern: Pattern { reasons.has(pattern) == pattern.erases(grid, answer.mark) }
+  prove every pattern: Pattern { not answer.is_part_of(pattern, grid) }
+  prove every pattern: Pattern { not answer.includes(pattern, grid) }
+
   spotted = exercise.uses.filter(pattern => answer.has_cells(pattern.cells(grid)))
   if spotted.min_by(pattern => Int(pattern.technique())) is some(pattern) {
     return :other_marks(pattern)
   }
 
-  reasons = exercise.uses
-    .filter(pattern => pattern.erases(grid, answer.mark))
-    .map(pattern => pattern.cells(grid))
-  if reasons.is_empty() { return :no_reason }
-  if reasons.any(cells => answer.is_within(cells)) { return :too_few_cells }
-  if reasons.any(cells => answer.covers(cells)) { :too_many_cells } else { :other_cells }
+  if reasons.is_empty() { :no_reason } else { :other_cells }
 }
