@@ -46,3 +46,16 @@ test "the shortcuts hint, clear and check, but don't skip an open exercise" {
   tab.press("c")
   expect heading(tab) == "Pointing"
 }
+
+test "holding Enter on a cell taps it, and doesn't go on to check half an answer" {
+  tab = open_on(many_ways)
+  tab.press_in(css("#r9c4"), "9")
+  tab.focus(css("#r5c4"))
+  tab.key_down("enter")
+  tab.key_repeat("enter")
+  tab.key_up("enter")
+  expect tab.texts(css(".given")) == ["the 9 in r9c4", "r5c4"]
+  expect tab.count(css(".refusal")) == 0
+  tab.press("enter")
+  expect tab.count(css(".refusal")) == 1
+}
