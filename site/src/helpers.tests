@@ -1,8 +1,12 @@
 import test_tabs { BrowserTab, css, open_tab }
 
+// The saved progress of a player who isn't a newcomer.
+pub const one_find = `{"records": [["pointing", {"recent": ["quick"]}]]}`
+
 // Opens the page as if it had been reloaded partway through this position.
-pub fn open_on(position: Str) -> BrowserTab {
+pub fn open_on(position: Str, progress: Str? = none) -> BrowserTab {
   tab = open_tab("/")
+  if progress is not none { tab.store(:local, "progress", progress) }
   tab.store(:session, "round", "\{\"position\": \"{position}\"}", is_heard: false)
   tab.reload()
   tab

@@ -1,5 +1,5 @@
 import test_tabs { css }
-import ../helpers { fill_in, heading, open_on }
+import ../helpers { fill_in, heading, one_find, open_on }
 import ../rules/helpers as positions { many_ways }
 
 with test_tabs
@@ -58,4 +58,19 @@ test "holding Enter on a cell taps it, and doesn't go on to check half an answer
   expect tab.count(css(".refusal")) == 0
   tab.press("enter")
   expect tab.count(css(".refusal")) == 1
+}
+
+test "apart from moving, a key that's held does no more than when it went down" {
+  set_time_limit(120s)
+  key = each("enter", "space", "7", "c", "h", "n", "escape")
+  earlier_keys = each("", "9 up up up", "9 up up up space up", "9 up up up space up space c")
+
+  // This player isn't a newcomer, so there's a second hint that a repeat could take.
+  tab = open_on(many_ways, progress: one_find)
+  tab.focus(css("#r9c4"))
+  for earlier in earlier_keys.words() { tab.press(earlier) }
+  tab.key_down(key)
+  (screen, round) = (tab.screen(), tab.stored(:session, "round"))
+  tab.key_repeat(key)
+  expect tab.screen() == screen and tab.stored(:session, "round") == round
 }
