@@ -17,7 +17,8 @@ pub fn hear(event: KeyEvent) {
   } else if Digit.of(event.key.to_int() else 0) is some(digit) {
     session.choose(Mark { cell: @at, digit })
   } else if event.key == "Enter" and session.sketch.answer() is not none {
-    session.check()
+    // If Enter is being held, it may have just tapped the answer's first cell.
+    if not event.repeat { session.check() }
   } else {
     return
   }
