@@ -1,6 +1,6 @@
 import json
 import test_tabs { BrowserTab, css, open_tab, wait }
-import ./helpers { fill_in, give_answer, heading, open_on, outcomes }
+import ./helpers { fill_in, give_answer, heading, one_find, open_on, outcomes }
 import ./rules/helpers as positions { exercise_of, many_ways }
 import ./rules/progress { Progress }
 import ./rules/record { Outcome }
@@ -80,6 +80,21 @@ test "a newcomer is told what to look for, but only the first time" {
   tab.click("Show me")
   tab.click("Next position")
   expect tab.count(css(".hint")) == 0
+}
+
+test "a newcomer keeps the hint that they took when another tab finishes first" {
+  (tab, other) = (open_on(many_ways), open_on(many_ways))
+  tab.click("Hint")
+  expect tab.is_visible("Look at the 9s in box 5.")
+  other.click("Show me")
+  expect tab.is_visible("Look at the 9s in box 5.")
+}
+
+test "forgetting the progress doesn't give away the open position's technique" {
+  tab = open_on(many_ways, progress: one_find)
+  for label in ["Patterns", "Forget my progress", "Forget it", "Practice"] { tab.click(label) }
+  expect outcomes(tab, 1) == "Not tried yet"
+  expect tab.texts(css(".hint strong")) == []
 }
 
 // Asking where something is moves a test to Chromium.
