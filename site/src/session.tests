@@ -97,6 +97,34 @@ test "forgetting the progress doesn't give away the open position's technique" {
   expect tab.texts(css(".hint strong")) == []
 }
 
+// What the player has been told about the open position, and whether there's more to ask for.
+fn told(tab: BrowserTab) -> (List<Text>, Int, Bool) {
+  (tab.texts(css(".hint")), tab.count(css(".wash")), tab.is_enabled("Hint"))
+}
+
+test "only taking a hint changes what's been told about an open position" {
+  set_time_limit(120s)
+  (progress, replacement) = each(("\{}", one_find), (one_find, "\{}"))
+  (is_drill, presses) = (each(false, true), each(0..=2))
+  tab = open_on(many_ways, progress: progress)
+  if is_drill { start_drill(tab, "Claiming") }
+  for _ in 0..presses { tab.press("h") }
+  free_hints = if is_drill or progress != one_find { 1 } else { 0 }
+  expect tab.count(css(".hint")) == min(free_hints + presses, 2)
+
+  earlier = told(tab)
+  tab.store(:local, "progress", replacement)
+  expect told(tab) == earlier
+  tab.reload()
+  expect told(tab) == earlier
+
+  // The next position goes by the progress as it is by then.
+  tab.click("Show me")
+  tab.store(:local, "progress", replacement)
+  tab.click("Next position")
+  expect tab.count(css(".hint")) == if is_drill or replacement != one_find { 1 } else { 0 }
+}
+
 // Asking where something is moves a test to Chromium.
 fn use_real_layout(tab: BrowserTab) { _ = tab.bounding_box(css(".panel")) }
 
