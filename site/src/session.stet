@@ -12,8 +12,14 @@ import ./rules/record { Effort }
 import ./rules/step { Step, intended_step }
 import ./rules/technique { Technique }
 
-// A drill and an unfinished exercise outlast a reload. Each tab has its own.
-data SavedRound { drilled: Technique? = none, position: Text = "", effort: Effort = Effort {} }
+// A drill and an unfinished exercise outlast a reload. Each tab has its own. `has_free_hint` is
+// none if an earlier version of the page saved the round.
+data SavedRound {
+  drilled: Technique? = none,
+  position: Text = "",
+  effort: Effort = Effort {},
+  has_free_hint: Bool? = none,
+}
 
 SavedRound is Json
 
@@ -27,13 +33,10 @@ pub data Ending { was_found: Bool, answer: Step, shown: Step }
 
 pub var drilled = @saved.value.drilled
 pub var current = Exercise.parse(@saved.value.position) else deal(@drilled)
+pub var effort = resumed_round().effort
 
-// If the saved position couldn't be used, what was spent on it doesn't count against the new one.
-pub var effort = if @current.position.text() == @saved.value.position {
-  @saved.value.effort
-} else {
-  Effort {}
-}
+// This is settled by the deal, since the progress can change while a position is open.
+var has_free_hint = resumed_round().has_free_hint else earns_free_hint()
 
 pub var sketch = Draft {}
 pub var ending: Ending? = none
@@ -49,21 +52,32 @@ pub live refusal: Refusal? = if @last_refusal?.answer == @sketch.answer() {
 
 pub live can_check = @ending is none and @sketch.answer() is not none and @refusal is none
 
-// The first hint names the technique, and the second says where it is. The first is free in a
-// drill, and for a newcomer.
-live hints_shown = Int(@effort.hints)
-  + if @drilled is not none or history.is_newcomer { 1 } else { 0 }
+// The first hint names the technique, and the second says where it is.
+live hints_shown = Int(@effort.hints) + if @has_free_hint { 1 } else { 0 }
 
 pub live is_technique_told = @hints_shown >= 1
 pub live is_place_told = @hints_shown >= 2
 pub live can_hint = @ending is none and not @is_place_told
 
 task save_round {
-  restart on @drilled, @current, @effort, @ending
+  restart on @drilled, @current, @effort, @has_free_hint, @ending
 
-  round = SavedRound { drilled: @drilled, position: @current.position.text(), effort: @effort }
+  round = SavedRound {
+    drilled: @drilled,
+    position: @current.position.text(),
+    effort: @effort,
+    has_free_hint: @has_free_hint,
+  }
+
   @saved.set(if @ending is none { round } else { SavedRound { drilled: @drilled } })
 }
+
+// If the saved position couldn't be used, nothing that was saved with it goes for the new one.
+fn resumed_round() -> SavedRound {
+  if @current.position.text() == @saved.value.position { @saved.value } else { SavedRound {} }
+}
+
+fn earns_free_hint() -> Bool { @drilled is not none or history.is_newcomer }
 
 fn deal(chosen: Technique?) -> Exercise {
   claim before bank.deal(technique, _) {
@@ -160,6 +174,7 @@ fn start_exercise() {
 
   @current = deal(@drilled)
   @effort = Effort {}
+  @has_free_hint = earns_free_hint()
   @ending = none
   @last_refusal = none
   @highlighted = none
