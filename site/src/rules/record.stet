@@ -94,3 +94,18 @@ pub proof fn trouble_earns_practice(
     < record.after_finding(technique, slow).tickets()
   claim record.after_finding(technique, slow).tickets() < record.after(:missed).tickets()
 }
+
+// Overlooking a technique, or needing help with it, earns more practice than a quick find.
+pub proof fn overlooking_and_help_earn_practice(
+  record: Record,
+  technique: Technique,
+  fast: Effort,
+  helped: Effort,
+) {
+  require not fast.has_struggled() and fast.seconds <= technique.par_seconds
+  require helped.slips > 0 or helped.hints > 0
+
+  spec after_fast = record.after_finding(technique, fast).tickets()
+  claim record.after(:overlooked).tickets() > after_fast
+  claim record.after_finding(technique, helped).tickets() > after_fast
+}
