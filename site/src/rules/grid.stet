@@ -87,6 +87,7 @@ fn Grid.has_naked_single(self) -> Bool {
   prove every mark: Mark {
     if @is_alone_in_cell(mark) { @marks_at(mark.cell).size == 1 }
   } by {
+    // A cell's marks have no repeats.
     only_item(@marks_at(mark.cell), mark.digit)
   }
 

@@ -150,6 +150,8 @@ fn diagnose(exercise: Exercise, answer: Answer) -> Flaw {
   }
 
   (grid, solution) = (exercise.grid, exercise.position.solution)
+
+  // Nobody is close to erasing a true digit.
   prove every pattern: Pattern {
     if pattern.erases(grid, answer.mark) { not solution.has(answer.mark) }
   } by {
@@ -162,6 +164,7 @@ fn diagnose(exercise: Exercise, answer: Answer) -> Flaw {
   if reasons.any(pattern => answer.is_within(pattern.cells(grid))) { return :too_few_cells }
   if reasons.any(pattern => answer.covers(pattern.cells(grid))) { return :too_many_cells }
 
+  // From here on, the answer isn't close to any reason for its mark.
   prove every pattern: Pattern { reasons.has(pattern) == pattern.erases(grid, answer.mark) }
   prove every pattern: Pattern { not answer.is_part_of(pattern, grid) }
   prove every pattern: Pattern { not answer.includes(pattern, grid) }

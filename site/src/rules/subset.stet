@@ -112,7 +112,7 @@ pub proof fn Subset.spares_the_answer(self, grid: Grid, solution: Solution, mark
 
   // Each of the things ends up on one of the group's spots.
   @stays_confined(grid, solution, @things.first)
-  @stays_confined(grid, solution, @things.second)
+  @stays_confined(grid, solution, @things.second)  // In a pair, this is also the last.
   @stays_confined(grid, solution, @things.last())
 
   // They end up on different ones, and so fill them all.

@@ -107,8 +107,8 @@ pub proof fn Wing.spares_the_answer(self, grid: Grid, solution: Solution, mark: 
   claim not solution.has(mark)
 
   marks_include_the_answer(grid, solution, @pivot.cell)
-  marks_include_the_answer(grid, solution, @left.cell)
-  marks_include_the_answer(grid, solution, @right.cell)
+  marks_include_the_answer(grid, solution, @left.cell)   // It takes one of its two marks.
+  marks_include_the_answer(grid, solution, @right.cell)  // So does this one.
 
   // Whichever digit the pivot takes, one of the ends is left with the wing's digit.
   prove solution.at(@left.cell) == @digit() or solution.at(@right.cell) == @digit()
