@@ -21,6 +21,24 @@ hidden triple, X-wing, Y-wing and swordfish.
 It's written in Stet, whose pages are experimental. It has only been tried in Chromium, and not
 with a screen reader.
 
+## Open questions for the owner
+
+1. **Should a drill count as much as the mix?** A drill names the technique, but its finds count in
+   full. Five quick ones take a technique from 31 tickets to 1, for a player who may still overlook
+   it when it isn't named. They could be left out of the lottery.
+2. **Should every way of walking off be a miss?** Closing the tab records nothing, even after a hint
+   or a wrong answer. Nor does leaving for a drill when only the clock has run, however long.
+3. **Should the player be told when their progress can't be read?** One bad entry, such as a
+   technique from a later version, silently starts them over. The old text stays in the browser as
+   `progress.unread`, where the page can't restore it and "Forget my progress" doesn't erase it.
+4. **Should "Forget my progress" deal afresh?** It leaves the open position and any drill. So after
+   a hint, forgetting and then starting a drill begins the new record with a miss.
+5. **Should Enter both tap and check?** It taps a cell until there's something to check. Someone who
+   taps with Enter, and not Space, has their first cell checked alone, which is usually a slip.
+6. **Do short screens and high contrast matter?** On a phone that's held sideways, a cell's digit
+   buttons open out of sight, below the grid. With forced colors, the label of the active step and
+   the mix's bars vanish, and its dots lose their fill.
+
 ## The rules that it keeps
 
 ### Proved
@@ -37,16 +55,18 @@ with a screen reader.
 - **An empty cell's marks always include its true digit.** They're exactly the digits that the cell
   can't see (`Exercise`, `Grid`).
 - **No technique erases a true digit,** so no accepted answer does (`Pattern.spares_the_answer`).
-- **A refusal doesn't mislead** about whether the mark is its cell's answer, or whether some
-  technique erases it (`Flaw`). The step that's chosen for Show me works. So does each of the other
-  ways forward, and no technique that applies is left out of them (step.stet).
+- **The reason that's chosen for a refusal is true** (`Flaw`). A player who has a mark that can go,
+  and only has to add cells or take some back, is always told that they're close.
+- **The step that's chosen for Show me works.** So does each of the other ways forward, and no
+  technique that applies is left out of them (step.stet).
 - **A find is graded by its par.** It's helped after a hint or a slip, and otherwise it's slow just
   when it's over par. It changes only the records of the used and the intended techniques, and a
   miss changes only the intended one's (`Effort`, `Progress`).
-- **Trouble earns practice.** The next technique is drawn by lottery. From the same record, a slow
-  find leaves a technique more tickets than a quick one, and a miss more than any find. A miss never
-  makes it less likely, no find puts a technique out of reach, and one that you've tried always
-  keeps a ticket. Each chance is rounded to the nearest percent (`Record`, `Progress`).
+- **Trouble earns practice.** The next technique is drawn by lottery. From the same record,
+  overlooking a technique, or finding it slowly or with help, leaves it more tickets than a quick
+  find, and a miss more than any find. A miss never makes it less likely, no find puts a technique
+  out of reach, and one that you've tried always keeps a ticket. Each chance is rounded to the
+  nearest percent (`Record`, `Progress`).
 - **Every ticket is in the draw.** Apart from a drill and a newcomer's first position, the bank is
   asked for the technique that holds the drawn ticket (`history.draw_technique`, `session.deal`).
 
@@ -54,7 +74,9 @@ The proofs stop in these places:
 
 - reason.stet is taken as the meaning of the techniques. It shares with the code the shape of the
   grid (geometry.stet) and the order of difficulty, which are only tested.
-- They say nothing of a call that panics, or of what a view does with a proved answer.
+- They start from the answer, the time, the hints and the slips that the page hands over. Gathering
+  those from clicks and keys is only tested, and so is showing the result.
+- They say nothing of a call that panics.
 - The last rule rests on Stet's experimental model of a page, and on the browser's random numbers
   being fair.
 
@@ -73,8 +95,10 @@ The proofs stop in these places:
 - That the page records each outcome once, against the right technique. Whole sittings are compared
   with a plain ledger (`session.tests`).
 - The clock, the best times, what's saved, and that progress is only forgotten after a yes.
-- Everything that's drawn or said, including "too few cells" and "too many". The hint and the figure
-  are checked for every pattern in the bank, and the rest on examples.
+- That only taking a hint changes what's been told about an open position, and that holding a key
+  does no more than pressing it, apart from moving.
+- The drawings and the wording. The hint and the figure are checked for every pattern in the bank,
+  and the rest on examples.
 
 ## Decisions where the brief is silent
 
@@ -88,6 +112,8 @@ The proofs stop in these places:
   hidden or the guide is open.
 - A hint or a wrong answer makes a find count as helped. Show me is a miss, and so is starting or
   stopping a drill after a hint or a wrong answer.
+- A position that's dealt in a drill, or to a newcomer, has its technique named from the start. That
+  doesn't count as a hint.
 - A newcomer's first position is a naked pair. Then they get the four easiest techniques, and every
   third find brings in the next. One that's been found or missed joins at once, as in a drill.
 - Progress stays in the browser. An unfinished position and its clock outlast a reload, but a
