@@ -74,6 +74,61 @@ test "an exercise that's over isn't counted again when a drill starts" {
   expect outcomes(tab, 1) == "Found after a hint or a slip"
 }
 
+const five_misses =
+  `{"records": [["pointing", {"recent": ["missed", "missed", "missed", "missed", "missed"]}]]}`
+
+fn find_intended(tab: BrowserTab, seconds: Int) {
+  exercise = open_exercise(tab)
+  (pattern, grid) = (exercise.intended, exercise.grid)
+  wait(1s * seconds + 0.5s)
+  enter(tab, Answer { mark: pattern.erased(grid)[0], cells: pattern.cells(grid) })
+}
+
+// The chances of the techniques that have joined the mix, from the easiest.
+fn mix(tab: BrowserTab) -> Text { tab.texts(css(".chance:not(.joins)")).join(" ") }
+
+test "quick finds in a drill count as finds, and wipe out no misses" {
+  set_time_limit(120s)
+  tab = open_on(many_ways, progress: five_misses)
+  start_drill(tab, "Pointing")
+  for seconds in [30, 12, 60, 25, 40] {
+    find_intended(tab, seconds)
+    tab.click("Next position")
+  }
+
+  expect outcomes(tab, 1) == "Missed, Missed, Missed, Missed, Missed"
+  expect mix(tab) == "56% 11% 11% 11% 11%"
+  expect tab.texts(css(".joins"))[0] == "joins after 1 more find"
+  tab.click("Patterns")
+  expect tab.texts(css(".tally"))[0] == "5 finds, best 0:12"
+}
+
+test "a quick find in a drill brings its technique into the mix, and a slow one gets a dot" {
+  tab = open_on(many_ways, progress: `{"records": [["pointing", {"recent": ["missed"]}]]}`)
+  start_drill(tab, "X-wing")
+  find_intended(tab, 20)
+  expect tab.count(css(".mix li:nth-child(7) .dot:not([data-tip])")) == 5
+  expect outcomes(tab, 7) == "Only found in a drill"
+  expect mix(tab) == "31% 17% 17% 17% 17%"
+  tab.click("Next position")
+  find_intended(tab, 151)
+  expect outcomes(tab, 7) == "Found slowly"
+  expect mix(tab) == "30% 16% 16% 16% 22%"
+}
+
+test "a quick find in the mix pushes out a miss" {
+  tab = open_on(many_ways, progress: five_misses)
+  find_intended(tab, 20)
+  expect outcomes(tab, 1) == "Missed, Missed, Missed, Missed, Found quickly"
+  expect mix(tab) == "58% 14% 14% 14%"
+}
+
+test "a newcomer's first position is named too, but a quick find of it counts in full" {
+  tab = open_tab("/")
+  find_intended(tab, 20)
+  expect outcomes(tab, 3) == "Found quickly"
+}
+
 test "a newcomer is told what to look for, but only the first time" {
   tab = open_tab("/")
   expect tab.texts(css(".hint strong")) == ["Naked pair."]
