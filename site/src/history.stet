@@ -21,8 +21,8 @@ pub fn draw_technique() -> Technique {
   if @is_newcomer { :naked_pair } else { @so_far.holder_of(Random.below(@so_far.total_tickets())) }
 }
 
-pub fn add_find(intended: Technique, used: Technique, effort: Effort) {
-  @saved.change(it => it.add_find(intended, used, effort))
+pub fn add_find(intended: Technique, used: Technique, effort: Effort, drilled: Technique?) {
+  @saved.change(it => it.add_find(intended, used, effort, drilled))
 }
 
 pub fn add_miss(intended: Technique) { @saved.change(it => it.add_miss(intended)) }

@@ -144,7 +144,7 @@ fn finish(answer: Step, was_found: Bool) {
   claim @ending == Ending { was_found, answer, shown: answer }
 
   if was_found {
-    history.add_find(@current.technique(), answer.pattern.technique(), @effort)
+    history.add_find(@current.technique(), answer.pattern.technique(), @effort, @drilled)
   } else {
     history.add_miss(@current.technique())
   }

@@ -228,16 +228,21 @@ type Move =
 // What the README says should be remembered, kept as plainly as possible.
 data Ledger {
   entries: List<(Technique, Outcome)> = [],
+  finds: List<Technique> = [],
+  drilled: Technique? = none,
   is_over: Bool = false,
   has_struggled: Bool = false,
   has_dawdled: Bool = false,
 }
 
-fn Ledger.start_next(edit self) { self = Ledger { entries: @entries } }
+fn Ledger.start_next(edit self) {
+  self = Ledger { entries: @entries, finds: @finds, drilled: @drilled }
+}
 
 fn Ledger.add_find(edit self, intended: Technique, used: Technique) {
   outcome: Outcome = if @has_struggled { :helped } else if @has_dawdled { :slow } else { :quick }
-  @entries.push((used, outcome))
+  @finds.push(used)
+  if outcome != :quick or @drilled != used { @entries.push((used, outcome)) }
   if used != intended { @entries.push((intended, :overlooked)) }
   @is_over = true
 }
@@ -265,7 +270,10 @@ fn make_move(tab: BrowserTab, move: Move, edit ledger: Ledger) {
   if ledger.is_over {
     match move {
       :reload => tab.reload()
-      :drill(technique) => start_drill(tab, technique.title)
+      :drill(technique) => {
+        start_drill(tab, technique.title)
+        ledger.drilled = technique
+      }
       else => {
         for key in ["c", "h", "escape"] { tab.press(key) }
         return
@@ -318,6 +326,7 @@ fn make_move(tab: BrowserTab, move: Move, edit ledger: Ledger) {
       start_drill(tab, technique.title)
       expect open_exercise(tab).technique() == technique
       if ledger.has_struggled { ledger.entries.push((intended, :missed)) }
+      ledger.drilled = technique
       ledger.start_next()
     }
     :press_idle_keys => for key in ["c", "n"] { tab.press(key) }
@@ -330,7 +339,7 @@ fn expect_saved(tab: BrowserTab, ledger: Ledger) {
   for technique in Technique.all {
     earned = ledger.entries.filter(entry => entry.0 == technique).map(entry => entry.1)
     expect progress.record(technique).recent == earned[max(earned.size - 5, 0)..]
-    expect progress.record(technique).finds == earned.count(it => it is :quick | :slow | :helped)
+    expect progress.record(technique).finds == ledger.finds.count(used => used == technique)
   }
 }
 
@@ -396,5 +405,7 @@ test "and so it does through a sitting that has every kind of move" {
     easiest,
     :give_up,
     :give_up,
+    :drill(:pointing),
+    hardest,
   ])
 }

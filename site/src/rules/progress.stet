@@ -82,11 +82,22 @@ pub fn Progress.add_miss(edit self, intended: Technique) {
 }
 
 // The technique that was used gets the credit, whichever was intended.
-pub fn Progress.add_find(edit self, intended: Technique, used: Technique, effort: Effort) {
+pub fn Progress.add_find(
+  edit self,
+  intended: Technique,
+  used: Technique,
+  effort: Effort,
+  drilled: Technique?,
+) {
   claim @record(used) == (old @record(used)).after_finding(used, effort)
   claim used == intended or @record(intended) == (old @record(intended)).after(:overlooked)
   claim every other: Technique {
     other == used or other == intended or @record(other) == old @record(other)
+  }
+
+  // A quick find of the technique that's being drilled never takes a ticket from any technique.
+  claim if drilled == used and not effort.has_struggled() and effort.seconds <= used.par_seconds {
+    every technique: Technique { @tickets(technique) >= old @tickets(technique) }
   }
 
   // Getting one right never puts a technique out of reach.
@@ -101,7 +112,7 @@ pub fn Progress.add_find(edit self, intended: Technique, used: Technique, effort
 // Only the lemma below uses this, since a claim can't call a method that edits.
 fn Progress.after_find(self, technique: Technique, effort: Effort) -> Progress {
   var progress = copy self
-  progress.add_find(technique, technique, effort)
+  progress.add_find(technique, technique, effort, none)
   progress
 }
 

@@ -11,15 +11,15 @@ test "a newcomer gets the four easiest techniques equally often" {
 test "missed, slow and overlooked techniques come up more, and quick ones less" {
   var progress = Progress {}
   progress.add_miss(:hidden_pair)
-  progress.add_find(:claiming, :claiming, Effort { seconds: 200 })
-  progress.add_find(:pointing, :naked_pair, Effort { seconds: 10 })
+  progress.add_find(:claiming, :claiming, Effort { seconds: 200 }, none)
+  progress.add_find(:pointing, :naked_pair, Effort { seconds: 10 }, none)
   expect holdings(progress) == [8, 8, 5, 11, 0, 0, 0, 0, 0]
   expect Technique.all[..5].map(technique => progress.percent(technique)) == [25, 25, 16, 34, 0]
 }
 
 test "every third find brings in a harder technique" {
   var progress = Progress {}
-  for _ in 0..5 { progress.add_find(:pointing, :pointing, Effort {}) }
+  for _ in 0..5 { progress.add_find(:pointing, :pointing, Effort {}, none) }
   expect holdings(progress) == [1, 6, 6, 6, 6, 0, 0, 0, 0]
   expect Technique.all[4..].map(technique => progress.finds_to_join(technique)) == [0, 1, 4, 7, 10]
 }
