@@ -23,11 +23,6 @@ with a screen reader.
 
 ## Open questions for the owner
 
-1. **Should a drill count as much as the mix?** A drill names the technique, but its finds count in
-   full. Five quick ones take a technique from 31 tickets to 1, for a player who may still overlook
-   it when it isn't named. They could be left out of the lottery.
-2. **Should every way of walking off be a miss?** Closing the tab records nothing, even after a hint
-   or a wrong answer. Nor does leaving for a drill when only the clock has run, however long.
 3. **Should the player be told when their progress can't be read?** One bad entry, such as a
    technique from a later version, silently starts them over. The old text stays in the browser as
    `progress.unread`, where the page can't restore it and "Forget my progress" doesn't erase it.
@@ -38,6 +33,15 @@ with a screen reader.
 6. **Do short screens and high contrast matter?** On a phone that's held sideways, a cell's digit
    buttons open out of sight, below the grid. With forced colors, the label of the active step and
    the mix's bars vanish, and its dots lose their fill.
+
+## The owner's decisions
+
+- **A drill can't wipe out trouble with quick finds.** A quick find of the drilled technique stays
+  out of its last five outcomes, and pushes none out. It's still a find, can be a best time, and
+  makes the technique join the mix. Every other outcome in a drill counts in full, and so does a
+  newcomer's first position.
+- **Walking off isn't always a miss.** Closing the tab records nothing, and nor does leaving for a
+  drill when only the clock has run.
 
 ## The rules that it keeps
 
@@ -62,11 +66,15 @@ with a screen reader.
 - **A find is graded by its par.** It's helped after a hint or a slip, and otherwise it's slow just
   when it's over par. It changes only the records of the used and the intended techniques, and a
   miss changes only the intended one's (`Effort`, `Progress`).
+- **A quick find of the technique that's being drilled never takes a ticket from any technique.** It
+  changes no outcomes, counts as a find, and brings the technique into the mix. Every other find in
+  a drill counts as it does in the mix (`Progress.add_find`).
 - **Trouble earns practice.** The next technique is drawn by lottery. From the same record,
   overlooking a technique, or finding it slowly or with help, leaves it more tickets than a quick
-  find, and a miss more than any find. A miss never makes it less likely, no find puts a technique
-  out of reach, and one that you've tried always keeps a ticket. Each chance is rounded to the
-  nearest percent (`Record`, `Progress`).
+  find, and a miss more than any find. Those comparisons leave out a quick find in the technique's
+  own drill. A miss never makes it less likely, no find puts a technique out of reach, and one that
+  you've tried always keeps a ticket. Each chance is rounded to the nearest percent (`Record`,
+  `Progress`).
 - **Every ticket is in the draw.** Apart from a drill and a newcomer's first position, the bank is
   asked for the technique that holds the drawn ticket (`history.draw_technique`, `session.deal`).
 
@@ -74,8 +82,8 @@ The proofs stop in these places:
 
 - reason.stet is taken as the meaning of the techniques. It shares with the code the shape of the
   grid (geometry.stet) and the order of difficulty, which are only tested.
-- They start from the answer, the time, the hints and the slips that the page hands over. Gathering
-  those from clicks and keys is only tested, and so is showing the result.
+- They start from the answer, the time, the hints, the slips and the drill that the page hands over.
+  Gathering those from clicks and keys is only tested, and so is showing the result.
 - They say nothing of a call that panics.
 - The last rule rests on Stet's experimental model of a page, and on the browser's random numbers
   being fair.

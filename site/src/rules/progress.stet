@@ -21,7 +21,7 @@ pub fn Progress.total_finds(self) -> Int {
 
 // How many more finds it takes for a technique to join the lottery. One that's been tried is in.
 pub fn Progress.finds_to_join(self, technique: Technique) -> Int {
-  if not @record(technique).recent.is_empty() { return 0 }
+  if @record(technique).is_tried() { return 0 }
   max((Int(technique) + 1 - starting_techniques) * finds_per_technique - @total_finds(), 0)
 }
 
@@ -29,12 +29,12 @@ pub fn Progress.tickets(self, technique: Technique) -> Int {
   claim 0 <= result <= 31
 
   // The first four are always in, and each of the rest joins three finds after the one before.
-  spec has_joined =
-    not @record(technique).recent.is_empty() or @total_finds() >= 3 * (Int(technique) - 3)
+  spec is_met = @record(technique).finds > 0 or not @record(technique).recent.is_empty()
+  spec has_joined = is_met or @total_finds() >= 3 * (Int(technique) - 3)
   claim result == if has_joined { @record(technique).tickets() } else { 0 }
 
   // No technique that a player has met is ever dropped, and there's always something to draw.
-  claim if technique == :pointing or not @record(technique).recent.is_empty() { result >= 1 }
+  claim if technique == :pointing or is_met { result >= 1 }
 
   if @finds_to_join(technique) > 0 { 0 } else { @record(technique).tickets() }
 }
@@ -81,7 +81,9 @@ pub fn Progress.add_miss(edit self, intended: Technique) {
   @records[intended] = @record(intended).after(:missed)
 }
 
-// The technique that was used gets the credit, whichever was intended.
+// The technique that was used gets the credit, whichever was intended. A drill names its technique,
+// so a quick find of that one doesn't show that the player would have spotted it, and leaves no
+// outcome.
 pub fn Progress.add_find(
   edit self,
   intended: Technique,
@@ -89,20 +91,34 @@ pub fn Progress.add_find(
   effort: Effort,
   drilled: Technique?,
 ) {
-  claim @record(used) == (old @record(used)).after_finding(used, effort)
-  claim used == intended or @record(intended) == (old @record(intended)).after(:overlooked)
+  spec is_quick_in_drill =
+    drilled == used and not effort.has_struggled() and effort.seconds <= used.par_seconds
+  claim if is_quick_in_drill {
+    @record(used) == (old @record(used)).with_find(effort)
+      and (used == intended or @record(intended) == old @record(intended))
+  } else {
+    @record(used) == (old @record(used)).after_finding(used, effort)
+      and (used == intended or @record(intended) == (old @record(intended)).after(:overlooked))
+  }
+
   claim every other: Technique {
     other == used or other == intended or @record(other) == old @record(other)
   }
 
   // A quick find of the technique that's being drilled never takes a ticket from any technique.
-  claim if drilled == used and not effort.has_struggled() and effort.seconds <= used.par_seconds {
+  claim if is_quick_in_drill {
     every technique: Technique { @tickets(technique) >= old @tickets(technique) }
   }
 
-  // Getting one right never puts a technique out of reach.
+  // Getting one right brings its technique into the mix, and never puts another out of reach.
+  claim @tickets(used) > 0
   claim every technique: Technique {
     if old @tickets(technique) > 0 { @tickets(technique) > 0 }
+  }
+
+  if drilled == used and effort.outcome_of_finding(used) == :quick {
+    @records[used] = @record(used).with_find(effort)
+    return
   }
 
   @records[used] = @record(used).after_finding(used, effort)
@@ -116,8 +132,8 @@ fn Progress.after_find(self, technique: Technique, effort: Effort) -> Progress {
   progress
 }
 
-// Whatever came before, a technique is likelier to be drawn after a slow find than after a quick
-// one: it holds more tickets, and each of the others holds the same.
+// Whatever came before, a technique is likelier to be drawn after a slow find in the mix than after
+// a quick one: it holds more tickets, and each of the others holds the same.
 pub proof fn a_slow_find_comes_back_sooner(
   progress: Progress,
   technique: Technique,

@@ -29,3 +29,17 @@ test "a hard technique that's been missed joins at once" {
   progress.add_miss(:swordfish)
   expect holdings(progress) == [6, 6, 6, 6, 0, 0, 0, 0, 11]
 }
+
+test "in a drill, every other find counts as it does in the mix" {
+  (used, effort) = each(
+    (Technique.pointing, Effort { seconds: 61 }),
+    (Technique.pointing, Effort { hints: 1 }),
+    (Technique.pointing, Effort { slips: 1 }),
+    (Technique.x_wing, Effort { seconds: 20 }),
+  )
+
+  var in_drill = Progress {}, in_mix = Progress {}
+  in_drill.add_find(:pointing, used, effort, :pointing)
+  in_mix.add_find(:pointing, used, effort, none)
+  expect in_drill == in_mix and in_drill.record(used).recent.size == 1
+}

@@ -39,6 +39,9 @@ pub data Record { recent: List<Outcome> = [], finds: u32 = 0, best_seconds: u32?
 
 pub Record is Json
 
+// A quick find in a drill leaves no outcome, so the outcomes alone don't tell.
+pub fn Record.is_tried(self) -> Bool { @finds > 0 or not @recent.is_empty() }
+
 // The next technique is drawn by lottery, and this is how many tickets the technique holds.
 pub fn Record.tickets(self) -> Int {
   claim 1 <= result <= 31
@@ -62,12 +65,20 @@ pub fn Record.after(self, outcome: Outcome) -> Record {
   Record { ..self, recent: kept + [outcome] }
 }
 
-// The time only counts toward the best if there was no help.
 pub fn Record.after_finding(self, technique: Technique, effort: Effort) -> Record {
   claim result.recent == @after(effort.outcome_of_finding(technique)).recent
   claim result.finds == min(@finds + 1, u32.max_value())
 
-  var record = @after(effort.outcome_of_finding(technique))
+  @after(effort.outcome_of_finding(technique)).with_find(effort)
+}
+
+// Counts a find, and leaves the outcomes alone. The time only counts toward the best if there was
+// no help.
+pub fn Record.with_find(self, effort: Effort) -> Record {
+  claim result.recent == @recent
+  claim result.finds == min(@finds + 1, u32.max_value())
+
+  var record = copy self
   record.finds = @finds.saturating_add(1)
   if not effort.has_struggled() {
     record.best_seconds = min(effort.seconds, @best_seconds else effort.seconds)

@@ -43,7 +43,7 @@ view Lesson(technique: Technique) {
       </figcaption>
     </figure>
     <footer>
-      <Dots outcomes={@so_far.recent}/>
+      <Dots record={@so_far}/>
       <span class="tally">{tally(@so_far)}</span>
       <button
         aria-label="Drill {technique.title}"

@@ -13,6 +13,15 @@ test "each pattern has a worked example" {
     .starts_with("In rows 1 and 5, the 1 only fits in columns 6 and 9.")
 }
 
+test "the guide says how a drill counts toward the mix" {
+  tab = open_tab("/")
+  tab.click("Patterns")
+  expect tab.has_text(
+    css(".reference section", showing: "How the mix is chosen"),
+    "a quick find of that pattern stays out of its last five outcomes, and pushes none out",
+  )
+}
+
 test "reading the guide keeps the answer so far, and doesn't count toward the time" {
   tab = open_on(many_ways)
   wait(7.5s)

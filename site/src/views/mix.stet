@@ -1,6 +1,6 @@
 // Each technique's recent outcomes, and its chance of coming next.
 import ../history
-import ../rules/record { Outcome, remembered }
+import ../rules/record { Outcome, Record, remembered }
 import ../rules/technique { Technique }
 
 pub view Mix() {
@@ -24,24 +24,24 @@ view Share(technique: Technique) {
     if @finds_to_join > 0 {
       <span class="chance joins">"joins after {@finds_to_join.with_noun("more find")}"</span>
     } else {
-      <Dots outcomes={history.so_far.record(technique).recent}/>
+      <Dots record={history.so_far.record(technique)}/>
       <span class="bar"><span style.width="{@percent}%"></span></span>
       <span class="chance">"{@percent}%"</span>
     }
   </li>
 }
 
-pub view Dots(outcomes: [Outcome]) {
-  live labels = outcomes.map(outcome => outcome.label).join(", ")
-
-  <span
-    class="dots"
-    role="img"
-    aria-label={if outcomes.is_empty() { "Not tried yet" } else { @labels }}
-  >
-    for i, outcome in outcomes key i { <Dot outcome={outcome}/> }
-    for i in outcomes.size..remembered { <span class="dot"></span> }
+pub view Dots(record: Record) {
+  <span class="dots" role="img" aria-label={label_of(record)}>
+    for i, outcome in record.recent key i { <Dot outcome={outcome}/> }
+    for i in record.recent.size..remembered { <span class="dot"></span> }
   </span>
+}
+
+fn label_of(record: Record) -> Text {
+  if not record.is_tried() { return "Not tried yet" }
+  if record.recent.is_empty() { return "Only found in a drill" }
+  record.recent.map(outcome => outcome.label).join(", ")
 }
 
 pub view Dot(outcome: Outcome) {

@@ -22,6 +22,11 @@ pub view Reference() {
           </li>
         }
       </ul>
+      <p>
+        "A drill names its pattern, so a quick find of that pattern stays out of its last five "
+        "outcomes, and pushes none out. It still counts as a find, can be a best time, and brings "
+        "the pattern into the mix. Everything else in a drill counts as usual."
+      </p>
     </section>
     <section>
       <h3>"Keys"</h3>
