@@ -1,5 +1,5 @@
 import test_tabs { css }
-import ../helpers { fill_in, heading, one_find, open_on }
+import ../helpers { fill_in, heading, one_find, open_on, outcomes }
 import ../rules/helpers as positions { many_ways }
 
 with test_tabs
@@ -73,4 +73,18 @@ test "apart from moving, a key that's held does no more than when it went down" 
   (screen, round) = (tab.screen(), tab.stored(:session, "round"))
   tab.key_repeat(key)
   expect tab.screen() == screen and tab.stored(:session, "round") == round
+}
+
+test "Enter taps cells and takes them back, and C checks" {
+  tab = open_on(many_ways, progress: one_find)
+  tab.press_in(css("#r9c4"), "9")
+  tab.press_in(css("#r5c4"), "enter")
+  tab.press_in(css("#r6c4"), "enter")
+  expect tab.texts(css(".given")) == ["the 9 in r9c4", "r5c4 and r6c4"]
+  expect tab.count(css(".refusal")) == 0
+  tab.press("enter")
+  expect tab.texts(css(".given")) == ["the 9 in r9c4", "r5c4"]
+  tab.press("enter")
+  tab.press("c")
+  expect heading(tab) == "Pointing" and outcomes(tab, 1) == "Found quickly, Found quickly"
 }
