@@ -2,16 +2,22 @@ import widgets/tabs
 import widgets/tooltips
 import ./commands
 import ./history
+import ./rules/judge
 import ./screens { Screen }
 import ./session
 import ./views/guide { Guide }
 import ./views/practice { Practice }
+import ./views/question
 import ./views/reference
 
 // Whatever handlers are added, only these change the player's progress.
 claim never uses history.add_find except [session.finish]
 claim never uses history.add_miss except [session.finish, session.drill]
 claim never uses history.forget except [reference.offer_to_forget]
+
+// An answer is only judged by a check, which only its button and its shortcut can ask for.
+claim never uses judge.judge except [session.check]
+claim never uses session.check except [question.CheckButton, commands.hear]
 
 view Page() {
   <div class="desk" on.keydown={if screens.screen == :practice { commands.hear(event) }}>

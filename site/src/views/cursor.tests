@@ -88,3 +88,37 @@ test "Enter taps cells and takes them back, and C checks" {
   tab.press("c")
   expect heading(tab) == "Pointing" and outcomes(tab, 1) == "Found quickly, Found quickly"
 }
+
+test "on a cell, Enter does just what Space does, at any stage of an answer" {
+  set_time_limit(120s)
+  earlier_keys = each("", "left", "9 up up up", "9 up up up space up", "9 up up up space c")
+  screens = ["enter", "space"].map(key => {
+    tab = open_on(many_ways)
+    tab.focus(css("#r9c4"))
+    for earlier in earlier_keys.words() { tab.press(earlier) }
+    tab.press(key)
+    (tab.screen(), tab.stored(:session, "round"))
+  })
+
+  expect screens[0] == screens[1]
+}
+
+test "no key but C costs a slip" {
+  set_time_limit(120s)
+  tab = open_on(many_ways)
+  others = "a b d e f g h i j k l m n o p q r s t u v w x y z 0 1 2 3 4 5 6 7 8 9 enter shift+enter "
+    + "ctrl+c meta+c space tab backspace delete up down left right home end pageup pagedown escape"
+  for key in others.words() {
+    if tab.is_disabled("Check") {
+      tab.click("Clear")
+      fill_in(tab, 9, "r9c4", "r1c2")
+    }
+
+    tab.press_in(css("#r1c2"), key)
+    expect tab.stored(:session, "round")?.contains(`"slips":0`) == true
+  }
+
+  fill_in(tab, 9, "r9c4", "r1c2")
+  tab.press("c")
+  expect tab.stored(:session, "round")?.contains(`"slips":1`) == true
+}

@@ -37,9 +37,7 @@ pub view Question() {
     </PartOfAnswer>
   </div>
   <div class="buttons">
-    <button class="primary" disabled={not session.can_check} on.click={session.check()}>
-      "Check"
-    </button>
+    <CheckButton/>
     <button class="ghost" on.click={session.clear()}>"Clear"</button>
     <button class="ghost" disabled={not session.can_hint} on.click={session.take_hint()}>
       "Hint"
@@ -61,6 +59,13 @@ pub view Question() {
       </p>
     }
   </div>
+}
+
+// This is a view of its own so that a claim in app.stet can name it.
+view CheckButton() {
+  <button class="primary" disabled={not session.can_check} on.click={session.check()}>
+    "Check"
+  </button>
 }
 
 view PartOfAnswer(part: Part, number: Int, title: Str, children: view()) {
