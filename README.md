@@ -28,8 +28,6 @@ with a screen reader.
    `progress.unread`, where the page can't restore it and "Forget my progress" doesn't erase it.
 4. **Should "Forget my progress" deal afresh?** It leaves the open position and any drill. So after
    a hint, forgetting and then starting a drill begins the new record with a miss.
-5. **Should Enter both tap and check?** It taps a cell until there's something to check. Someone who
-   taps with Enter, and not Space, has their first cell checked alone, which is usually a slip.
 6. **Do short screens and high contrast matter?** On a phone that's held sideways, a cell's digit
    buttons open out of sight, below the grid. With forced colors, the label of the active step and
    the mix's bars vanish, and its dots lose their fill.
@@ -40,6 +38,7 @@ with a screen reader.
   out of its last five outcomes, and pushes none out. It's still a find, can be a best time, and
   makes the technique join the mix. Every other outcome in a drill counts in full, and so does a
   newcomer's first position.
+- **Only Check and the C key can cost a slip.** On a cell, Enter does just what Space does.
 - **Walking off isn't always a miss.** Closing the tab records nothing, and nor does leaving for a
   drill when only the clock has run.
 
@@ -77,6 +76,9 @@ with a screen reader.
   `Progress`).
 - **Every ticket is in the draw.** Apart from a drill and a newcomer's first position, the bank is
   asked for the technique that holds the drawn ticket (`history.draw_technique`, `session.deal`).
+- **Only Check and the C key have an answer judged.** The compiler checks that nothing but that
+  button and the shortcuts can reach the judge (app.stet). Which shortcut does, and that nothing but
+  a refusal adds a slip, are only tested.
 
 The proofs stop in these places:
 
@@ -85,7 +87,7 @@ The proofs stop in these places:
 - They start from the answer, the time, the hints, the slips and the drill that the page hands over.
   Gathering those from clicks and keys is only tested, and so is showing the result.
 - They say nothing of a call that panics.
-- The last rule rests on Stet's experimental model of a page, and on the browser's random numbers
+- The rule about the draw rests on Stet's experimental model of a page, and on the browser's random numbers
   being fair.
 
 ### Checked as it runs

@@ -201,9 +201,10 @@ test "a double click on Check doesn't skip the explanation" {
   expect heading(tab) == "X-wing" and outcomes(tab, 7) == "Found quickly"
 }
 
-test "holding Enter down doesn't skip it either" {
+test "holding Enter down on Check doesn't skip it either" {
   tab = open_on(many_ways)
   fill_in(tab, 9, "r9c4", "r5c4 r6c4")
+  tab.focus("Check")
   tab.key_down("enter")
   tab.key_repeat("enter")
   tab.key_up("enter")

@@ -9,6 +9,7 @@ pub fn move_to(cell: Cell) { @at = cell }
 
 pub fn focus() { Window.focus(@at.name()) }
 
+// Space and Enter aren't here, since they press the cell's button.
 pub fn hear(event: KeyEvent) {
   if event.ctrl or event.meta or event.alt { return }
   if cells.move_for(event.key, false, false) is some(move) {
@@ -16,9 +17,6 @@ pub fn hear(event: KeyEvent) {
     focus()
   } else if Digit.of(event.key.to_int() else 0) is some(digit) {
     session.choose(Mark { cell: @at, digit })
-  } else if event.key == "Enter" and session.sketch.answer() is not none {
-    // If Enter is being held, it may have just tapped the answer's first cell.
-    if not event.repeat { session.check() }
   } else {
     return
   }

@@ -11,7 +11,7 @@ test "an exercise can be played with the keys alone" {
   expect tab.is_focused(css("#r9c4"))
   for key in "9 up up up space up space".words() { tab.press(key) }
   expect tab.texts(css(".given")) == ["the 9 in r9c4", "r6c4 and r5c4"]
-  tab.press("enter")
+  tab.press("c")
   expect heading(tab) == "Pointing" and tab.is_focused("Next position")
   tab.press("n")
   expect heading(tab) == "Which pencil mark can go?" and tab.is_focused(css("#r5c4"))
@@ -56,7 +56,7 @@ test "holding Enter on a cell taps it, and doesn't go on to check half an answer
   tab.key_up("enter")
   expect tab.texts(css(".given")) == ["the 9 in r9c4", "r5c4"]
   expect tab.count(css(".refusal")) == 0
-  tab.press("enter")
+  tab.press("c")
   expect tab.count(css(".refusal")) == 1
 }
 
@@ -106,8 +106,9 @@ test "on a cell, Enter does just what Space does, at any stage of an answer" {
 test "no key but C costs a slip" {
   set_time_limit(120s)
   tab = open_on(many_ways)
-  others = "a b d e f g h i j k l m n o p q r s t u v w x y z 0 1 2 3 4 5 6 7 8 9 enter shift+enter "
-    + "ctrl+c meta+c space tab backspace delete up down left right home end pageup pagedown escape"
+  others =
+    "a b d e f g h i j k l m n o p q r s t u v w x y z 0 1 2 3 4 5 6 7 8 9 enter shift+enter "
+      + "ctrl+c meta+c space tab backspace delete up down left right home end pageup pagedown escape"
   for key in others.words() {
     if tab.is_disabled("Check") {
       tab.click("Clear")

@@ -22,6 +22,13 @@ test "the guide says how a drill counts toward the mix" {
   )
 }
 
+test "the guide says that Enter taps, and that C checks" {
+  tab = open_tab("/")
+  tab.click("Patterns")
+  keys = tab.texts(css(".reference section", showing: "Keys"))[0]
+  expect keys.contains("Space or Enter taps the cell.") and keys.contains("Check the answer C")
+}
+
 test "reading the guide keeps the answer so far, and doesn't count toward the time" {
   tab = open_on(many_ways)
   wait(7.5s)

@@ -31,7 +31,7 @@ pub view Reference() {
     <section>
       <h3>"Keys"</h3>
       <p>
-        "In the grid, the arrows move, a digit chooses that mark, Space taps the cell, and Enter checks."
+        "In the grid, the arrows move, a digit chooses that mark, and Space or Enter taps the cell."
       </p>
       <shortcuts.Sheet commands={commands.all}/>
     </section>
