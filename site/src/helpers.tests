@@ -27,6 +27,15 @@ pub fn give_answer(tab: BrowserTab, digit: Int, cell: Str, reason: Str) {
   tab.click("Check")
 }
 
+pub fn start_drill(tab: BrowserTab, title: Str) {
+  tab.click("Patterns")
+  tab.click("Drill {title}")
+}
+
+pub fn forget_progress(tab: BrowserTab) {
+  for label in ["Patterns", "Forget my progress", "Forget it", "Practice"] { tab.click(label) }
+}
+
 pub fn heading(tab: BrowserTab) -> Text { tab.texts(css(".panel h2"))[0] }
 
 // The recent outcomes of the technique in this row of the mix.

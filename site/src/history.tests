@@ -1,5 +1,5 @@
-import test_tabs { BrowserTab, css, open_tab, wait }
-import ./helpers { give_answer, heading, open_on, outcomes }
+import test_tabs { BrowserTab, TabStorageArea, css, open_blank_tab, open_tab, wait }
+import ./helpers { forget_progress, give_answer, heading, open_on, outcomes }
 import ./rules/helpers as positions { hidden_eight_nine, many_ways }
 
 with test_tabs
@@ -96,6 +96,27 @@ test "progress that's damaged is set aside, and play goes on" {
   tab.click("Show me")
   expect chances(tab) == "21% 21% 21% 38%"
   expect tab.stored(:local, "progress.unread") == damaged
+}
+
+fn open_unreadable() -> BrowserTab {
+  tab = open_blank_tab()
+  tab.store(:local, "progress", "not progress")
+  tab.visit("/")
+  tab
+}
+
+// Every text that the browser keeps for the page.
+fn all_kept(tab: BrowserTab) -> Text {
+  areas: List<TabStorageArea> = [:local, :session, :device, :tab, :unsent]
+  areas.flat_map(area => tab.stored_keys(area).filter_map(key => tab.stored(area, key))).join(" ")
+}
+
+test "forgetting erases unreadable progress, whether or not it's been set aside yet" {
+  tab = open_unreadable()
+  if each(false, true) { tab.click("Show me") }
+  expect all_kept(tab).contains("not progress")
+  forget_progress(tab)
+  expect not all_kept(tab).contains("not progress")
 }
 
 test "two tabs that are played at once both add to the progress" {

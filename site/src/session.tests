@@ -1,16 +1,13 @@
 import json
 import test_tabs { BrowserTab, css, open_tab, wait }
-import ./helpers { fill_in, give_answer, heading, one_find, open_on, outcomes }
+import ./helpers {
+  fill_in, forget_progress, give_answer, heading, one_find, open_on, outcomes, start_drill,
+}
 import ./rules/helpers as positions { exercise_of, many_ways }
 import ./rules/progress { Progress }
 import ./rules/record { Outcome }
 
 with test_tabs
-
-fn start_drill(tab: BrowserTab, title: Str) {
-  tab.click("Patterns")
-  tab.click("Drill {title}")
-}
 
 test "a drill serves one technique, and says which, until it's stopped" {
   tab = open_tab("/")
@@ -145,11 +142,31 @@ test "a newcomer keeps the hint that they took when another tab finishes first" 
   expect tab.is_visible("Look at the 9s in box 5.")
 }
 
-test "forgetting the progress doesn't give away the open position's technique" {
-  tab = open_on(many_ways, progress: one_find)
-  for label in ["Patterns", "Forget my progress", "Forget it", "Practice"] { tab.click(label) }
+test "forgetting the progress leaves another tab's position and hints as they are" {
+  presses = each(0..=1)
+  (tab, other) = (open_on(many_ways, progress: one_find), open_on(many_ways))
+  for _ in 0..presses { tab.click("Hint") }
+  forget_progress(other)
   expect outcomes(tab, 1) == "Not tried yet"
-  expect tab.texts(css(".hint strong")) == []
+  expect tab.texts(css(".hint strong")) == List.filled(presses, Text("Pointing."))
+  expect open_exercise(tab) == exercise_of(many_ways)
+}
+
+test "a hint that was taken before forgetting isn't a miss afterward" {
+  tab = open_on(many_ways, progress: one_find)
+  tab.click("Hint")
+  forget_progress(tab)
+  expect tab.texts(css(".hint strong")) == ["Naked pair."] and tab.count(css(".drill")) == 0
+  start_drill(tab, "X-wing")
+  expect tab.count(css(".dot[data-tip]")) == 0 and mix(tab) == "25% 25% 25% 25%"
+}
+
+test "declining to forget keeps the position and its hint" {
+  tab = open_on(many_ways, progress: one_find)
+  tab.click("Hint")
+  earlier = tab.screen()
+  for label in ["Patterns", "Forget my progress", "Cancel", "Practice"] { tab.click(label) }
+  expect tab.screen() == earlier and tab.texts(css(".hint strong")) == ["Pointing."]
 }
 
 // What the player has been told about the open position, and whether there's more to ask for.
