@@ -119,6 +119,27 @@ test "forgetting erases unreadable progress, whether or not it's been set aside 
   expect not all_kept(tab).contains("not progress")
 }
 
+test "whatever is saved, it can be forgotten, and then none of it is kept" {
+  set_time_limit(120s)
+  (key, text) = each(
+    ("progress", `{"records": [["swordfish", {"recent": ["slow"], "finds": 4711}]]}`),
+    ("progress", `{"records": [["swordfish", {"finds": 1}]], "from_a_later_version": 4711}`),
+    ("progress", `{"records": [["jellyfish", {"finds": 4711}]]}`),
+    ("progress.unread", "4711"),
+  )
+
+  (has_played, is_storage_full) = (each(false, true), each(false, true))
+  tab = open_on(many_ways)
+  tab.store(:local, key, text)
+  tab.set_storage_full(is_storage_full)
+  if has_played { tab.click("Show me") }
+  expect all_kept(tab).contains("4711")
+  forget_progress(tab)
+  expect not all_kept(tab).contains("4711") and tab.count(css(".dot[data-tip]")) == 0
+  tab.click("Patterns")
+  expect tab.is_disabled("Forget my progress")
+}
+
 test "two tabs that are played at once both add to the progress" {
   first = open_on(many_ways)
   second = open_on(hidden_eight_nine)

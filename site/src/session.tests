@@ -5,7 +5,7 @@ import ./helpers {
 }
 import ./rules/helpers as positions { exercise_of, many_ways }
 import ./rules/progress { Progress }
-import ./rules/record { Outcome }
+import ./rules/record { Outcome, Record }
 
 with test_tabs
 
@@ -242,6 +242,7 @@ type Move =
   | reload
   | drill(Technique)
   | press_idle_keys
+  | forget
 
 // What the README says should be remembered, kept as plainly as possible.
 data Ledger {
@@ -280,7 +281,8 @@ fn enter(tab: BrowserTab, answer: Answer) {
 }
 
 fn make_move(tab: BrowserTab, move: Move, edit ledger: Ledger) {
-  if ledger.is_over and move is not :reload | :drill(_) | :press_idle_keys {
+  if move == :forget and ledger.entries.is_empty() and ledger.finds.is_empty() { return }
+  if ledger.is_over and move is not :reload | :drill(_) | :press_idle_keys | :forget {
     tab.click("Next position")
     ledger.start_next()
   }
@@ -292,6 +294,7 @@ fn make_move(tab: BrowserTab, move: Move, edit ledger: Ledger) {
         start_drill(tab, technique.title)
         ledger.drilled = technique
       }
+      :forget => forget_all(tab, edit ledger)
       else => {
         for key in ["c", "h", "escape"] { tab.press(key) }
         return
@@ -348,7 +351,14 @@ fn make_move(tab: BrowserTab, move: Move, edit ledger: Ledger) {
       ledger.start_next()
     }
     :press_idle_keys => for key in ["c", "n"] { tab.press(key) }
+    :forget => forget_all(tab, edit ledger)
   }
+}
+
+fn forget_all(tab: BrowserTab, edit ledger: Ledger) {
+  forget_progress(tab)
+  expect open_exercise(tab).technique() == :naked_pair and tab.count(css(".drill")) == 0
+  ledger = Ledger {}
 }
 
 fn expect_saved(tab: BrowserTab, ledger: Ledger) {
@@ -372,6 +382,7 @@ fn random_move(edit rng: random.Rng) -> Move {
     :reload,
     :drill(Technique.all[rng.below(9)]),
     :press_idle_keys,
+    :forget,
   ]
 
   moves[rng.below(moves.size)]
@@ -425,5 +436,35 @@ test "and so it does through a sitting that has every kind of move" {
     :give_up,
     :drill(:pointing),
     hardest,
+    :forget,
+    easiest,
   ])
+}
+
+test "whatever a tab was doing, nothing of it reaches the record that follows forgetting" {
+  set_time_limit(120s)
+  earlier: List<Move> = each(
+    [:dawdle],
+    [:hint, :answer_wrongly],
+    [:drill(:naked_pair), :hint],
+    [:drill(:x_wing), :answer_rightly(false)],
+  )
+
+  (is_storage_full, is_reloaded) = each((false, false), (false, true), (true, false), (true, true))
+  tab = open_on(many_ways, progress: five_misses)
+  var ledger = Ledger {}
+  for move in earlier { make_move(tab, move, edit ledger) }
+  tab.set_storage_full(is_storage_full)
+  forget_progress(tab)
+  tab.set_storage_full(false)
+  if is_reloaded { tab.reload() }
+  expect tab.texts(css(".hint strong")) == ["Naked pair."]
+  expect tab.count(css(".hint")) == 1 and tab.count(css(".drill, .given, .refusal")) == 0
+
+  // The clock's first second saves the round, if storage was too full for it.
+  wait(1s)
+  find_intended(tab, 6)
+  first_find = Record { recent: [:quick], finds: 1, best_seconds: 7 }
+  progress = json.try_decode<Progress>(tab.stored(:local, "progress") else "")
+  expect progress?.records.size == 1 and progress?.record(:naked_pair) == first_find
 }
