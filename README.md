@@ -26,8 +26,6 @@ with a screen reader.
 3. **Should the player be told when their progress can't be read?** One bad entry, such as a
    technique from a later version, silently starts them over. The old text stays in the browser as
    `progress.unread`, where the page can't restore it and "Forget my progress" doesn't erase it.
-4. **Should "Forget my progress" deal afresh?** It leaves the open position and any drill. So after
-   a hint, forgetting and then starting a drill begins the new record with a miss.
 6. **Do short screens and high contrast matter?** On a phone that's held sideways, a cell's digit
    buttons open out of sight, below the grid. With forced colors, the label of the active step and
    the mix's bars vanish, and its dots lose their fill.
@@ -39,6 +37,10 @@ with a screen reader.
   makes the technique join the mix. Every other outcome in a drill counts in full, and so does a
   newcomer's first position.
 - **Only Check and the C key can cost a slip.** On a cell, Enter does just what Space does.
+- **Once you've forgotten your progress, nothing that you did before in that tab reaches your new
+  record.** A yes erases the progress and any copy that was set aside, ends a drill, drops the open
+  position unrecorded, and deals a newcomer's first. The button works whenever there's progress or
+  such a copy. Another tab keeps its open position and hints.
 - **Walking off isn't always a miss.** Closing the tab records nothing, and nor does leaving for a
   drill when only the clock has run.
 
@@ -79,6 +81,8 @@ with a screen reader.
 - **Only Check and the C key have an answer judged.** The compiler checks that nothing but that
   button and the shortcuts can reach the judge (app.stet). Which shortcut does, and that nothing but
   a refusal adds a slip, are only tested.
+- **Forgetting records nothing,** and leaves no drill, time, hint or slip (`session.start_afresh`).
+  Erasing what the browser keeps is only tested.
 
 The proofs stop in these places:
 
@@ -136,7 +140,7 @@ The proofs stop in these places:
 | site/src/rules | The grid, the techniques, the judge and the lottery, with their claims |
 | site/src/rules/reason.stet, agreement.stet | The techniques as a book states them, and the proof that they match. Neither runs |
 | site/src/drawing, site/src/words | What's drawn for an argument, and what's said about it |
-| site/src/session.stet, history.stet | The state of an exercise, and the saved progress |
+| site/src/session.stet, history.stet, slots.stet | The state of an exercise, the saved progress, and erasing them |
 | site/src/views | The HTML and SVG |
 | miner | The program that found the positions |
 

@@ -13,7 +13,8 @@ import ./views/reference
 // Whatever handlers are added, only these change the player's progress.
 claim never uses history.add_find except [session.finish]
 claim never uses history.add_miss except [session.finish, session.drill]
-claim never uses history.forget except [reference.offer_to_forget]
+claim never uses history.forget except [session.start_afresh]
+claim never uses session.start_afresh except [reference.offer_to_forget]
 
 // An answer is only judged by a check, which only its button and its shortcut can ask for.
 claim never uses judge.judge except [session.check]

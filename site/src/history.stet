@@ -3,11 +3,18 @@ import storage
 import ./rules/progress { Progress }
 import ./rules/record { Effort }
 import ./rules/technique { Technique }
+import ./slots
 
 live saved = storage.slot("progress", Progress {})
 
+var has_copy = finds_copy()
+live other_tabs = storage.watch("progress.", on.outside_change: @has_copy = finds_copy())
+
 pub live so_far = @saved.value
 pub live is_newcomer = @so_far.records.is_empty()
+pub live can_forget = not @is_newcomer or @saved.is_unreadable or @has_copy
+
+fn finds_copy() -> Bool { not slots.copies_of(:local, "progress").is_empty() }
 
 // A newcomer starts on the pattern that they're likeliest to know.
 pub fn draw_technique() -> Technique {
@@ -27,4 +34,10 @@ pub fn add_find(intended: Technique, used: Technique, effort: Effort, drilled: T
 
 pub fn add_miss(intended: Technique) { @saved.change(it => it.add_miss(intended)) }
 
-pub fn forget() { @saved.set(Progress {}) }
+pub fn forget() {
+  slots.erase_with_copies(:local, "progress")
+
+  // The slot may still hold progress that it had no room to save.
+  @saved.set(Progress {})
+  @has_copy = finds_copy()
+}

@@ -11,6 +11,7 @@ import ./rules/judge { Answer, Flaw, judge }
 import ./rules/record { Effort }
 import ./rules/step { Step, intended_step }
 import ./rules/technique { Technique }
+import ./slots
 
 // A drill and an unfinished exercise outlast a reload. Each tab has its own. `has_free_hint` is
 // none if an earlier version of the page saved the round.
@@ -166,6 +167,18 @@ pub fn next() {
 pub fn drill(chosen: Technique?) {
   if @ending is none and @effort.has_struggled() { history.add_miss(@current.technique()) }
   @drilled = chosen
+  start_exercise()
+}
+
+// The open exercise goes unrecorded, however much of a struggle it was.
+pub fn start_afresh() {
+  claim @drilled is none and @effort == Effort {} and @ending is none
+  claim never uses history.add_miss
+  claim never uses history.add_find
+
+  history.forget()
+  slots.erase_with_copies(:session, "round")
+  @drilled = none
   start_exercise()
 }
 

@@ -4,6 +4,7 @@ import widgets/shortcuts
 import ../commands
 import ../history
 import ../rules/record { Outcome }
+import ../session
 import ./mix { Dot }
 
 pub view Reference() {
@@ -38,7 +39,7 @@ pub view Reference() {
     <section>
       <h3>"Your progress"</h3>
       <p>"It's kept in this browser, and isn't sent anywhere."</p>
-      <button disabled={history.is_newcomer} on.click={await offer_to_forget()}>
+      <button disabled={not history.can_forget} on.click={await offer_to_forget()}>
         "Forget my progress"
       </button>
     </section>
@@ -54,5 +55,5 @@ fn offer_to_forget() {
     is_destructive: true,
   )
 
-  if is_sure { history.forget() }
+  if is_sure { session.start_afresh() }
 }
