@@ -105,6 +105,21 @@ fn open_unreadable() -> BrowserTab {
   tab
 }
 
+fn is_told_of_loss(tab: BrowserTab) -> Bool {
+  tab.is_visible("Your saved progress couldn't be read, so you're starting afresh.")
+}
+
+test "a player whose progress can't be read is told so, until they finish a position" {
+  tab = open_unreadable()
+  expect is_told_of_loss(tab) and tab.texts(css(".hint strong")) == ["Naked pair."]
+  tab.reload()
+  expect is_told_of_loss(tab)
+  tab.click("Show me")
+  expect not is_told_of_loss(tab)
+  tab.reload()
+  expect not is_told_of_loss(tab)
+}
+
 // Every text that the browser keeps for the page.
 fn all_kept(tab: BrowserTab) -> Text {
   areas: List<TabStorageArea> = [:local, :session, :device, :tab, :unsent]
@@ -116,7 +131,7 @@ test "forgetting erases unreadable progress, whether or not it's been set aside 
   if each(false, true) { tab.click("Show me") }
   expect all_kept(tab).contains("not progress")
   forget_progress(tab)
-  expect not all_kept(tab).contains("not progress")
+  expect not all_kept(tab).contains("not progress") and not is_told_of_loss(tab)
 }
 
 test "whatever is saved, it can be forgotten, and then none of it is kept" {
