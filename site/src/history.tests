@@ -1,5 +1,5 @@
 import test_tabs { BrowserTab, TabStorageArea, css, open_blank_tab, open_tab, wait }
-import ./helpers { forget_progress, give_answer, heading, open_on, outcomes }
+import ./helpers { forget_progress, give_answer, heading, one_find, open_on, outcomes }
 import ./rules/helpers as positions { hidden_eight_nine, many_ways }
 
 with test_tabs
@@ -92,7 +92,7 @@ test "progress that's damaged is set aside, and play goes on" {
 
   tab = open_on(hidden_eight_nine)
   tab.store(:local, "progress", damaged)
-  expect chances(tab) == "25% 25% 25% 25%"
+  expect chances(tab) == "25% 25% 25% 25%" and is_told_of_loss(tab)
   tab.click("Show me")
   expect chances(tab) == "21% 21% 21% 38%"
   expect tab.stored(:local, "progress.unread") == damaged
@@ -116,6 +116,34 @@ test "a player whose progress can't be read is told so, until they finish a posi
   expect is_told_of_loss(tab)
   tab.click("Show me")
   expect not is_told_of_loss(tab)
+  tab.reload()
+  expect not is_told_of_loss(tab)
+}
+
+test "only finishing or forgetting ends that notice, and nobody else sees it" {
+  set_time_limit(120s)
+  text: Str? = each("not progress", one_find, none)
+  is_lost = text == "not progress"
+  last_step = each("find", "give up", "forget")
+  tab = open_on(many_ways, progress: text)
+  other = open_on(many_ways)
+
+  // Walking off after a hint saves a miss over the unreadable text, and finishes nothing.
+  give_answer(tab, 9, "r9c4", "r5c4")
+  for label in ["Hint", "Patterns", "Drill X-wing", "Back to the mix"] {
+    tab.click(label)
+    expect is_told_of_loss(tab) == (is_lost and label != "Patterns")
+  }
+
+  tab.reload()
+  expect is_told_of_loss(tab) == is_lost and is_told_of_loss(other) == is_lost
+  match last_step {
+    "find" => give_answer(other, 9, "r9c4", "r5c4 r6c4")
+    "give up" => other.click("Show me")
+    else => forget_progress(other)
+  }
+
+  expect not is_told_of_loss(tab) and not is_told_of_loss(other)
   tab.reload()
   expect not is_told_of_loss(tab)
 }
