@@ -23,9 +23,6 @@ with a screen reader.
 
 ## Open questions for the owner
 
-3. **Should the player be told when their progress can't be read?** One bad entry, such as a
-   technique from a later version, silently starts them over. The old text stays in the browser as
-   `progress.unread`, where the page can't restore it and "Forget my progress" doesn't erase it.
 6. **Do short screens and high contrast matter?** On a phone that's held sideways, a cell's digit
    buttons open out of sight, below the grid. With forced colors, the label of the active step and
    the mix's bars vanish, and its dots lose their fill.
@@ -41,6 +38,8 @@ with a screen reader.
   record.** A yes erases the progress and any copy that was set aside, ends a drill, drops the open
   position unrecorded, and deals a newcomer's first. The button works whenever there's progress or
   such a copy. Another tab keeps its open position and hints.
+- **A player whose progress can't be read is told so** on the practice screen, until they next
+  finish a position or forget their progress. Walking off doesn't finish one, even when it's a miss.
 - **Walking off isn't always a miss.** Closing the tab records nothing, and nor does leaving for a
   drill when only the clock has run.
 

@@ -7,12 +7,16 @@ import ./slots
 
 live saved = storage.slot("progress", Progress {})
 
+// Walking off saves a miss over unreadable progress, and the notice has to outlast that.
+live kept_notice = storage.slot("unreadable_notice", false)
+
 var has_copy = finds_copy()
 live other_tabs = storage.watch("progress.", on.outside_change: @has_copy = finds_copy())
 
 pub live so_far = @saved.value
 pub live is_newcomer = @so_far.records.is_empty()
 pub live can_forget = not @is_newcomer or @saved.is_unreadable or @has_copy
+pub live shows_unreadable_notice = @saved.is_unreadable or @kept_notice.value
 
 fn finds_copy() -> Bool { not slots.copies_of(:local, "progress").is_empty() }
 
@@ -32,7 +36,14 @@ pub fn add_find(intended: Technique, used: Technique, effort: Effort, drilled: T
   @saved.change(it => it.add_find(intended, used, effort, drilled))
 }
 
-pub fn add_miss(intended: Technique) { @saved.change(it => it.add_miss(intended)) }
+pub fn add_miss(intended: Technique) {
+  if @saved.is_unreadable { @kept_notice.set(true) }
+  @saved.change(it => it.add_miss(intended))
+}
+
+pub fn end_unreadable_notice() {
+  if @kept_notice.value { @kept_notice.set(false) }
+}
 
 pub fn forget() {
   slots.erase_with_copies(:local, "progress")
@@ -40,4 +51,5 @@ pub fn forget() {
   // The slot may still hold progress that it had no room to save.
   @saved.set(Progress {})
   @has_copy = finds_copy()
+  end_unreadable_notice()
 }

@@ -150,6 +150,7 @@ fn finish(answer: Step, was_found: Bool) {
     history.add_miss(@current.technique())
   }
 
+  history.end_unreadable_notice()
   @ending = Ending { was_found, answer, shown: answer }
   @highlighted = none
   clear()

@@ -9,6 +9,8 @@
 
 .side { display: grid; gap: 1.1rem; padding-top: 1.2rem }
 
+.unreadable { width: fit-content; margin: 0 auto 0.3rem; padding: 0.2rem 0.75rem; border-left: 3px solid var(--amber); background: var(--paper); font-size: 0.9rem }
+
 .drill {
   display: flex;
   align-items: center;

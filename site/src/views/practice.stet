@@ -1,3 +1,4 @@
+import ../history
 import ../session
 import ./board { Board }
 import ./mix { Mix }
@@ -6,6 +7,11 @@ import ./review { Review }
 import ./spotlight { SpotlightButtons }
 
 pub view Practice() {
+  if history.shows_unreadable_notice {
+    <p class="unreadable" role="status">
+      "Your saved progress couldn't be read, so you're starting afresh."
+    </p>
+  }
   <div class="practice">
     <div>
       <Board/>
