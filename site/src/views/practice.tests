@@ -1,0 +1,58 @@
+// These need a layout, so they run in Chromium.
+import test_tabs { BrowserTab, css, open_blank_tab }
+import ../helpers { one_find }
+import ../rules/helpers as positions { many_ways }
+
+with test_tabs
+
+const sizes = [(390, 664), (667, 375), (844, 390)]
+
+data Phone { tab: BrowserTab, width: Int, height: Int }
+
+fn open_phone(size: (Int, Int), progress: Str, round: Str, has_touch: Bool = true) -> Phone {
+  tab = open_blank_tab()
+  if has_touch { tab.add_touch_screen() }
+  tab.resize(size.0, size.1)
+  tab.store(:local, "progress", progress)
+  tab.visit("/")
+  tab.store(:session, "round", round, is_heard: false)
+  tab.reload()
+  Phone { tab, width: size.0, height: size.1 }
+}
+
+// Each match has to be wholly on the screen, along with the whole grid, and not over it.
+fn Phone.expect_in_sight(self, target: Str) {
+  grid = @tab.bounding_box(css(".paper"))
+  boxes = @tab.bounding_boxes(target)
+  for box in boxes + [grid] {
+    expect 0.0 <= box.x.round() and (box.x + box.width).round() <= F64(@width)
+    expect 0.0 <= box.y.round() and (box.y + box.height).round() <= F64(@height)
+  }
+
+  expect not boxes.any(box => box.overlaps(grid))
+}
+
+// A test's tap would scroll to its target, which the player mustn't have to.
+fn Phone.press(self, label: Str) {
+  @expect_in_sight(label)
+  @tab.tap(label)
+}
+
+test "on a phone, the digit buttons, the advice and each hint come in sight, with the whole grid" {
+  set_time_limit(120s)
+  round = "\{\"position\": \"{many_ways}\"}"
+  phone = open_phone(each(sizes), one_find, round, has_touch: each(true, false))
+  phone.tab.tap(css("#r9c4"))
+  expect phone.tab.count(css(".picker button")) == 5
+  phone.expect_in_sight(css(".picker button"))
+  phone.press("Erase 9")
+  phone.tab.tap(css("#r5c4"))
+  phone.press("Check")
+  advice =
+    "You're close. There is a reason to erase the 9 in r9c4, but it takes more cells than those."
+  phone.expect_in_sight(css(".refusal", text: advice))
+  phone.press("Hint")
+  phone.expect_in_sight(css(".hint", showing: "Pointing."))
+  phone.press("Hint")
+  phone.expect_in_sight(css(".hint", text: "Look at the 9s in box 5."))
+}
