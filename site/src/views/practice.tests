@@ -1,7 +1,9 @@
 // These need a layout, so they run in Chromium.
 import test_tabs { BrowserTab, css, open_blank_tab }
-import ../helpers { one_find }
-import ../rules/helpers as positions { many_ways }
+import ../helpers { fill_in, one_find }
+import ../rules/geometry { all_cells }
+import ../rules/helpers as positions { banked, many_ways }
+import ../rules/step { intended_step }
 
 with test_tabs
 
@@ -55,4 +57,61 @@ test "on a phone, the digit buttons, the advice and each hint come in sight, wit
   phone.expect_in_sight(css(".hint", showing: "Pointing."))
   phone.press("Hint")
   phone.expect_in_sight(css(".hint", text: "Look at the 9s in box 5."))
+}
+
+// Swordfish has the longest hint, and too many cells get the longest advice.
+test "so do the longest of them, whatever else the page has to show" {
+  set_time_limit(120s)
+  (size, is_drill) = (each(sizes), each(false, true))
+  exercise = banked(:swordfish)[0]
+  drilled = if is_drill { `"swordfish"` } else { "null" }
+  round = "\{\"position\": \"{exercise.position.text()}\", \"drilled\": {drilled}, "
+    + "\"has_free_hint\": {is_drill}}"
+  phone = open_phone(size, "not progress", round)
+  phone.expect_in_sight(css(".unreadable, .hint"))
+
+  empty_cells = all_cells().filter(cell => exercise.grid.digit_at(cell) is none)
+  fullest = empty_cells.max_by(cell => exercise.grid.marks_at(cell).size) else panic("no cells")
+  phone.tab.tap(css("#{fullest.name()}"))
+  phone.expect_in_sight(css(".picker button"))
+  phone.press("Clear")
+
+  mark = intended_step(exercise).mark
+  fill_in(phone.tab, mark.digit, mark.cell.name(), empty_cells.map(cell => cell.name()).join(" "))
+  phone.press("Check")
+  phone.expect_in_sight(css(".refusal", showing: "they aren't all part of it"))
+  if not is_drill {
+    phone.press("Hint")
+    phone.expect_in_sight(css(".hint", showing: "Swordfish."))
+  }
+
+  phone.press("Hint")
+  phone.expect_in_sight(css(".hint", showing: "Look at"))
+}
+
+test "each reply comes in sight even if the page had been scrolled away" {
+  set_time_limit(120s)
+  phone = open_phone(each(sizes), one_find, "\{\"position\": \"{many_ways}\"}")
+  tab = phone.tab
+  tab.focus(css("#r9c4"))
+  steps = [
+    ("space", ".picker button"),
+    ("9 up up up space c", ".refusal"),
+    ("h", ".hint:has(strong)"),
+    ("h", ".hint:not(:has(strong))"),
+  ]
+
+  for (keys, reply) in steps {
+    for key in keys.words() {
+      tab.scroll_by(css(".panel"), 0.0, 500.0)
+      tab.press(key)
+    }
+
+    phone.expect_in_sight(css(reply))
+  }
+
+  tab.click("Show me")
+  tab.scroll_by(css(".panel"), 0.0, 500.0)
+  tab.press("n")
+  phone.expect_in_sight("Check")
 }
