@@ -23,8 +23,7 @@ with a screen reader.
 
 ## Open questions for the owner
 
-6. **Do short screens and high contrast matter?** On a phone that's held sideways, a cell's digit
-   buttons open out of sight, below the grid. With forced colors, the label of the active step and
+6. **Does high contrast matter?** With forced colors, the label of the active step and
    the mix's bars vanish, and its dots lose their fill.
 
 ## The owner's decisions
@@ -33,6 +32,10 @@ with a screen reader.
   out of its last five outcomes, and pushes none out. It's still a find, can be a best time, and
   makes the technique join the mix. Every other outcome in a drill counts in full, and so does a
   newcomer's first position.
+- **A phone shows the page's replies.** At 390 by 664, 667 by 375 and 844 by 390, the whole grid
+  fits, and the digit buttons, the advice and the newest hint each appear wholly in sight with it.
+  The page scrolls by itself if it has to. To make room, a short screen hides the panel's heading,
+  and a phone cuts a long list of tapped cells short.
 - **Only Check and the C key can cost a slip.** On a cell, Enter does just what Space does.
 - **Once you've forgotten your progress, nothing that you did before in that tab reaches your new
   record.** A yes erases the progress and any copy that was set aside, ends a drill, drops the open

@@ -49,7 +49,7 @@ body {
   from { stroke-dashoffset: 1; stroke-opacity: 0 }
 }
 
-@media (max-width: 520px) {
-  .panel { gap: 0.55rem; padding: 0.7rem }
+@media (max-width: 520px), (max-height: 520px) {
+  .panel { gap: 0.35rem; padding: 0.5rem }
   .panel h2 { font-size: 1.25rem }
 }

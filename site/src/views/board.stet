@@ -10,7 +10,7 @@ import ./sheet { Sheet }
 import ./spotlight { Glow }
 
 pub view Board() {
-  <div class="board" class.erasing={session.sketch.part == :mark}>
+  <div id="board" class="board" class.erasing={session.sketch.part == :mark}>
     if session.ending is some(ending) {
       <Argument
         exercise={session.current}

@@ -2,14 +2,17 @@
 .practice {
   display: grid;
   grid-template-columns: minmax(0, max(28rem, 100dvh - 8.5rem)) minmax(20rem, 24rem);
+  grid-template-rows: auto 1fr;
+  grid-template-areas: "play notice" "play side";
   justify-content: center;
   align-items: start;
-  gap: 2rem;
+  column-gap: 2rem;
 }
 
-.side { display: grid; gap: 1.1rem; padding-top: 1.2rem }
+.play { grid-area: play }
+.side { grid-area: side; display: grid; gap: 1.1rem; padding-top: 1.2rem }
 
-.unreadable { width: fit-content; margin: 0 auto 0.3rem; padding: 0.2rem 0.75rem; border-left: 3px solid var(--amber); background: var(--paper); font-size: 0.9rem }
+.unreadable { grid-area: notice; margin: 1.2rem 0 0; padding: 0.2rem 0.75rem; border-left: 3px solid var(--amber); background: var(--paper); font-size: 0.9rem }
 
 .drill {
   display: flex;
@@ -23,6 +26,35 @@
 }
 
 @media (max-width: 820px) {
-  .practice { grid-template-columns: minmax(0, 36rem); gap: 0.6rem }
-  .side { padding-top: 0 }
+  .practice { grid-template: "notice" "play" "side" / minmax(0, 36rem) }
+  .unreadable { margin: 0 0 0.3rem }
+  .side { padding-top: 0.6rem }
+}
+
+@media (max-width: 520px), (max-height: 520px) {
+  .side { padding-top: 0.35rem }
+  .unreadable { margin: 0; padding-block: 0; line-height: 1.25 }
+  .drill { padding-block: 0 }
+  .drill button { min-height: 1.8rem }
+}
+
+/* On an upright phone, the grid leaves room under it for the answer, the advice and a hint. */
+@media (max-width: 520px) {
+  .play :global(.board) { max-width: max(19rem, 100svh - 20.75rem); margin-inline: auto }
+}
+
+/* On its side, the grid is as tall as the screen allows, and stays put while the rest scrolls. */
+@media (max-height: 520px) and (min-width: 521px) {
+  .practice {
+    grid-template:
+      "board notice" auto
+      "board spotlight" auto
+      "board side" 1fr
+      / min(max(16rem, 100svh - 2.7rem), 100% - 19.6rem) minmax(0, 28rem);
+    column-gap: 0.6rem;
+  }
+
+  .play { display: contents }
+  .play :global(.board) { grid-area: board; position: sticky; top: 0 }
+  .play :global(.spotlight) { grid-area: spotlight }
 }

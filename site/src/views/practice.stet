@@ -7,13 +7,13 @@ import ./review { Review }
 import ./spotlight { SpotlightButtons }
 
 pub view Practice() {
-  if history.shows_unreadable_notice {
-    <p class="unreadable" role="status">
-      "Your saved progress couldn't be read, so you're starting afresh."
-    </p>
-  }
   <div class="practice">
-    <div>
+    if history.shows_unreadable_notice {
+      <p class="unreadable" role="status">
+        "Your saved progress couldn't be read, so you're starting afresh."
+      </p>
+    }
+    <div class="play">
       <Board/>
       if session.ending is none { <SpotlightButtons/> }
     </div>

@@ -1,6 +1,6 @@
 // These need a layout, so they run in Chromium.
 import test_tabs { BrowserTab, css, open_blank_tab }
-import ../helpers { fill_in, one_find }
+import ../helpers { fill_in, one_find, start_drill }
 import ../rules/geometry { all_cells }
 import ../rules/helpers as positions { banked, many_ways }
 import ../rules/step { intended_step }
@@ -32,6 +32,9 @@ fn Phone.expect_in_sight(self, target: Str) {
   }
 
   expect not boxes.any(box => box.overlaps(grid))
+
+  // Shrinking the grid until its marks can't be read is no way to fit.
+  expect grid.width >= 320.0
 }
 
 // A test's tap would scroll to its target, which the player mustn't have to.
@@ -87,6 +90,20 @@ test "so do the longest of them, whatever else the page has to show" {
 
   phone.press("Hint")
   phone.expect_in_sight(css(".hint", showing: "Look at"))
+}
+
+test "so does the free hint, for a newcomer who's told of their loss and when a drill starts" {
+  set_time_limit(120s)
+  size = each(sizes)
+  tab = open_blank_tab()
+  tab.add_touch_screen()
+  tab.resize(size.0, size.1)
+  tab.store(:local, "progress", "not progress")
+  tab.visit("/")
+  phone = Phone { tab, width: size.0, height: size.1 }
+  phone.expect_in_sight(css(".unreadable, .hint"))
+  start_drill(tab, "Swordfish")
+  phone.expect_in_sight(css(".hint", showing: "Swordfish."))
 }
 
 test "each reply comes in sight even if the page had been scrolled away" {

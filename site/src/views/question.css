@@ -46,14 +46,26 @@
 .notes:empty { margin-top: -0.85rem }
 .notes p { margin: 0; padding: 0.1rem 0 0.1rem 0.75rem; border-left: 3px solid var(--amber) }
 .notes .refusal { border-color: var(--red) }
+.notes p, .picker { scroll-margin-block: 2px }
 
-/* On a phone each part is one line, so that the whole answer fits under the grid. */
-@media (max-width: 520px) {
-  .parts { gap: 0.35rem }
-  .part { grid-template-columns: 7.1rem minmax(0, 1fr); align-items: center; padding: 0.2rem 0.3rem 0.2rem 0.5rem }
+/* On a phone each part is one row, so that the answer and the replies fit on the screen with the grid. */
+@media (max-width: 520px), (max-height: 520px) {
+  .parts { gap: 0.25rem }
+  .part { grid-template-columns: 7.5rem minmax(0, 1fr); align-items: center; padding: 0 0.15rem 0 0.5rem }
   .part:has(.picker) { grid-template-columns: auto minmax(0, 1fr); column-gap: 0.6rem }
-  .switch { gap: 0.4rem }
-  .part p { padding-left: 0; font-size: 0.9rem }
-  .part .given { font-size: 1.1rem }
+  .switch { gap: 0.4rem; min-height: 2.4rem; white-space: nowrap }
+  .part p { padding-left: 0; font-size: 0.9rem; line-height: 1.2 }
   .picker { gap: 0.2rem }
+  .buttons button { min-height: 2.4rem }
+  .notes { gap: 0.3rem; font-size: 0.9rem; line-height: 1.25 }
+  .notes:empty { margin-top: -0.35rem }
+  .notes p { padding: 0 0 0 0.5rem }
+
+  /* A long list of cells is cut short, so as not to push the replies down. The grid shows them all. */
+  .part .given { display: -webkit-box; -webkit-box-orient: vertical; -webkit-line-clamp: 2; min-height: 0; overflow: hidden; font-size: 1rem }
+}
+
+/* A short screen leaves the question to the parts' own prompts, and to a screen reader. */
+@media (max-width: 520px) and (max-height: 740px), (max-height: 520px) {
+  h2 { position: absolute; width: 1px; height: 1px; overflow: hidden; clip-path: inset(50%) }
 }

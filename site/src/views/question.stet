@@ -17,6 +17,7 @@ pub view Question() {
     }
   }
 
+  <Reveal id="board"/>
   <h2>"Which pencil mark can go?"</h2>
   <div class="parts">
     <PartOfAnswer part={:mark} number={1} title="Erase">
@@ -46,19 +47,35 @@ pub view Question() {
   </div>
   <div class="notes" role="status">
     if session.refusal is some(refusal) {
-      <p class="refusal">{feedback(refusal.flaw, refusal.answer.mark)}</p>
+      <p id="refusal" class="refusal">{feedback(refusal.flaw, refusal.answer.mark)}</p>
+      <Reveal id="refusal"/>
     }
     if session.is_place_told {
-      <p class="hint">{where_to_look(session.current.intended)}</p>
+      <p id="place-hint" class="hint">{where_to_look(session.current.intended)}</p>
+      <Reveal id="place-hint"/>
     }
     if session.is_technique_told {
       technique = session.current.technique()
-      <p class="hint">
+      <p id="technique-hint" class="hint">
         <strong>"{technique.title}. "</strong>
         "{what_to_look_for(technique)} {what_to_tap(technique)}"
       </p>
+      if not session.is_place_told { <Reveal id="technique-hint"/> }
     }
   </div>
+}
+
+// When this appears, and for each new position, the page scrolls just far enough to show the grid
+// and the element. If the screen can't hold both, the element wins.
+view Reveal(id: Str) {
+  task scroll {
+    restart on session.current
+
+    // A scroll that's made any sooner is lost if the page has just been reloaded.
+    _ = await Window.next_frame()
+    Window.scroll_into_view("board")
+    Window.scroll_into_view(id)
+  }
 }
 
 // This is a view of its own so that a claim in app.stet can name it.
@@ -86,7 +103,8 @@ view PartOfAnswer(part: Part, number: Int, title: Str, children: view()) {
 }
 
 view MarkPicker(cell: Cell) {
-  <div class="picker" role="group" aria-label="Marks in {cell.name()}">
+  <Reveal id="picker" key={cell}/>
+  <div id="picker" class="picker" role="group" aria-label="Marks in {cell.name()}">
     for digit in session.current.grid.marks_at(cell) {
       <button
         aria-label="Erase {digit}"
