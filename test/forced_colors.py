@@ -115,9 +115,6 @@ def differ(one, other):
 
 def faults(browser):
     browser.wait_for(".mix")
-    for name, grays in pictures(browser, texts(".part.active .switch")):
-        if not is_legible(grays):
-            yield f"{name!r} can't be read"
 
     # The first row has each outcome, and the second has none.
     dots = pictures(browser, elements(".mix .dot"))[: len(OUTCOMES) + 1]
@@ -128,6 +125,18 @@ def faults(browser):
     bars = pictures(browser, elements(".mix .bar"))
     if not differ(bars[0][1], bars[1][1]):
         yield "a bar of 49% looks like one of 17%"
+
+    # Between them, these steps turn on each kind of button that stays pressed.
+    answer = ['[aria-label="Highlight 5"]', "#r9c4"], ['[aria-label="Erase 9"]', "#r5c4"]
+    check, hint, show_me = (f".buttons button:nth-child({place})" for place in (1, 3, 4))
+    for clicks in [*answer, [check, hint], [show_me]]:
+        for selector in clicks:
+            browser.click(selector)
+
+        # Forced colors leave the grid's drawing alone, and a disabled button is meant to be faint.
+        for name, grays in pictures(browser, texts("body :not(svg *, :disabled, .sr-only)")):
+            if not is_legible(grays):
+                yield f"{name!r} can't be read"
 
 
 def main():
@@ -152,7 +161,7 @@ def main():
                 features = [{"name": name, "value": value} for name, value in media.items()]
                 browser.call("Emulation.setEmulatedMedia", features=features)
                 browser.call("Page.navigate", url=f"http://127.0.0.1:{server.server_port}/?{scheme}")
-                found += [f"{scheme}: {fault}" for fault in faults(browser)]
+                found += [f"{scheme}: {fault}" for fault in dict.fromkeys(faults(browser))]
         finally:
             browser.close()
     if found:
