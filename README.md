@@ -14,17 +14,12 @@ From the easiest, the techniques are pointing, claiming, naked pair, hidden pair
 hidden triple, X-wing, Y-wing and swordfish.
 
     stet run --watch    # serves it at http://127.0.0.1:8080
-    stet test           # some of the page's tests need Chromium
+    stet test --scripts # some of the page's tests need Chromium, and the script Python too
     stet prove
     stet release        # writes the site to site/dist
 
 It's written in Stet, whose pages are experimental. It has only been tried in Chromium, and not
 with a screen reader.
-
-## Open questions for the owner
-
-6. **Does high contrast matter?** With forced colors, the label of the active step and
-   the mix's bars vanish, and its dots lose their fill.
 
 ## The owner's decisions
 
@@ -43,6 +38,8 @@ with a screen reader.
   such a copy. Another tab keeps its open position and hints.
 - **A player whose progress can't be read is told so** on the practice screen, until they next
   finish a position or forget their progress. Walking off doesn't finish one, even when it's a miss.
+- **With forced colors,** the active step's label and the mix's bars show, and the five outcomes
+  differ in shape.
 - **Walking off isn't always a miss.** Closing the tab records nothing, and nor does leaving for a
   drill when only the clock has run.
 
@@ -113,6 +110,8 @@ The proofs stop in these places:
 - The clock, the best times, what's saved, and that progress is only forgotten after a yes.
 - That only taking a hint changes what's been told about an open position, and that holding a key
   does no more than pressing it, apart from moving.
+- What's in sight on a phone (`practice.tests`), and what shows with forced colors
+  (test/forced_colors.py).
 - The drawings and the wording. The hint and the figure are checked for every pattern in the bank,
   and the rest on examples.
 

@@ -53,3 +53,8 @@ body {
   .panel { gap: 0.35rem; padding: 0.5rem }
   .panel h2 { font-size: 1.25rem }
 }
+
+/* With forced colors, the look gives a pressed button HighlightText, which needs this behind it. */
+@media (forced-colors: active) {
+  button[aria-pressed="true"]:not(.cell) { background: Highlight !important }
+}

@@ -19,3 +19,9 @@ li { display: grid; grid-template-columns: 6.2rem auto 1fr 2.3rem; align-items: 
 .helped { border-color: var(--amber); background: linear-gradient(0deg, var(--amber) 50%, transparent 50%) }
 .overlooked { border-color: var(--amber); border-radius: 2px }
 .missed { border-color: var(--red); border-radius: 2px; background: var(--red) }
+
+/* Forced colors would take these backgrounds away, so they're drawn in the player's own colors. */
+@media (forced-colors: active) {
+  .bar, .dot { forced-color-adjust: none; --green: CanvasText; --amber: CanvasText; --red: CanvasText; --blue: CanvasText; --rule: GrayText }
+  .bar { background: none; outline: 1px solid GrayText }
+}

@@ -69,3 +69,8 @@
 @media (max-width: 520px) and (max-height: 740px), (max-height: 520px) {
   h2 { position: absolute; width: 1px; height: 1px; overflow: hidden; clip-path: inset(50%) }
 }
+
+@media (forced-colors: active) {
+  .switch { border: 0 }
+  .active .number { border-color: currentColor; background: none; color: inherit }
+}
