@@ -26,7 +26,7 @@ with a screen reader.
 - **A drill can't wipe out trouble with quick finds.** A quick find of the drilled technique stays
   out of its last five outcomes, and pushes none out. It's still a find, can be a best time, and
   makes the technique join the mix. Every other outcome in a drill counts in full, and so does a
-  newcomer's first position.
+  newcomer's first position. So a slow or helped find in a drill can still push out a miss.
 - **A phone shows the page's replies.** At 390 by 664, 667 by 375 and 844 by 390, the whole grid
   fits, and the digit buttons, the advice and the newest hint each appear wholly in sight with it.
   The page scrolls by itself if it has to. To make room, a short screen hides the panel's heading,
@@ -39,7 +39,7 @@ with a screen reader.
 - **A player whose progress can't be read is told so** on the practice screen, until they next
   finish a position or forget their progress. Walking off doesn't finish one, even when it's a miss.
 - **With forced colors,** the active step's label and the mix's bars show, and the five outcomes
-  differ in shape.
+  differ in shape. The guide says that boxes run from 1 to 9 in reading order.
 - **Walking off isn't always a miss.** Closing the tab records nothing, and nor does leaving for a
   drill when only the clock has run.
 

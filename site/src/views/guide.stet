@@ -19,7 +19,8 @@ pub view Guide() {
     <p>
       "In every position, the easy digits have all been written in, and the way forward is to rule "
       "a candidate out. Any of these patterns is accepted wherever it works. They run from the "
-      "easiest to the hardest, and r4c7 means row 4, column 7."
+      "easiest to the hardest, and r4c7 means row 4, column 7. The boxes are numbered from 1 to 9 "
+      "in reading order, so box 1 is at the top left, box 3 at the top right and box 5 in the middle."
     </p>
   </div>
   <div class="lessons">

@@ -13,6 +13,12 @@ test "each pattern has a worked example" {
     .starts_with("In rows 1 and 5, the 1 only fits in columns 6 and 9.")
 }
 
+test "the guide says how boxes are numbered" {
+  tab = open_tab("/")
+  tab.click("Patterns")
+  expect tab.has_text(css(".introduction"), "boxes are numbered from 1 to 9 in reading order")
+}
+
 test "the guide says how a drill counts toward the mix" {
   tab = open_tab("/")
   tab.click("Patterns")
