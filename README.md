@@ -77,9 +77,8 @@ with a screen reader.
   `Progress`).
 - **Every ticket is in the draw.** Apart from a drill and a newcomer's first position, the bank is
   asked for the technique that holds the drawn ticket (`history.draw_technique`, `session.deal`).
-- **Only Check and the C key have an answer judged.** The compiler checks that nothing but that
-  button and the shortcuts can reach the judge (app.stet). Which shortcut does, and that nothing but
-  a refusal adds a slip, are only tested.
+- **Only the Check button and the shortcuts can have an answer judged** (app.stet). That the
+  shortcut is C alone, and that nothing but a refusal adds a slip, are only tested.
 - **Forgetting records nothing,** and leaves no drill, time, hint or slip (`session.start_afresh`).
   Erasing what the browser keeps is only tested.
 
@@ -90,8 +89,8 @@ The proofs stop in these places:
 - They start from the answer, the time, the hints, the slips and the drill that the page hands over.
   Gathering those from clicks and keys is only tested, and so is showing the result.
 - They say nothing of a call that panics.
-- The rule about the draw rests on Stet's experimental model of a page, and on the browser's random numbers
-  being fair.
+- The last three rules rest on Stet's experimental model of a page, and the draw on the browser's
+  random numbers being fair.
 
 ### Checked as it runs
 
