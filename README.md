@@ -8,7 +8,8 @@ every candidate penciled in and no digit that can simply be written, and asks fo
 
 The page draws the argument that it recognized, and lets you look through the other techniques that
 would have worked. Techniques that you miss, overlook or find slowly then come up more often. The
-Patterns tab has a worked example of each, a drill for each, and the keys.
+Patterns tab has a worked example of each, a drill for each, and the keys. You can also enter a
+puzzle of your own, and keep going from any finished position to see where it leads.
 
 From the easiest, the techniques are pointing, claiming, naked pair, hidden pair, naked triple,
 hidden triple, X-wing, Y-wing and swordfish.
@@ -42,6 +43,27 @@ with a screen reader.
   differ in shape. The guide says that boxes run from 1 to 9 in reading order.
 - **Walking off isn't always a miss.** Closing the tab records nothing, and nor does leaving for a
   drill when only the clock has run.
+- **A puzzle is accepted just when it has exactly one solution.** It's 81 cells in reading order,
+  with 0 or a dot for a blank. White space, `|`, `-` and `+` are ignored. Start refuses with the
+  first of these: another character, not 81 cells, a repeated digit, no solution, more than one. No
+  text may freeze the page. While the box is open, the clock stops and the shortcuts are off. An
+  accepted puzzle ends a drill, leaves the open position as stopping a drill does, and is never
+  disguised.
+- **Keep going (K) erases all that the drawn argument strikes out.** After that, or Start, the page
+  writes in singles, says how many, and makes them stand out. Then the puzzle is solved, or needs a
+  harder pattern, or asks for an elimination afresh, with no technique named. The two endings record
+  nothing. "Leave this puzzle" is a miss after a hint or a slip. None of this ends a drill.
+- **In a puzzle, a mark only goes because a shown argument erases it, or a written digit rules it
+  out.** It never comes back, and an empty cell never loses its true digit. Judging, filing, hints,
+  advice and drawings go by the marks that are left.
+- **A position that was entered, or reached by Keep going, may have been studied.** There, no find
+  sets a best time, nothing is overlooked, and any quick find counts as a drilled technique's does.
+  Other outcomes get their dots, but a miss of a technique that hasn't joined the mix records nothing.
+- **A studied position outlasts a reload,** open or finished, and so do both endings. Nothing is
+  recorded twice. Each tab has its own puzzle, and forgetting progress in that tab drops it.
+- **The nine techniques can finish every dealt position.**
+- **On a phone,** a puzzle can be typed and its refusal read without scrolling by hand. Keep going
+  and each reply to it come in sight with the whole grid.
 
 ## The rules that it keeps
 
