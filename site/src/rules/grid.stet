@@ -5,10 +5,10 @@ import ./solution { Solution }
 // nothing that reasons about a Grid can peek.
 pub type Grid { digits: List<Digit?>, marks: List<List<Digit>> }
   claim @digits.size == 81 and @marks.size == 81
-  // An empty cell is marked with every digit that it can't see, and with no others.
+  // Only an empty cell has marks, and never for a digit that it can see.
   claim every cell: Cell {
     every digit: Digit {
-      @marks[cell.index()].has(digit) == is_possible(@digits, cell, digit)
+      if @marks[cell.index()].has(digit) { is_possible(@digits, cell, digit) }
     }
   }
   claim every marked in @marks { has_no_repeats(marked) }
@@ -26,24 +26,31 @@ spec fn is_possible(digits: [Digit?], cell: Cell, digit: Digit) -> Bool {
     and every other: Cell { not (cell.sees(other) and digits[other.index()] == digit) }
 }
 
-// Pencils in the candidates around these digits, which are in reading order.
-pub fn Grid.new(take digits: List<Digit?>) -> Grid {
+// Pencils in the candidates that haven't been erased. The digits are in reading order.
+pub fn Grid.new(take digits: List<Digit?>, erased: [Mark]) -> Grid {
   require digits.size == 81
   claim every cell: Cell { result.digit_at(cell) == digits[cell.index()] }
+  claim every mark: Mark {
+    result.has(mark) == (not result.rules_out(mark) and not erased.has(mark))
+  }
 
-  marks = List.filled_by(81, index => candidates(digits, Cell.at(index)))
+  marks = List.filled_by(81, index => candidates(digits, erased, Cell.at(index)))
   Grid { digits, marks }
 }
 
-fn candidates(digits: [Digit?], cell: Cell) -> List<Digit> {
+fn candidates(digits: [Digit?], erased: [Mark], cell: Cell) -> List<Digit> {
   require digits.size == 81
-  claim every digit: Digit { result.has(digit) == is_possible(digits, cell, digit) }
+  claim every digit: Digit {
+    result.has(digit) == (is_possible(digits, cell, digit) and not erased.has(Mark { cell, digit }))
+  }
+
   claim has_no_repeats(result)
 
   if digits[cell.index()] is not none { return [] }
   seen = all_cells().filter(other => cell.sees(other))
   prove every digit: Digit { one_to_nine.has(digit) }
-  one_to_nine.filter(digit => not seen.any(other => digits[other.index()] == digit))
+  possible = one_to_nine.filter(digit => not seen.any(other => digits[other.index()] == digit))
+  possible.filter(digit => not erased.has(Mark { cell, digit }))
 }
 
 pub fn Grid.digit_at(self, cell: Cell) -> Digit? { @digits[cell.index()] }
@@ -51,6 +58,12 @@ pub fn Grid.digit_at(self, cell: Cell) -> Digit? { @digits[cell.index()] }
 pub fn Grid.marks_at(self, cell: Cell) -> [Digit] { @marks[cell.index()] }
 
 pub fn Grid.has(self, mark: Mark) -> Bool { @marks_at(mark.cell).has(mark.digit) }
+
+// Whether the mark's cell is filled, or sees the mark's digit.
+pub spec fn Grid.rules_out(self, mark: Mark) -> Bool {
+  @digit_at(mark.cell) is not none
+    or any other: Cell { mark.cell.sees(other) and @digit_at(other) == mark.digit }
+}
 
 pub fn Grid.all_marks(self) -> List<Mark> {
   claim every mark: Mark { result.has(mark) == @has(mark) }
@@ -139,10 +152,10 @@ pub spec fn Grid.is_alone_in(self, house: House, mark: Mark) -> Bool {
   }
 }
 
-// Whether the solution keeps every digit that's already written.
+// Whether each of the solution's digits is either written or still marked.
 pub spec fn Grid.leads_to(self, solution: Solution) -> Bool {
   every cell: Cell {
-    @digit_at(cell) is none or @digit_at(cell) == solution.at(cell)
+    @digit_at(cell) == solution.at(cell) or @has(Mark { cell, digit: solution.at(cell) })
   }
 }
 

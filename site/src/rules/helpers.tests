@@ -15,7 +15,7 @@ pub fn cells(names: Str) -> List<Cell> { names.words().list().map(name => cell(n
 pub fn mark(digit: Digit, name: Str) -> Mark { Mark { cell: cell(name), digit } }
 
 // Reads 81 characters, of which any that isn't a digit is an empty cell.
-pub fn grid_of(text: Str) -> Grid { Grid(text.bytes.map(byte => Digit.of(Int(byte) - '0'))) }
+pub fn grid_of(text: Str) -> Grid { Grid(text.bytes.map(byte => Digit.of(Int(byte) - '0')), []) }
 
 pub fn exercise_of(text: Str) -> Exercise { Exercise.parse(text) else panic("not an exercise") }
 

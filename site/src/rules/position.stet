@@ -1,13 +1,15 @@
-import ./geometry { Cell, Digit, all_cells }
+import ./geometry { Cell, Digit, Mark, Nine, all_cells }
 import ./grid { Grid }
+import ./pattern { Pattern }
 import ./solution { Solution }
 
 // A digit came with the puzzle, or has been worked out since, or hasn't been written yet.
 pub type Ink = printed | written | blank
 
-// A moment in the solving of a puzzle.
-pub type Position { pub readonly solution: Solution, inks: List<Ink> }
+// A moment in the solving of a puzzle. `erased` has the marks that arguments have taken away.
+pub type Position { pub readonly solution: Solution, inks: List<Ink>, erased: List<Mark> = [] }
   claim @inks.size == 81
+  claim every mark in @erased { not @solution.has(mark) }
 
 pub fn Position.new(take solution: Solution, ink_at: fn(Cell) -> Ink) -> Position {
   Position { solution, inks: List.filled_by(81, index => ink_at(Cell.at(index))) }
@@ -19,7 +21,17 @@ pub fn Position.grid(self) -> Grid {
   claim result.leads_to(@solution)
   claim every cell: Cell { (result.digit_at(cell) is none) == (@ink_at(cell) == :blank) }
 
-  Grid(List.filled_by(81, index => @visible_digit(Cell.at(index))))
+  Grid(List.filled_by(81, index => @visible_digit(Cell.at(index))), @erased)
+}
+
+pub fn Position.after_erasing(self, pattern: Pattern) -> Position {
+  claim result.solution == @solution
+  claim every cell: Cell { result.ink_at(cell) == @ink_at(cell) }
+  claim every mark: Mark {
+    result.grid().has(mark) == (@grid().has(mark) and not pattern.erases(@grid(), mark))
+  }
+
+  Position { ..self, erased: @erased + pattern.erased(@grid()) }
 }
 
 fn Position.visible_digit(self, cell: Cell) -> Digit? {
@@ -27,6 +39,7 @@ fn Position.visible_digit(self, cell: Cell) -> Digit? {
 }
 
 // As text, a position is its solution in reading order, with each ink in an alphabet of its own.
+// Any erased marks follow, each a word such as "9r5c4".
 table alphabet(ink: Ink) -> Str {
   :printed => "123456789"
   :written => "ABCDEFGHI"
@@ -34,15 +47,26 @@ table alphabet(ink: Ink) -> Str {
 }
 
 pub fn Position.text(self) -> Text {
-  all_cells().map(cell => "{Char(alphabet(@ink_at(cell))[@solution.at(cell) - 1])}").join("")
+  letters = all_cells().map(cell => "{Char(alphabet(@ink_at(cell))[@solution.at(cell) - 1])}")
+  (letters + @erased.map(mark => " {mark.digit}{mark.cell.name()}")).join("")
 }
 
-// Returns none unless the text is a whole solution that obeys the rules.
+// Returns none unless the text is a whole solution that obeys the rules, with no true digit erased.
 pub fn Position.parse(text: Str) -> Position? {
-  entries = text.bytes.filter_map(letter => parse_letter(letter))
-  if text.size != 81 or entries.size != 81 { return none }
+  (letters, rest) = text.cut(' ')
+  entries = letters.bytes.filter_map(letter => parse_letter(letter))
+  if letters.size != 81 or entries.size != 81 { return none }
   solution = try Solution.of(entries.map(((_, digit)) => digit))
-  Position(solution, cell => entries[cell.index()].0)
+  var erased = List<Mark>()
+  for word in (rest else "").words() { erased.push(try parse_mark(word)) }
+  if erased.any(mark => solution.has(mark)) { return none }
+  Position { solution, inks: entries.map(((ink, _)) => ink), erased }
+}
+
+fn parse_mark(word: Str) -> Mark? {
+  [digit, 'r', row, 'c', column] = word.bytes else return none
+  cell = Cell { row: try Nine.of(Int(row) - '0'), column: try Nine.of(Int(column) - '0') }
+  Mark { cell, digit: try Digit.of(Int(digit) - '0') }
 }
 
 fn parse_letter(letter: u8) -> (Ink, Digit)? {
