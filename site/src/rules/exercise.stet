@@ -13,6 +13,7 @@ pub type Exercise {
   pub readonly intended: Pattern,
   pub readonly uses: List<Pattern>,
 }
+  claim @grid == @position.grid()
   claim @grid.leads_to(@position.solution)
   claim every cell: Cell {
     (@grid.digit_at(cell) is none) == (@position.ink_at(cell) == :blank)

@@ -1,4 +1,4 @@
-import ./geometry { Cell, Digit, House, Mark, all_cells, all_houses, one_to_nine }
+import ./geometry { Cell, Digit, House, HouseKind, Mark, all_cells, one_to_nine }
 import ./solution { Solution }
 
 // A puzzle that's partly solved, with its pencil marks. It doesn't know its own solution, so
@@ -82,58 +82,33 @@ pub fn Grid.marks_in(self, house: House, digit: Digit) -> List<Mark> {
   house.cells().map(cell => Mark { cell, digit }).filter(mark => @has(mark))
 }
 
-// Whether a digit could be written in at once, because it's alone in its cell or in a house.
+// The digits that could be written in at once, because they're alone in their cell or in a house.
+pub fn Grid.singles(self) -> List<Mark> {
+  claim every mark: Mark { result.has(mark) == @is_single(mark) }
+
+  @all_marks().filter(mark => @is_naked_single(mark) or @is_hidden_single(mark))
+}
+
 pub fn Grid.has_single(self) -> Bool {
   claim result == any mark: Mark { @is_single(mark) }
 
-  @has_naked_single() or @has_hidden_single()
+  not @singles().is_empty()
 }
 
-fn Grid.has_naked_single(self) -> Bool {
-  claim result == any mark: Mark { @is_alone_in_cell(mark) }
+fn Grid.is_naked_single(self, mark: Mark) -> Bool {
+  claim if @has(mark) { result == @is_alone_in_cell(mark) }
 
-  prove every cell: Cell {
-    marks = @marks_at(cell)
-    if marks.size == 1 { @is_alone_in_cell(Mark { cell, digit: marks[0] }) }
-  }
-
-  prove every mark: Mark {
-    if @is_alone_in_cell(mark) { @marks_at(mark.cell).size == 1 }
-  } by {
-    // A cell's marks have no repeats.
-    only_item(@marks_at(mark.cell), mark.digit)
-  }
-
-  all_cells().any(cell => @marks_at(cell).size == 1)
+  @marks_at(mark.cell).all(digit => digit == mark.digit)
 }
 
-fn Grid.has_hidden_single(self) -> Bool {
-  claim result == any house: House {
-    any mark: Mark { @is_alone_in(house, mark) }
+fn Grid.is_hidden_single(self, mark: Mark) -> Bool {
+  claim if @has(mark) {
+    result == any house: House { @is_alone_in(house, mark) }
   }
 
-  prove every house: House {
-    every digit: Digit {
-      marks = @marks_in(house, digit)
-      if marks.size == 1 { @is_alone_in(house, marks[0]) }
-    }
-  }
-
-  prove every house: House {
-    every mark: Mark {
-      if @is_alone_in(house, mark) { @marks_in(house, mark.digit).size == 1 }
-    }
-  } by {
-    only_item(@marks_in(house, mark.digit), mark)
-  }
-
-  all_houses().any(house => one_to_nine.any(digit => @marks_in(house, digit).size == 1))
-}
-
-// Without repeats, a single's list has just one item, which is what the code looks for.
-proof fn only_item<T: Equal>(items: [T], item: T) {
-  require has_no_repeats(items)
-  claim if items.has(item) and every other in items { other == item } { items.size == 1 }
+  HouseKind.all.any(
+    kind => @marks_in(mark.cell.house(kind), mark.digit).all(other => other == mark)
+  )
 }
 
 pub spec fn Grid.is_single(self, mark: Mark) -> Bool {

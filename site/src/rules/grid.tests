@@ -1,4 +1,4 @@
-import ./geometry { HouseKind }
+import ./geometry { HouseKind, all_houses }
 import ./helpers { cell, grid_of }
 
 const classic = "53..7....6..195....98....6.8...6...34..8.3..17...2...6.6....28....419..5....8..79"

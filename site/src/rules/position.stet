@@ -3,8 +3,9 @@ import ./grid { Grid }
 import ./pattern { Pattern }
 import ./solution { Solution }
 
-// A digit came with the puzzle, or has been worked out since, or hasn't been written yet.
-pub type Ink = printed | written | blank
+// A digit came with the puzzle, or has been worked out since, or hasn't been written yet. It's
+// fresh if it's one of the singles that were written last.
+pub type Ink = printed | written | blank | fresh
 
 // A moment in the solving of a puzzle. `erased` has the marks that arguments have taken away.
 pub type Position { pub readonly solution: Solution, inks: List<Ink>, erased: List<Mark> = [] }
@@ -16,6 +17,12 @@ pub fn Position.new(take solution: Solution, ink_at: fn(Cell) -> Ink) -> Positio
 }
 
 pub fn Position.ink_at(self, cell: Cell) -> Ink { @inks[cell.index()] }
+
+pub fn Position.cells_in(self, ink: Ink) -> List<Cell> {
+  claim every cell: Cell { result.has(cell) == (@ink_at(cell) == ink) }
+
+  all_cells().filter(cell => @ink_at(cell) == ink)
+}
 
 pub fn Position.grid(self) -> Grid {
   claim result.leads_to(@solution)
@@ -34,6 +41,48 @@ pub fn Position.after_erasing(self, pattern: Pattern) -> Position {
   Position { ..self, erased: @erased + pattern.erased(@grid()) }
 }
 
+// Writes in singles until none is left.
+pub fn Position.after_singles(self) -> Position {
+  claim @is_filled_in_by(result)
+  claim every mark: Mark { not result.grid().is_single(mark) }
+
+  var position = Position {
+    ..self,
+    inks: @inks.map(ink => if ink == :fresh { Ink.written } else { ink }),
+  }
+
+  loop {
+    invariant @is_filled_in_by(position)
+
+    singles = position.grid().singles()
+    if singles.is_empty() { return position }
+    position = position.after_writing(singles)
+  }
+}
+
+// The later position only differs by its fresh digits, which are just those that this one lacks.
+pub spec fn Position.is_filled_in_by(self, later: Position) -> Bool {
+  later.solution == @solution and later.erased == @erased and every cell: Cell {
+    match @ink_at(cell) {
+      :printed => later.ink_at(cell) == :printed
+      :written | :fresh => later.ink_at(cell) == :written
+      :blank => later.ink_at(cell) is :blank | :fresh
+    }
+  }
+}
+
+fn Position.after_writing(take self, singles: [Mark]) -> Position {
+  // The solution is at hand, but it never gives away a digit that isn't a single.
+  proved require every mark in singles { @grid().is_single(mark) }
+  claim every mark in singles { result.grid().digit_at(mark.cell) == mark.digit }
+
+  inks = List.filled_by(81, index => {
+    if singles.any(mark => mark.cell.index() == index) { Ink.fresh } else { @inks[index] }
+  })
+
+  Position { ..self, inks }
+}
+
 fn Position.visible_digit(self, cell: Cell) -> Digit? {
   if @ink_at(cell) == :blank { none } else { @solution.at(cell) }
 }
@@ -44,6 +93,7 @@ table alphabet(ink: Ink) -> Str {
   :printed => "123456789"
   :written => "ABCDEFGHI"
   :blank   => "abcdefghi"
+  :fresh   => "JKLMNOPQR"
 }
 
 pub fn Position.text(self) -> Text {
