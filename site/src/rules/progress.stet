@@ -125,6 +125,48 @@ pub fn Progress.add_find(
   if used != intended { @records[intended] = @record(intended).after(:overlooked) }
 }
 
+// Nobody chose a studied position for its technique, so it may call for one that the player hasn't
+// come to yet.
+pub fn Progress.add_studied_miss(edit self, intended: Technique) {
+  claim if old @tickets(intended) == 0 {
+    identical(self, old self)
+  } else {
+    @record(intended) == (old @record(intended)).after(:missed)
+  }
+
+  claim every other: Technique { other == intended or @record(other) == old @record(other) }
+
+  // So a hard puzzle never brings a technique into the mix by being too hard.
+  claim every technique: Technique { (@tickets(technique) == 0) == (old @tickets(technique) == 0) }
+
+  if @finds_to_join(intended) == 0 { @add_miss(intended) }
+}
+
+// The player may have studied the position before its clock started, so speed shows nothing.
+pub fn Progress.add_studied_find(edit self, used: Technique, effort: Effort) {
+  spec is_quick = not effort.has_struggled() and effort.seconds <= used.par_seconds
+  spec earlier = old @record(used)
+  claim @record(used).finds == min(earlier.finds + 1, u32.max_value())
+  claim @record(used).best_seconds == earlier.best_seconds
+  claim @record(used).recent
+    == if is_quick { earlier.recent } else { earlier.after_finding(used, effort).recent }
+
+  // Nothing is overlooked.
+  claim every other: Technique { other == used or @record(other) == old @record(other) }
+
+  // Replaying a puzzle by heart never takes a ticket from any technique.
+  claim if is_quick {
+    every technique: Technique { @tickets(technique) >= old @tickets(technique) }
+  }
+
+  claim @tickets(used) > 0
+
+  outcome = effort.outcome_of_finding(used)
+  var record = if outcome == :quick { @record(used) } else { @record(used).after(outcome) }
+  record.finds = record.finds.saturating_add(1)
+  @records[used] = record
+}
+
 // Only the lemma below uses this, since a claim can't call a method that edits.
 fn Progress.after_find(self, technique: Technique, effort: Effort) -> Progress {
   var progress = copy self

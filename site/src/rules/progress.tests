@@ -43,3 +43,21 @@ test "in a drill, every other find counts as it does in the mix" {
   in_mix.add_find(:pointing, used, effort, none)
   expect in_drill == in_mix and in_drill.record(used).recent.size == 1
 }
+
+test "a find in a studied position sets no best time, and only gets a dot if it wasn't quick" {
+  var progress = Progress {}
+  progress.add_studied_find(:x_wing, Effort { seconds: 150 })
+  expect holdings(progress) == [6, 6, 6, 6, 0, 0, 6, 0, 0]
+  progress.add_studied_find(:x_wing, Effort { seconds: 151 })
+  progress.add_studied_find(:x_wing, Effort { slips: 1 })
+  expect progress.record(:x_wing) == Record { recent: [:slow, :helped], finds: 3 }
+}
+
+test "a miss there only counts once its technique has joined the mix" {
+  var progress = Progress {}
+  progress.add_studied_miss(:naked_triple)
+  expect progress == Progress {}
+  for _ in 0..3 { progress.add_studied_find(:pointing, Effort {}) }
+  progress.add_studied_miss(:naked_triple)
+  expect progress.record(:naked_triple).recent == [:missed]
+}

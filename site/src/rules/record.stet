@@ -39,7 +39,7 @@ pub data Record { recent: List<Outcome> = [], finds: u32 = 0, best_seconds: u32?
 
 pub Record is Json
 
-// A quick find in a drill leaves no outcome, so the outcomes alone don't tell.
+// A quick find may leave no outcome, so the outcomes alone don't tell.
 pub fn Record.is_tried(self) -> Bool { @finds > 0 or not @recent.is_empty() }
 
 // The next technique is drawn by lottery, and this is how many tickets the technique holds.
