@@ -168,7 +168,7 @@ The proofs stop in these places:
 
 A position whose easiest step is a hidden triple takes seconds to find, so 30 for each technique
 were mined ahead of time. The page relabels and reshuffles one each time, and files it afresh.
-Mining them again takes about three minutes:
+Mining them again takes about ten minutes:
 
     stet build miner/main.stet && tmp/main > site/src/rules/bank.txt
 

@@ -1,11 +1,13 @@
 // Makes random puzzles, solves each as far as singles go, and prints the positions that are
-// exercises. The page's bank was written by this, which takes too long to do in a browser.
+// exercises and can be finished. The page's bank was written by this, which takes too long to do in
+// a browser.
 import random { Rng }
 import /site/src/rules/exercise { Exercise }
 import /site/src/rules/geometry { Cell, all_cells }
 import /site/src/rules/overlap { find_overlaps }
 import /site/src/rules/position { Ink, Position }
 import /site/src/rules/solution { Solution }
+import /site/src/rules/stage { can_be_finished }
 import /site/src/rules/technique { Technique }
 import ./solver { Board }
 
@@ -82,7 +84,7 @@ fn file_if_wanted(take position: Position, wanted: [Technique]) -> Exercise? {
   }
 
   exercise = try Exercise.of(position)
-  if wanted.has(exercise.technique()) { exercise } else { none }
+  if wanted.has(exercise.technique()) and can_be_finished(exercise) { exercise } else { none }
 }
 
 fn has_useful_overlap(position: Position) -> Bool {

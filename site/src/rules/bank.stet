@@ -7,14 +7,18 @@ import ./solution { Solution }
 import ./technique { Technique }
 
 const bank_text: Str = embed "bank.txt"
+const examples_text: Str = embed "examples.txt"
 
-pub fn positions_for(technique: Technique) -> List<Text> {
-  bank_text.lines().filter_map(line => Text(try line.strip_prefix("{technique.name} ")))
+pub fn positions_for(technique: Technique) -> List<Text> { listed_under(technique, bank_text) }
+
+fn listed_under(technique: Technique, text: Str) -> List<Text> {
+  text.lines().filter_map(line => Text(try line.strip_prefix("{technique.name} ")))
 }
 
-// The same exercise every time, to teach from.
+// The same exercise every time, to teach from. It's never dealt, so it needn't be one that can be
+// finished.
 pub fn example_of(technique: Technique) -> Exercise {
-  Exercise.parse(positions_for(technique)[0]) else panic("the bank's positions are exercises")
+  Exercise.parse(listed_under(technique, examples_text)[0]) else panic("the examples are exercises")
 }
 
 pub fn deal(technique: Technique, edit rng: Rng) -> Exercise {

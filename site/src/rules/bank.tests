@@ -1,5 +1,6 @@
-import ./helpers { exercise_of, solved }
+import ./helpers { banked, exercise_of, solved }
 import ./position { Ink }
+import ./stage { Stage, can_be_finished }
 
 test "each position in the bank is filed under the technique that it's listed by" (
   technique: Technique,
@@ -7,6 +8,29 @@ test "each position in the bank is filed under the technique that it's listed by
   positions = positions_for(technique)
   expect positions.size == 30
   for text in positions { expect exercise_of(text).technique() == technique }
+}
+
+test "and so is each of the guide's examples" (technique: Technique) {
+  expect example_of(technique).technique() == technique
+}
+
+test "the nine techniques can finish each position in the bank" {
+  set_time_limit(120s)
+  for exercise in banked(each(Technique.all)) { expect can_be_finished(exercise) }
+}
+
+test "however it's disguised, and whichever ways forward are taken" {
+  set_time_limit(120s)
+  technique = each(Technique.all)
+  var rng = random.new(Int(technique))
+  for text in positions_for(technique) {
+    var reached = Stage.start(disguise(position_of(text), edit rng))
+    while reached is :exercise(exercise) {
+      reached = Stage.after(exercise, exercise.uses[rng.below(exercise.uses.size)])
+    }
+
+    expect reached is :solved(_)
+  }
 }
 
 test "a dealt exercise has the technique that was asked for" (technique: Technique, seed: Int) {
