@@ -12,7 +12,8 @@ import ./views/reference
 
 // Whatever handlers are added, only these change the player's progress.
 claim never uses history.add_find except [session.finish]
-claim never uses history.add_miss except [session.finish, session.drill]
+claim never uses history.add_studied_find except [session.finish]
+claim never uses history.add_miss except [session.finish, session.walk_off]
 claim never uses history.forget except [session.start_afresh]
 claim never uses session.start_afresh except [reference.offer_to_forget]
 

@@ -42,3 +42,20 @@ pub fn heading(tab: BrowserTab) -> Text { tab.texts(css(".panel h2"))[0] }
 pub fn outcomes(tab: BrowserTab, row: Int) -> Text {
   tab.name_of(css(".mix li:nth-child({row}) .dots"))
 }
+
+// The chances of the techniques that have joined the mix, from the easiest.
+pub fn mix(tab: BrowserTab) -> Text { tab.texts(css(".chance:not(.joins)")).join(" ") }
+
+pub const one_miss = `{"records": [["pointing", {"recent": ["missed"]}]]}`
+
+pub const too_hard = "None of the nine patterns applies here. This puzzle needs a harder one."
+
+pub fn marks(tab: BrowserTab, cell: Str) -> Text {
+  tab.name_of(css("#{cell}")).replace("{cell}, marked ", "")
+}
+
+// The page says that it wrote this many digits, and rings as many.
+pub fn expect_written(tab: BrowserTab, count: Int) {
+  said = if count == 0 { Text("no") } else { "{count}" }
+  expect tab.texts(css(".singles")) == ["Wrote {said} digits."] and tab.count(css(".ring")) == count
+}

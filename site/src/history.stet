@@ -36,9 +36,13 @@ pub fn add_find(intended: Technique, used: Technique, effort: Effort, drilled: T
   @saved.change(it => it.add_find(intended, used, effort, drilled))
 }
 
-pub fn add_miss(intended: Technique) {
+pub fn add_studied_find(used: Technique, effort: Effort) {
+  @saved.change(it => it.add_studied_find(used, effort))
+}
+
+pub fn add_miss(intended: Technique, is_studied: Bool) {
   if @saved.is_unreadable { @kept_notice.set(true) }
-  @saved.change(it => it.add_miss(intended))
+  @saved.change(it => if is_studied { it.add_studied_miss(intended) } else { it.add_miss(intended) })
 }
 
 pub fn end_unreadable_notice() {

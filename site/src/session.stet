@@ -8,7 +8,9 @@ import ./rules/draft { Draft, Part }
 import ./rules/exercise { Exercise }
 import ./rules/geometry { Cell, Digit, Mark }
 import ./rules/judge { Answer, Flaw, judge }
+import ./rules/position { Position }
 import ./rules/record { Effort }
+import ./rules/stage as stages { Stage }
 import ./rules/step { Step, intended_step }
 import ./rules/technique { Technique }
 import ./slots
@@ -20,6 +22,7 @@ data SavedRound {
   position: Text = "",
   effort: Effort = Effort {},
   has_free_hint: Bool? = none,
+  is_studied: Bool = false,
 }
 
 SavedRound is Json
@@ -33,8 +36,11 @@ pub data Refusal { answer: Answer, flaw: Flaw }
 pub data Ending { was_found: Bool, answer: Step, shown: Step }
 
 pub var drilled = @saved.value.drilled
-pub var current = Exercise.parse(@saved.value.position) else deal(@drilled)
+pub var stage = saved_stage() else Stage.exercise(deal(@drilled))
 pub var effort = resumed_round().effort
+
+// The position was entered or reached by Keep going, so the player may have seen it before.
+pub var is_studied = resumed_round().is_studied
 
 // This is settled by the deal, since the progress can change while a position is open.
 var has_free_hint = resumed_round().has_free_hint else earns_free_hint()
@@ -44,6 +50,12 @@ pub var ending: Ending? = none
 pub var highlighted: Digit? = none
 var last_refusal: Refusal? = none
 
+pub live grid = @stage.position().grid()
+pub live fresh_cells = @stage.position().cells_in(:fresh)
+
+// The exercise that's waiting for an answer, if there is one.
+pub live question: Exercise? = if @ending is none and @stage is :exercise(exercise) { exercise } else { none }
+
 // A refusal is only shown for as long as the answer stays as it was.
 pub live refusal: Refusal? = if @last_refusal?.answer == @sketch.answer() {
   @last_refusal
@@ -51,31 +63,37 @@ pub live refusal: Refusal? = if @last_refusal?.answer == @sketch.answer() {
   none
 }
 
-pub live can_check = @ending is none and @sketch.answer() is not none and @refusal is none
+pub live can_check = @question is not none and @sketch.answer() is not none and @refusal is none
 
 // The first hint names the technique, and the second says where it is.
 live hints_shown = Int(@effort.hints) + if @has_free_hint { 1 } else { 0 }
 
 pub live is_technique_told = @hints_shown >= 1
 pub live is_place_told = @hints_shown >= 2
-pub live can_hint = @ending is none and not @is_place_told
+pub live can_hint = @question is not none and not @is_place_told
 
 task save_round {
-  restart on @drilled, @current, @effort, @has_free_hint, @ending
+  restart on @drilled, @stage, @effort, @has_free_hint, @is_studied, @ending
 
   round = SavedRound {
     drilled: @drilled,
-    position: @current.position.text(),
+    position: @stage.position().text(),
     effort: @effort,
     has_free_hint: @has_free_hint,
+    is_studied: @is_studied,
   }
 
   @saved.set(if @ending is none { round } else { SavedRound { drilled: @drilled } })
 }
 
+fn saved_stage() -> Stage? {
+  found = try Stage.of(try Position.parse(@saved.value.position))
+  if found is :exercise(_) or @saved.value.is_studied { found } else { none }
+}
+
 // If the saved position couldn't be used, nothing that was saved with it goes for the new one.
 fn resumed_round() -> SavedRound {
-  if @current.position.text() == @saved.value.position { @saved.value } else { SavedRound {} }
+  if @stage.position().text() == @saved.value.position { @saved.value } else { SavedRound {} }
 }
 
 fn earns_free_hint() -> Bool { @drilled is not none or history.is_newcomer }
@@ -99,8 +117,8 @@ pub fn add_second() { @effort.seconds = @effort.seconds.saturating_add(1) }
 
 // A filled cell is never part of an answer, so a tap on one highlights its digit.
 pub fn tap(cell: Cell) {
-  if @ending is not none { return }
-  if @current.grid.digit_at(cell) is some(digit) {
+  if @question is none { return }
+  if @grid.digit_at(cell) is some(digit) {
     toggle_highlight(digit)
   } else {
     @sketch.tap(cell)
@@ -112,7 +130,7 @@ pub fn toggle_highlight(digit: Digit) {
 }
 
 pub fn choose(mark: Mark) {
-  if @ending is none and @current.grid.has(mark) { @sketch.choose(mark) }
+  if @question is not none and @grid.has(mark) { @sketch.choose(mark) }
 }
 
 pub fn switch_to(part: Part) { @sketch.switch_to(part) }
@@ -121,9 +139,10 @@ pub fn clear() { @sketch = Draft {} }
 
 pub fn check() {
   if not @can_check { return }
+  exercise = @question else return
   answer = @sketch.answer() else return
-  match judge(@current, answer) {
-    :accepted(pattern) => finish(Step { pattern, mark: answer.mark }, true)
+  match judge(exercise, answer) {
+    :accepted(pattern) => finish(exercise.technique(), Step { pattern, mark: answer.mark }, true)
     :refused(flaw) => {
       @effort.slips = @effort.slips.saturating_add(1)
       @last_refusal = Refusal { answer, flaw }
@@ -136,18 +155,20 @@ pub fn take_hint() {
 }
 
 pub fn give_up() {
-  if @ending is none { finish(intended_step(@current), false) }
+  if @question is some(exercise) { finish(exercise.technique(), intended_step(exercise), false) }
 }
 
-fn finish(answer: Step, was_found: Bool) {
+fn finish(intended: Technique, answer: Step, was_found: Bool) {
   // An exercise only ends once, so it's never counted twice.
   proved require @ending is none
   claim @ending == Ending { was_found, answer, shown: answer }
 
-  if was_found {
-    history.add_find(@current.technique(), answer.pattern.technique(), @effort, @drilled)
+  if not was_found {
+    history.add_miss(intended, @is_studied)
+  } else if @is_studied {
+    history.add_studied_find(answer.pattern.technique(), @effort)
   } else {
-    history.add_miss(@current.technique())
+    history.add_find(intended, answer.pattern.technique(), @effort, @drilled)
   }
 
   history.end_unreadable_notice()
@@ -160,22 +181,50 @@ pub fn look_at(way: Step) {
   if edit @ending is some(over) { over.shown = way }
 }
 
-pub fn next() {
-  if @ending is not none { start_exercise() }
+pub fn keep_going() {
+  // It's the argument that's drawn whose marks go, whichever was given.
+  claim before Stage.after(exercise, pattern) {
+    old @stage == :exercise(exercise) and (old @ending)?.shown.pattern == pattern
+  }
+
+  claim @drilled == old @drilled
+
+  if @ending is some(over) and @stage is :exercise(exercise) {
+    begin(Stage.after(exercise, over.shown.pattern), is_dealt: false)
+  }
 }
 
-// With none, this goes back to the mix. Walking away from a struggle counts as a miss.
+pub fn next() {
+  if @question is none { start_exercise() }
+}
+
+pub fn leave() {
+  claim @drilled == old @drilled
+
+  walk_off()
+  start_exercise()
+}
+
+// Walking away from a struggle counts as a miss.
+fn walk_off() {
+  if @question is some(exercise) and @effort.has_struggled() {
+    history.add_miss(exercise.technique(), @is_studied)
+  }
+}
+
+// With none, this goes back to the mix.
 pub fn drill(chosen: Technique?) {
-  if @ending is none and @effort.has_struggled() { history.add_miss(@current.technique()) }
+  walk_off()
   @drilled = chosen
   start_exercise()
 }
 
 // The open exercise goes unrecorded, however much of a struggle it was.
 pub fn start_afresh() {
-  claim @drilled is none and @effort == Effort {} and @ending is none
+  claim @drilled is none and @effort == Effort {} and @ending is none and not @is_studied
   claim never uses history.add_miss
   claim never uses history.add_find
+  claim never uses history.add_studied_find
 
   history.forget()
   slots.erase_with_copies(:session, "round")
@@ -186,9 +235,17 @@ pub fn start_afresh() {
 fn start_exercise() {
   claim @effort == Effort {} and @sketch == Draft {} and @ending is none
 
-  @current = deal(@drilled)
+  begin(:exercise(deal(@drilled)), is_dealt: true)
+}
+
+fn begin(take reached: Stage, is_dealt: Bool) {
+  claim @effort == Effort {} and @sketch == Draft {} and @ending is none
+  claim not (@is_studied and @has_free_hint)
+
+  @stage = reached
+  @is_studied = not is_dealt
   @effort = Effort {}
-  @has_free_hint = earns_free_hint()
+  @has_free_hint = is_dealt and earns_free_hint()
   @ending = none
   @last_refusal = none
   @highlighted = none

@@ -1,7 +1,7 @@
 import json
 import test_tabs { BrowserTab, css, open_tab, wait }
 import ./helpers {
-  fill_in, forget_progress, give_answer, heading, one_find, open_on, outcomes, start_drill,
+  fill_in, forget_progress, give_answer, heading, mix, one_find, open_on, outcomes, start_drill,
 }
 import ./rules/helpers as positions { exercise_of, many_ways }
 import ./rules/progress { Progress }
@@ -76,13 +76,10 @@ const five_misses =
 
 fn find_intended(tab: BrowserTab, seconds: Int) {
   exercise = open_exercise(tab)
-  (pattern, grid) = (exercise.intended, exercise.grid)
+  pattern = exercise.intended
   wait(1s * seconds + 0.5s)
-  enter(tab, Answer { mark: pattern.erased(grid)[0], cells: pattern.cells(grid) })
+  enter(tab, Answer { mark: pattern.erased(exercise.grid)[0], cells: pattern.cells(exercise.grid) })
 }
-
-// The chances of the techniques that have joined the mix, from the easiest.
-fn mix(tab: BrowserTab) -> Text { tab.texts(css(".chance:not(.joins)")).join(" ") }
 
 test "quick finds in a drill count as finds, and wipe out no misses" {
   set_time_limit(120s)
@@ -105,7 +102,7 @@ test "a quick find in a drill brings its technique into the mix, and a slow one 
   start_drill(tab, "X-wing")
   find_intended(tab, 20)
   expect tab.count(css(".mix li:nth-child(7) .dot:not([data-tip])")) == 5
-  expect outcomes(tab, 7) == "Only found in a drill"
+  expect outcomes(tab, 7) == "Only found in a drill or a puzzle"
   expect mix(tab) == "31% 17% 17% 17% 17%"
   tab.click("Next position")
   find_intended(tab, 151)

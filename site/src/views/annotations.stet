@@ -1,5 +1,5 @@
 // The things that get drawn on a Sheet, under its digits or over them.
-import ../drawing/layout { area_of, corner_of, place_of }
+import ../drawing/layout { area_of, center_of, corner_of, place_of }
 import ../rules/geometry { Cell, House, Mark }
 
 pub view Tint(cell: Cell, kind: Literal) {
@@ -13,6 +13,13 @@ pub view Wash(house: House, kind: Literal) {
   (from, to) = area_of(house)
 
   <rect class="wash {kind}" x={from.x} y={from.y} width={to.x - from.x} height={to.y - from.y}/>
+}
+
+// A digit that's just been written stands out by its shape, and so in any colors.
+pub view Ring(cell: Cell) {
+  at = center_of(cell)
+
+  <circle class="ring" cx={at.x} cy={at.y} r="24"/>
 }
 
 pub view Strike(mark: Mark, is_ringed: Bool = true) {

@@ -1,19 +1,20 @@
 // The grid that's played on: a Sheet, under a transparent button for each cell.
 import ../drawing/figure { figure_of }
+import ../rules/exercise { Exercise }
 import ../rules/geometry { Cell, Mark, all_cells }
 import ../rules/step { intended_step }
 import ../session
-import ./annotations { Strike, Tint, Wash }
+import ./annotations { Ring, Strike, Tint, Wash }
 import ./argument { Argument }
 import ./cursor
 import ./sheet { Sheet }
 import ./spotlight { Glow }
 
 pub view Board() {
-  <div id="board" class="board" class.erasing={session.sketch.part == :mark}>
-    if session.ending is some(ending) {
+  <div id="board" class="board" class.erasing={session.question is not none and session.sketch.part == :mark}>
+    if session.ending is some(ending) and session.stage is :exercise(exercise) {
       <Argument
-        exercise={session.current}
+        exercise={exercise}
         pattern={ending.shown.pattern}
         erased={ending.shown.mark}
         key={ending.shown}
@@ -28,9 +29,12 @@ pub view Board() {
 }
 
 view OpenSheet() {
-  <Sheet exercise={session.current}>
+  live position = session.stage.position()
+
+  <Sheet position={@position} grid={session.grid}>
     view under() {
-      if session.is_place_told { <PlaceHint/> }
+      if session.is_place_told and session.question is some(exercise) { <PlaceHint exercise={exercise}/> }
+      for cell in session.fresh_cells key cell { <Ring cell={cell}/> }
       for cell in session.sketch.cells key cell { <Tint cell={cell} kind="reason"/> }
       if session.sketch.opened is some(cell) { <Tint cell={cell} kind="opened"/> }
       if session.highlighted is some(digit) { <Glow digit={digit}/> }
@@ -41,10 +45,10 @@ view OpenSheet() {
   </Sheet>
 }
 
-view PlaceHint() {
-  live (pattern, mark) = (session.current.intended, intended_step(session.current).mark)
+view PlaceHint(exercise: Exercise) {
+  live (pattern, mark) = (exercise.intended, intended_step(exercise).mark)
 
-  for house in figure_of(@pattern, session.current.grid, @mark).homes key house {
+  for house in figure_of(@pattern, exercise.grid, @mark).homes key house {
     <Wash house={house} kind="home"/>
   }
   if @pattern is :wing(wing) { <Tint cell={wing.pivot.cell} kind="key"/> }
@@ -55,6 +59,7 @@ view CellButton(cell: Cell) {
     class="plain cell"
     id="r{cell.row}c{cell.column}"
     aria-label={label_of(cell)}
+    aria-description={if session.fresh_cells.has(cell) { "Just written" } else { none }}
     aria-pressed={session.sketch.cells.has(cell)}
     tabindex={if cursor.at == cell { 0 } else { -1 }}
     on.focus={cursor.move_to(cell)}
@@ -63,7 +68,7 @@ view CellButton(cell: Cell) {
       session.tap(cell)
     }
   >
-    for digit in session.current.grid.marks_at(cell) {
+    for digit in session.grid.marks_at(cell) {
       <span
         role="presentation"
         class="target digit-{digit}"
@@ -74,7 +79,7 @@ view CellButton(cell: Cell) {
 }
 
 fn label_of(cell: Cell) -> Text {
-  grid = session.current.grid
+  grid = session.grid
   if grid.digit_at(cell) is some(digit) { return "{cell.name()}, filled with {digit}" }
   "{cell.name()}, marked {grid.marks_at(cell).map(digit => "{digit}").join(" ")}"
 }

@@ -62,7 +62,7 @@ test "holding Enter on a cell taps it, and doesn't go on to check half an answer
 
 test "apart from moving, a key that's held does no more than when it went down" {
   set_time_limit(120s)
-  key = each("enter", "space", "7", "c", "h", "n", "escape")
+  key = each("enter", "space", "7", "c", "h", "k", "n", "escape")
   earlier_keys = each("", "9 up up up", "9 up up up space up", "9 up up up space up space c")
 
   // This player isn't a newcomer, so there's a second hint that a repeat could take.

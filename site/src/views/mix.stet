@@ -40,7 +40,7 @@ pub view Dots(record: Record) {
 
 fn label_of(record: Record) -> Text {
   if not record.is_tried() { return "Not tried yet" }
-  if record.recent.is_empty() { return "Only found in a drill" }
+  if record.recent.is_empty() { return "Only found in a drill or a puzzle" }
   record.recent.map(outcome => outcome.label).join(", ")
 }
 

@@ -3,7 +3,7 @@ import ../session
 import ./board { Board }
 import ./mix { Mix }
 import ./question { Question }
-import ./review { Review }
+import ./review { EndOfPuzzle, Review }
 import ./spotlight { SpotlightButtons }
 
 pub view Practice() {
@@ -15,7 +15,7 @@ pub view Practice() {
     }
     <div class="play">
       <Board/>
-      if session.ending is none { <SpotlightButtons/> }
+      if session.question is not none { <SpotlightButtons/> }
     </div>
     <div class="side">
       <section class="panel" aria-label="Your answer">
@@ -25,7 +25,11 @@ pub view Practice() {
             <button class="link" on.click={session.drill(none)}>"Back to the mix"</button>
           </div>
         }
-        if session.ending is some(ending) { <Review ending={ending}/> } else { <Question/> }
+        if session.stage is :exercise(exercise) {
+          if session.ending is some(ending) { <Review exercise={exercise} ending={ending}/> } else { <Question exercise={exercise}/> }
+        } else {
+          <EndOfPuzzle is_solved={session.stage is :solved(_)}/>
+        }
       </section>
       <Mix/>
     </div>

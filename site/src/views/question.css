@@ -46,7 +46,9 @@
 .notes:empty { margin-top: -0.85rem }
 .notes p { margin: 0; padding: 0.1rem 0 0.1rem 0.75rem; border-left: 3px solid var(--amber) }
 .notes .refusal { border-color: var(--red) }
-.notes p, .picker { scroll-margin-block: 2px }
+.so-far { display: flex; align-items: center; justify-content: space-between; gap: 0.5rem }
+.singles { margin: 0; padding: 0.1rem 0 0.1rem 0.75rem; border-left: 3px solid var(--green) }
+.notes p, .picker, .so-far { scroll-margin-block: 2px }
 
 /* On a phone each part is one row, so that the answer and the replies fit on the screen with the grid. */
 @media (max-width: 520px), (max-height: 520px) {
@@ -59,7 +61,9 @@
   .buttons button { min-height: 2.4rem }
   .notes { gap: 0.3rem; font-size: 0.9rem; line-height: 1.25 }
   .notes:empty { margin-top: -0.35rem }
-  .notes p { padding: 0 0 0 0.5rem }
+  .notes p, .singles { padding: 0 0 0 0.5rem }
+  .so-far { font-size: 0.9rem }
+  .so-far button { min-height: 1.8rem }
 
   /* A long list of cells is cut short, so as not to push the replies down. The grid shows them all. */
   .part .given { display: -webkit-box; -webkit-box-orient: vertical; -webkit-line-clamp: 2; min-height: 0; overflow: hidden; font-size: 1rem }

@@ -1,14 +1,17 @@
 // The panel beside the grid while an exercise is open.
+import ../commands
 import ../rules/draft { Part }
+import ../rules/exercise { Exercise }
 import ../rules/geometry { Cell, Mark }
 import ../session
-import ../words/feedback { feedback }
+import ../words/feedback { digits_written, feedback }
 import ../words/hints { where_to_look }
 import ../words/lessons { what_to_look_for, what_to_tap }
 import ../words/phrases { cell_names, mark_name }
 import ./cursor
+import ./sight { Reveal }
 
-pub view Question() {
+pub view Question(exercise: Exercise) {
   // The clock only runs while the question can be seen.
   task count_seconds {
     loop {
@@ -51,11 +54,11 @@ pub view Question() {
       <Reveal id="refusal"/>
     }
     if session.is_place_told {
-      <p id="place-hint" class="hint">{where_to_look(session.current.intended)}</p>
+      <p id="place-hint" class="hint">{where_to_look(exercise.intended)}</p>
       <Reveal id="place-hint"/>
     }
     if session.is_technique_told {
-      technique = session.current.technique()
+      technique = exercise.technique()
       <p id="technique-hint" class="hint">
         <strong>"{technique.title}. "</strong>
         "{what_to_look_for(technique)} {what_to_tap(technique)}"
@@ -63,18 +66,12 @@ pub view Question() {
       if not session.is_place_told { <Reveal id="technique-hint"/> }
     }
   </div>
-}
-
-// When this appears, and for each new position, the page scrolls just far enough to show the grid
-// and the element. If the screen can't hold both, the element wins.
-view Reveal(id: Str) {
-  task scroll {
-    restart on session.current
-
-    // A scroll that's made any sooner is lost if the page has just been reloaded.
-    _ = await Window.next_frame()
-    Window.scroll_into_view("board")
-    Window.scroll_into_view(id)
+  if session.is_studied {
+    <div id="puzzle-so-far" class="so-far">
+      <p class="singles" role="status">{digits_written(session.fresh_cells.size)}</p>
+      <button class="link" on.click={commands.leave()}>"Leave this puzzle"</button>
+    </div>
+    if not session.is_technique_told { <Reveal id="puzzle-so-far"/> }
   }
 }
 
@@ -105,7 +102,7 @@ view PartOfAnswer(part: Part, number: Int, title: Str, children: view()) {
 view MarkPicker(cell: Cell) {
   <Reveal id="picker" key={cell}/>
   <div id="picker" class="picker" role="group" aria-label="Marks in {cell.name()}">
-    for digit in session.current.grid.marks_at(cell) {
+    for digit in session.grid.marks_at(cell) {
       <button
         aria-label="Erase {digit}"
         on.click={

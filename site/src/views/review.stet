@@ -1,14 +1,16 @@
-// The panel beside the grid once an exercise is over.
+// The panel beside the grid once an exercise, or a whole puzzle, is over.
 import icons { Icon }
 import ../commands
+import ../rules/exercise { Exercise }
 import ../rules/step { Step, ways_forward }
 import ../session { Ending }
 import ../words/explanation { conclusion, explain }
-import ../words/feedback { praise }
+import ../words/feedback { digits_written, praise }
+import ./sight { Reveal }
 
-pub view Review(ending: Ending) {
-  live grid = session.current.grid
-  live ways = ways_forward(session.current, ending.answer)
+pub view Review(exercise: Exercise, ending: Ending) {
+  live grid = exercise.grid
+  live ways = ways_forward(exercise, ending.answer)
   live (pattern, mark) = (ending.shown.pattern, ending.shown.mark)
 
   <div class="account" role="status">
@@ -16,12 +18,35 @@ pub view Review(ending: Ending) {
     <h2>{@pattern.technique().title}</h2>
     <p class="explanation">{explain(@pattern, @grid)}</p>
     <p class="conclusion">{conclusion(@pattern, @grid, @mark)}</p>
-    if ending.shown == ending.answer and @pattern.technique() != session.current.technique() {
-      <p class="easier">"There was an easier way too: {session.current.technique().title}."</p>
+    if ending.shown == ending.answer and @pattern.technique() != exercise.technique() {
+      <p class="easier">"There was an easier way too: {exercise.technique().title}."</p>
     }
   </div>
-  <button class="primary" autofocus on.click={commands.next()}>"Next position"</button>
+  <div id="onward" class="onward">
+    <NextButton/>
+    <button on.click={commands.keep_going()}>"Keep going"</button>
+  </div>
+  <Reveal id="onward" key={ending.shown}/>
   if @ways.size > 1 { <Ways ways={@ways} shown={ending.shown}/> }
+}
+
+pub view EndOfPuzzle(is_solved: Bool) {
+  <div class="account" role="status">
+    if is_solved {
+      <h2>"Solved."</h2>
+    } else {
+      <p class="explanation">
+        "None of the nine patterns applies here. This puzzle needs a harder one."
+      </p>
+    }
+    <p class="singles">{digits_written(session.fresh_cells.size)}</p>
+  </div>
+  <div id="onward" class="onward"><NextButton/></div>
+  <Reveal id="onward"/>
+}
+
+view NextButton() {
+  <button id="next" class="primary" autofocus on.click={commands.next()}>"Next position"</button>
 }
 
 view Verdict(ending: Ending) {

@@ -17,7 +17,7 @@ text {
 
 .digit { font-family: "Times New Roman", "Liberation Serif", serif; font-size: 38px }
 .printed { fill: var(--ink); font-weight: 700 }
-.written { fill: var(--blue); font-style: italic }
+.written, .fresh { fill: var(--blue); font-style: italic }
 
 .mark { fill: var(--pencil); font-size: 14.5px }
 .focused .mark { opacity: 0.6 }

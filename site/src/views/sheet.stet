@@ -1,11 +1,13 @@
 // The picture of a grid. It has no controls, so the guide can use it too.
 import ../drawing/layout { cell_size, center_of, grid_size, place_of }
-import ../rules/exercise { Exercise }
 import ../rules/geometry { Mark, all_cells, one_to_nine }
+import ../rules/grid { Grid }
+import ../rules/position { Position }
 
 // If any marks are `lit`, the rest of the grid fades.
 pub view Sheet(
-  exercise: Exercise,
+  position: Position,
+  grid: Grid,
   lit: List<Mark> = [],
   erased: List<Mark> = [],
   under: view(),
@@ -20,8 +22,8 @@ pub view Sheet(
     <rect class="ground" width={grid_size} height={grid_size}/>
     under()
     <Rulings/>
-    <Digits exercise={exercise}/>
-    for mark in exercise.grid.all_marks() key mark {
+    <Digits position={position} grid={grid}/>
+    for mark in grid.all_marks() key mark {
       at = place_of(mark)
       <text
         class="mark"
@@ -51,10 +53,10 @@ view Rulings() {
   }
 }
 
-view Digits(exercise: Exercise) {
+view Digits(position: Position, grid: Grid) {
   for cell in all_cells() key cell {
-    digit = exercise.grid.digit_at(cell) else continue
+    digit = grid.digit_at(cell) else continue
     at = center_of(cell)
-    <text class="digit {exercise.position.ink_at(cell).name}" x={at.x} y={at.y}>"{digit}"</text>
+    <text class="digit {position.ink_at(cell).name}" x={at.x} y={at.y}>"{digit}"</text>
   }
 }

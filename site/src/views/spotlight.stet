@@ -19,13 +19,11 @@ pub view SpotlightButtons() {
 }
 
 pub view Glow(digit: Digit) {
-  live grid = session.current.grid
-
-  for mark in @grid.all_marks().filter(mark => mark.digit == digit) key mark {
+  for mark in session.grid.all_marks().filter(mark => mark.digit == digit) key mark {
     at = place_of(mark)
     <circle class="glow" cx={at.x} cy={at.y} r="10.5"/>
   }
-  for cell in all_cells().filter(cell => @grid.digit_at(cell) == digit) key cell {
+  for cell in all_cells().filter(cell => session.grid.digit_at(cell) == digit) key cell {
     at = center_of(cell)
     <circle class="glow faint" cx={at.x} cy={at.y} r="24"/>
   }

@@ -26,3 +26,9 @@ pub fn feedback(flaw: Flaw, mark: Mark) -> Text {
     :no_reason => "None of the nine patterns erases {name} here. Try another mark."
   }
 }
+
+pub fn digits_written(count: Int) -> Text {
+  if count == 0 { "Wrote no digits." } else { "Wrote {count.with_noun("digit")}." }
+}
+
+expect digits_written(1) == "Wrote 1 digit."
