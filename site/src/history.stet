@@ -42,7 +42,11 @@ pub fn add_studied_find(used: Technique, effort: Effort) {
 
 pub fn add_miss(intended: Technique, is_studied: Bool) {
   if @saved.is_unreadable { @kept_notice.set(true) }
-  @saved.change(it => if is_studied { it.add_studied_miss(intended) } else { it.add_miss(intended) })
+  @saved.change(it => if is_studied {
+    it.add_studied_miss(intended)
+  } else {
+    it.add_miss(intended)
+  })
 }
 
 pub fn end_unreadable_notice() {

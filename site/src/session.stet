@@ -11,21 +11,25 @@ import ./rules/judge { Answer, Flaw, judge }
 import ./rules/position { Position }
 import ./rules/record { Effort }
 import ./rules/stage as stages { Stage }
-import ./rules/step { Step, intended_step }
+import ./rules/step { SavedStep, Step, intended_step }
 import ./rules/technique { Technique }
 import ./slots
 
-// A drill and an unfinished exercise outlast a reload. Each tab has its own. `has_free_hint` is
-// none if an earlier version of the page saved the round.
+// A drill, an unfinished exercise and any studied position outlast a reload. Each tab has its own.
+// `has_free_hint` is none if an earlier version of the page saved the round.
 data SavedRound {
   drilled: Technique? = none,
   position: Text = "",
   effort: Effort = Effort {},
   has_free_hint: Bool? = none,
   is_studied: Bool = false,
+  ending: SavedEnding? = none,
 }
 
+data SavedEnding { was_found: Bool, answer: SavedStep, shown: SavedStep }
+
 SavedRound is Json
+SavedEnding is Json
 
 live saved = storage.slot("round", SavedRound {}, area: :session)
 
@@ -46,7 +50,7 @@ pub var is_studied = resumed_round().is_studied
 var has_free_hint = resumed_round().has_free_hint else earns_free_hint()
 
 pub var sketch = Draft {}
-pub var ending: Ending? = none
+pub var ending = ending_of(resumed_round(), @stage)
 pub var highlighted: Digit? = none
 var last_refusal: Refusal? = none
 
@@ -54,7 +58,11 @@ pub live grid = @stage.position().grid()
 pub live fresh_cells = @stage.position().cells_in(:fresh)
 
 // The exercise that's waiting for an answer, if there is one.
-pub live question: Exercise? = if @ending is none and @stage is :exercise(exercise) { exercise } else { none }
+pub live question: Exercise? = if @ending is none and @stage is :exercise(exercise) {
+  exercise
+} else {
+  none
+}
 
 // A refusal is only shown for as long as the answer stays as it was.
 pub live refusal: Refusal? = if @last_refusal?.answer == @sketch.answer() {
@@ -81,14 +89,46 @@ task save_round {
     effort: @effort,
     has_free_hint: @has_free_hint,
     is_studied: @is_studied,
+    ending: saved_ending(),
   }
 
-  @saved.set(if @ending is none { round } else { SavedRound { drilled: @drilled } })
+  earlier = copy @saved.value
+  @saved.set(if @ending is none or @is_studied { round } else { SavedRound { drilled: @drilled } })
+
+  // If storage is full, a reload mustn't go back to a step that's been recorded or left behind.
+  has_moved_on = round.position != earlier.position or round.ending != earlier.ending
+  if @saved.has_failed and has_moved_on and (@is_studied or earlier.is_studied) {
+    slots.erase_with_copies(:session, "round")
+  }
+}
+
+fn saved_ending() -> SavedEnding? {
+  over = try @ending
+  :exercise(exercise) = @stage else return none
+  SavedEnding {
+    was_found: over.was_found,
+    answer: over.answer.saved(exercise),
+    shown: over.shown.saved(exercise),
+  }
+}
+
+fn ending_of(round: SavedRound, reached: Stage) -> Ending? {
+  over = try round.ending
+  :exercise(exercise) = reached else return none
+  Ending {
+    was_found: over.was_found,
+    answer: try over.answer.restored(exercise),
+    shown: try over.shown.restored(exercise),
+  }
 }
 
 fn saved_stage() -> Stage? {
-  found = try Stage.of(try Position.parse(@saved.value.position))
-  if found is :exercise(_) or @saved.value.is_studied { found } else { none }
+  round = @saved.value
+  found = try Stage.of(try Position.parse(round.position))
+
+  // Opening a finished position again would record it twice.
+  if round.ending is not none and ending_of(round, found) is none { return none }
+  if found is :exercise(_) or round.is_studied { found } else { none }
 }
 
 // If the saved position couldn't be used, nothing that was saved with it goes for the new one.
@@ -118,11 +158,7 @@ pub fn add_second() { @effort.seconds = @effort.seconds.saturating_add(1) }
 // A filled cell is never part of an answer, so a tap on one highlights its digit.
 pub fn tap(cell: Cell) {
   if @question is none { return }
-  if @grid.digit_at(cell) is some(digit) {
-    toggle_highlight(digit)
-  } else {
-    @sketch.tap(cell)
-  }
+  if @grid.digit_at(cell) is some(digit) { toggle_highlight(digit) } else { @sketch.tap(cell) }
 }
 
 pub fn toggle_highlight(digit: Digit) {

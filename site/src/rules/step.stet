@@ -1,3 +1,4 @@
+import json { Json }
 import ./exercise { Exercise }
 import ./geometry { Mark }
 import ./pattern { Pattern }
@@ -41,4 +42,25 @@ fn first_step(exercise: Exercise, pattern: Pattern) -> Step {
 
   mark = pattern.erased(exercise.grid).first() else panic("an exercise's uses all erase something")
   Step { pattern, mark }
+}
+
+// A step by its place among an exercise's uses, and among the marks that that one erases.
+pub data SavedStep { pattern: Int, mark: Int }
+
+pub SavedStep is Json
+
+pub fn Step.saved(self, exercise: Exercise) -> SavedStep {
+  claim result.restored(exercise) == self
+
+  SavedStep {
+    pattern: exercise.uses.find(@pattern) else panic("a step's pattern is a use"),
+    mark: @pattern.erased(exercise.grid).find(@mark) else panic("a step's pattern erases its mark"),
+  }
+}
+
+pub fn SavedStep.restored(self, exercise: Exercise) -> Step? {
+  claim if result is some(step) { step.works_in(exercise) }
+
+  pattern = try exercise.uses.get(@pattern)
+  Step { pattern, mark: try pattern.erased(exercise.grid).get(@mark) }
 }

@@ -11,7 +11,12 @@ pub view Argument(exercise: Exercise, pattern: Pattern, erased: Mark) {
   live drawn = figure.figure_of(pattern, exercise.grid, erased)
   live all_erased = pattern.erased(exercise.grid)
 
-  <Sheet position={exercise.position} grid={exercise.grid} lit={pattern.marks(exercise.grid)} erased={@all_erased}>
+  <Sheet
+    position={exercise.position}
+    grid={exercise.grid}
+    lit={pattern.marks(exercise.grid)}
+    erased={@all_erased}
+  >
     view under() {
       for house in @drawn.covers key house { <Wash house={house} kind="cover"/> }
       for house in @drawn.homes key house { <Wash house={house} kind="home"/> }

@@ -11,7 +11,11 @@ import ./sheet { Sheet }
 import ./spotlight { Glow }
 
 pub view Board() {
-  <div id="board" class="board" class.erasing={session.question is not none and session.sketch.part == :mark}>
+  <div
+    id="board"
+    class="board"
+    class.erasing={session.question is not none and session.sketch.part == :mark}
+  >
     if session.ending is some(ending) and session.stage is :exercise(exercise) {
       <Argument
         exercise={exercise}
@@ -33,7 +37,9 @@ view OpenSheet() {
 
   <Sheet position={@position} grid={session.grid}>
     view under() {
-      if session.is_place_told and session.question is some(exercise) { <PlaceHint exercise={exercise}/> }
+      if session.is_place_told and session.question is some(exercise) {
+        <PlaceHint exercise={exercise}/>
+      }
       for cell in session.fresh_cells key cell { <Ring cell={cell}/> }
       for cell in session.sketch.cells key cell { <Tint cell={cell} kind="reason"/> }
       if session.sketch.opened is some(cell) { <Tint cell={cell} kind="opened"/> }

@@ -26,7 +26,11 @@ pub view Practice() {
           </div>
         }
         if session.stage is :exercise(exercise) {
-          if session.ending is some(ending) { <Review exercise={exercise} ending={ending}/> } else { <Question exercise={exercise}/> }
+          if session.ending is some(ending) {
+            <Review exercise={exercise} ending={ending}/>
+          } else {
+            <Question exercise={exercise}/>
+          }
         } else {
           <EndOfPuzzle is_solved={session.stage is :solved(_)}/>
         }

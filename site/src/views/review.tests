@@ -1,5 +1,7 @@
 import test_tabs { BrowserTab, css, open_tab, wait }
-import ../helpers { expect_written, give_answer, heading, marks, one_miss, open_on, outcomes }
+import ../helpers {
+  expect_written, give_answer, heading, marks, one_miss, open_on, outcomes, start_drill,
+}
 import ../rules/helpers as positions { many_ways }
 
 with test_tabs
@@ -60,10 +62,65 @@ test "a dealt position can be kept going until it's solved, which records nothin
   set_time_limit(120s)
   tab = open_tab("/")
   go_to_the_end(tab)
+  expect_to_outlast_reload(tab)
   expect heading(tab) == "Solved." and tab.count(css(".digit")) == 81
   expect tab.is_focused("Next position") and not tab.is_visible("Keep going")
   progress = tab.stored(:local, "progress")
   for key in ["h", "c", "k", "n"] { tab.press(key) }
   expect heading(tab) == "Which pencil mark can go?" and tab.stored(:local, "progress") == progress
   expect tab.count(css(".ring, .singles")) == 0
+}
+
+fn expect_to_outlast_reload(tab: BrowserTab) {
+  earlier =
+    (tab.screen(), tab.texts(css(".mark")), tab.count(css(".ring")), tab.stored(:local, "progress"))
+  tab.reload()
+  expect (
+    tab.screen(),
+    tab.texts(css(".mark")),
+    tab.count(css(".ring")),
+    tab.stored(:local, "progress"),
+  ) == earlier
+}
+
+fn open_studied() -> BrowserTab {
+  tab = open_on(many_ways)
+  tab.click("Show me")
+  tab.click("Keep going")
+  tab
+}
+
+test "a position that was reached outlasts a reload, open or finished, whichever way is drawn" {
+  tab = open_studied()
+  tab.click("Hint")
+  expect_to_outlast_reload(tab)
+  if each(false, true) {
+    give_answer(tab, 7, "r9c8", "r2c4 r2c8 r6c4 r6c8")
+  } else {
+    tab.click("Show me")
+  }
+
+  expect_to_outlast_reload(tab)
+  tab.click("Naked triple")
+  expect_to_outlast_reload(tab)
+
+  // It was a struggle, but it's over, so walking off is no miss.
+  progress = tab.stored(:local, "progress")
+  start_drill(tab, "Claiming")
+  expect tab.stored(:local, "progress") == progress
+}
+
+test "a finished position is never opened again, even if it's damaged or couldn't be saved" {
+  tab = open_studied()
+  digits = tab.texts(css(".digit"))
+  is_full = each(false, true)
+  tab.set_storage_full(is_full)
+  tab.click("Show me")
+  if not is_full {
+    round = tab.stored(:session, "round") else panic("no round is saved")
+    tab.store(:session, "round", round.replace(`"mark":0`, `"mark":-1`), is_heard: false)
+  }
+
+  tab.reload()
+  expect tab.texts(css(".digit")) != digits and not tab.is_visible("Leave this puzzle")
 }
