@@ -1,4 +1,5 @@
 import /site/src/rules/bank { deal, positions_for }
+import /site/src/rules/search { solutions_of }
 import /site/src/rules/technique { Technique }
 
 fn board_of(text: Str) -> Board {
@@ -39,4 +40,28 @@ test "the printed clues of each position in the bank have exactly one solution" 
 test "and so do those of a position that's been disguised" (technique: Technique, seed: Int) {
   var rng = random.new(seed)
   expect solutions(deal(technique, edit rng).position.text()) == 1
+}
+
+// Takes clues from a finished grid, and may then write in any digit that doesn't clash.
+fn random_puzzle(edit rng: Rng) -> Board {
+  var board = Board()
+  _ = board.finish_at_random(edit rng)
+  blanks = rng.sample(cells, 30 + rng.below(28))
+  for cell in blanks { board.erase(cell) }
+  options = one_to_nine.filter(digit => ((board.options(blanks[0]) >> digit) & 1) == 1)
+  if rng.chance(0.5) { board.write(blanks[0], options[rng.below(options.size)]) }
+  board
+}
+
+test "the page's search counts as many solutions as this solver does" {
+  set_time_limit(120s)
+  var rng = random.new(1), tally = [0, 0, 0]
+  for _ in 0..400 {
+    var board = random_puzzle(edit rng)
+    count = board.count_solutions()
+    expect min(solutions_of(cells.map(cell => board.digit_at(cell))).size, 2) == count
+    tally[count] += 1
+  }
+
+  expect tally.all(times => times >= 30)
 }
