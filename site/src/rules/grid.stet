@@ -65,6 +65,10 @@ pub spec fn Grid.rules_out(self, mark: Mark) -> Bool {
     or any other: Cell { mark.cell.sees(other) and @digit_at(other) == mark.digit }
 }
 
+pub spec fn Grid.is_fully_marked(self) -> Bool {
+  every mark: Mark { @has(mark) or @rules_out(mark) }
+}
+
 pub fn Grid.all_marks(self) -> List<Mark> {
   claim every mark: Mark { result.has(mark) == @has(mark) }
 

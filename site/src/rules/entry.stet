@@ -1,0 +1,118 @@
+// Reads a puzzle that a player has typed.
+import ./geometry { Cell, Digit, all_cells }
+import ./position { Ink, Position }
+import ./search { solutions_of, solves }
+import ./solution { Solution }
+
+pub type Entry = accepted(Position) | refused(Problem)
+
+// Only the first that applies is reported.
+pub type Problem =
+  | stray(Char)
+  | miscounted(Int)
+  | repeated(Digit, Cell, Cell)
+  | no_solution
+  | many_solutions
+
+fn is_ignored(letter: Char) -> Bool { letter.is_space() or letter is '|' | '-' | '+' }
+
+fn is_stray(letter: Char) -> Bool { not is_ignored(letter) and letter is not '0'..='9' | '.' }
+
+fn clue_of(letter: Char) -> Digit? { Digit.of(try letter.to_digit(10)) }
+
+// The cells in reading order, however many there are. A stray character holds a blank's place, so
+// that it doesn't shift the rest of a preview.
+pub fn clues_in(text: Str) -> List<Digit?> {
+  text.chars.filter(letter => not is_ignored(letter)).map(letter => clue_of(letter))
+}
+
+spec fn has_one_solution(clues: [Digit?]) -> Bool {
+  any solution: Solution {
+    solves(solution, clues) and every other: Solution {
+      if solves(other, clues) { other == solution }
+    }
+  }
+}
+
+spec fn is_repeated(clues: [Digit?], digit: Digit, first: Cell, second: Cell) -> Bool {
+  clues.size == 81
+    and first.sees(second)
+    and clues[first.index()] == digit
+    and clues[second.index()] == digit
+}
+
+spec fn has_repeat(clues: [Digit?]) -> Bool {
+  any digit: Digit {
+    any first: Cell {
+      any second: Cell { is_repeated(clues, digit, first, second) }
+    }
+  }
+}
+
+// Whether this is wrong with the clues, and nothing that comes before it is.
+spec fn Problem.is_first_in(self, clues: [Digit?]) -> Bool {
+  match self {
+    :stray(_) => false
+    :miscounted(count) => count == clues.size and count != 81
+    :repeated(digit, first, second) => is_repeated(clues, digit, first, second)
+    :no_solution => clues.size == 81
+      and not has_repeat(clues)
+      and every solution: Solution { not solves(solution, clues) }
+    :many_solutions => not has_one_solution(clues)
+      and any solution: Solution { solves(solution, clues) }
+  }
+}
+
+pub fn read_puzzle(text: Str) -> Entry {
+  spec stray = text.chars.list().first_where(letter => is_stray(letter))
+  claim (result is :accepted(_)) == (stray is none and has_one_solution(clues_in(text)))
+  claim result
+    == if stray is some(letter) { Entry.refused(:stray(letter)) } else { entry_of(clues_in(text)) }
+
+  if text.chars.list().first_where(letter => is_stray(letter)) is some(letter) {
+    return :refused(:stray(letter))
+  }
+
+  entry_of(clues_in(text))
+}
+
+fn entry_of(clues: [Digit?]) -> Entry {
+  claim (result is :accepted(_)) == has_one_solution(clues)
+  claim if result is :refused(problem) { problem.is_first_in(clues) }
+
+  // The puzzle is just as it was typed, with every mark that its digits allow.
+  claim if result is :accepted(position) {
+    position.grid().is_fully_marked()
+      and every cell: Cell { position.grid().digit_at(cell) == clues[cell.index()] }
+  }
+
+  if clues.size != 81 { return :refused(:miscounted(clues.size)) }
+  if find_repeat(clues) is some(problem) { return :refused(problem) }
+  solutions = solutions_of(clues)
+  if solutions.is_empty() { return :refused(:no_solution) }
+  if solutions.size > 1 { return :refused(:many_solutions) }
+  :accepted(Position(solutions[0], cell => if clues[cell.index()] is none {
+    Ink.blank
+  } else {
+    Ink.printed
+  }))
+}
+
+fn find_repeat(clues: [Digit?]) -> Problem? {
+  proved require clues.size == 81
+  claim if result is some(problem) {
+    problem is :repeated(digit, first, second) and is_repeated(clues, digit, first, second)
+  } else {
+    not has_repeat(clues)
+  }
+
+  cells = all_cells()
+  for first in cells {
+    digit = clues[first.index()] else continue
+    second =
+      cells.first_where(other => first.sees(other) and clues[other.index()] == digit) else continue
+    return Problem.repeated(digit, first, second)
+  }
+
+  none
+}
