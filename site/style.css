@@ -40,6 +40,8 @@ body {
   font-size: 1.55rem;
 }
 
+#entry { width: 48rem; max-width: calc(100vw - 1rem); max-height: calc(100dvh - 1rem) }
+
 @keyframes fade-in {
   from { opacity: 0 }
 }
@@ -52,6 +54,7 @@ body {
 @media (max-width: 520px), (max-height: 520px) {
   .panel { gap: 0.35rem; padding: 0.5rem }
   .panel h2 { font-size: 1.25rem }
+  #entry { margin: 0.5rem auto auto; padding: 0.7rem }
 }
 
 /* With forced colors, the look gives a pressed button HighlightText, which needs this behind it. */

@@ -5,6 +5,7 @@ import ./history
 import ./rules/judge
 import ./screens { Screen }
 import ./session
+import ./views/entry_box { EntryBox }
 import ./views/guide { Guide }
 import ./views/practice { Practice }
 import ./views/question
@@ -22,10 +23,16 @@ claim never uses judge.judge except [session.check]
 claim never uses session.check except [question.CheckButton, commands.hear]
 
 view Page() {
-  <div class="desk" on.keydown={if screens.screen == :practice { commands.hear(event) }}>
+  <div
+    class="desk"
+    on.keydown={if screens.screen == :practice and not screens.is_entering { commands.hear(event) }}
+  >
     <header>
       <img src="/icon.svg" alt="" width="32" height="32"/>
       <h1>"One Good Pencil Mark"</h1>
+      if screens.screen == :practice {
+        <button class="small enter" on.click={screens.open_entry()}>"Enter a puzzle"</button>
+      }
       <tabs.Tabs
         id="screens"
         aria-label="Screens"
@@ -44,6 +51,7 @@ view Page() {
         }
       </tabs.Panel>
     </main>
+    if screens.is_entering { <EntryBox/> }
     <tooltips.Tooltips/>
   </div>
 }

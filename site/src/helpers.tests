@@ -59,3 +59,9 @@ pub fn expect_written(tab: BrowserTab, count: Int) {
   said = if count == 0 { Text("no") } else { "{count}" }
   expect tab.texts(css(".singles")) == ["Wrote {said} digits."] and tab.count(css(".ring")) == count
 }
+
+pub fn enter_puzzle(tab: BrowserTab, text: Str) {
+  tab.click("Enter a puzzle")
+  tab.type("Puzzle", text)
+  tab.click("Start")
+}

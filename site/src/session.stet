@@ -255,6 +255,14 @@ pub fn drill(chosen: Technique?) {
   start_exercise()
 }
 
+pub fn start_puzzle(position: Position) {
+  claim @drilled is none and @is_studied and @stage == Stage.start(position)
+
+  walk_off()
+  @drilled = none
+  begin(Stage.start(position), is_dealt: false)
+}
+
 // The open exercise goes unrecorded, however much of a struggle it was.
 pub fn start_afresh() {
   claim @drilled is none and @effort == Effort {} and @ending is none and not @is_studied

@@ -37,5 +37,8 @@ pub fn banked(technique: Technique) -> List<Exercise> {
 }
 
 // A takes a hidden pair and then a naked pair. B takes an X-wing, and then something harder.
-pub const puzzle_a = "..96723..8......1..5.........63....5...4.7...1....92.........3..8......6..42839.."
-pub const puzzle_b = "87.5.1..9.3.6....1..6.......178....269..7..182....936.......1..9....3.8.4..7.6.95"
+pub const puzzle_a =
+  "..96723..8......1..5.........63....5...4.7...1....92.........3..8......6..42839.."
+
+pub const puzzle_b =
+  "87.5.1..9.3.6....1..6.......178....269..7..182....936.......1..9....3.8.4..7.6.95"

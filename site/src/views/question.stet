@@ -3,6 +3,7 @@ import ../commands
 import ../rules/draft { Part }
 import ../rules/exercise { Exercise }
 import ../rules/geometry { Cell, Mark }
+import ../screens
 import ../session
 import ../words/feedback { digits_written, feedback }
 import ../words/hints { where_to_look }
@@ -14,6 +15,8 @@ import ./sight { Reveal }
 pub view Question(exercise: Exercise) {
   // The clock only runs while the question can be seen.
   task count_seconds {
+    run while not screens.is_entering
+
     loop {
       await sleep(1s)
       if Window.is_visible() { session.add_second() }

@@ -1,4 +1,4 @@
-.paper {
+.paper, .preview {
   display: block;
   width: 100%;
   user-select: none;
@@ -14,6 +14,7 @@ text {
 .ruling { fill: none; stroke: var(--rule) }
 .ruling.heavy { stroke: light-dark(#2b2a28, #8d887c); stroke-width: 2.2 }
 .coordinate { fill: var(--pencil); font-size: 11px }
+.preview .coordinate { font-size: 15px }
 
 .digit { font-family: "Times New Roman", "Liberation Serif", serif; font-size: 38px }
 .printed { fill: var(--ink); font-weight: 700 }

@@ -1,6 +1,6 @@
 // The picture of a grid. It has no controls, so the guide can use it too.
 import ../drawing/layout { cell_size, center_of, grid_size, place_of }
-import ../rules/geometry { Mark, all_cells, one_to_nine }
+import ../rules/geometry { Digit, Mark, all_cells, one_to_nine }
 import ../rules/grid { Grid }
 import ../rules/position { Position }
 
@@ -36,6 +36,19 @@ pub view Sheet(
       </text>
     }
     over()
+  </svg>
+}
+
+// A puzzle as far as it's been typed.
+pub view Preview(clues: [Digit?]) {
+  <svg class="preview" viewBox="-18 -18 562 562" role="img" aria-label="Preview">
+    <rect class="ground" width={grid_size} height={grid_size}/>
+    <Rulings/>
+    for cell in all_cells()[..min(clues.size, 81)] key cell {
+      digit = clues[cell.index()] else continue
+      at = center_of(cell)
+      <text class="digit printed" x={at.x} y={at.y}>"{digit}"</text>
+    }
   </svg>
 }
 

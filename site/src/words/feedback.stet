@@ -1,4 +1,5 @@
-// What's said about an answer.
+// What's said about an answer, or a puzzle.
+import ../rules/entry { Problem }
 import ../rules/geometry { Mark }
 import ../rules/judge { Flaw }
 import ../rules/record { Effort }
@@ -32,3 +33,24 @@ pub fn digits_written(count: Int) -> Text {
 }
 
 expect digits_written(1) == "Wrote 1 digit."
+
+pub fn complaint(problem: Problem) -> Text {
+  match problem {
+    :stray(letter) => "A puzzle can't have {letter_name(letter)}. Use 1 to 9, and 0 or a dot."
+    :miscounted(count) => "That has {count.with_noun("cell")}, and a puzzle needs 81."
+    :repeated(digit, first, second) =>
+      "The digit {digit} is repeated, in {first.name()} and {second.name()}."
+    :no_solution => "That puzzle has no solution."
+    :many_solutions => "That puzzle has more than one solution."
+  }
+}
+
+// Beyond ASCII, a character may be invisible or look like a dot or a dash, so its number is given.
+fn letter_name(letter: Char) -> Text {
+  if letter is '!'..='~' { return "“{letter}”" }
+  number = "U+{Int(letter).hex(4).upper_ascii()}"
+  if letter.is_unsafe_to_print() { number } else { "“{letter}” ({number})" }
+}
+
+expect letter_name('…') == "“…” (U+2026)" and letter_name('\u{202e}') == "U+202E"
+expect letter_name('😀') == "“😀” (U+1F600)"

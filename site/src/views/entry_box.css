@@ -1,0 +1,32 @@
+.entry { display: grid; grid-template-columns: minmax(0, 1fr) minmax(0, 1fr); align-items: start; gap: 1.2rem; max-width: none }
+.fields { display: grid; gap: 0.4rem }
+
+h2 { margin: 0; font-family: var(--font-heading); font-size: 1.55rem }
+p { margin: 0; font-size: 0.9rem; line-height: 1.25 }
+.help { color: var(--pencil) }
+
+/* The box doesn't grow with its text, so that nothing is pushed off a phone's screen. */
+textarea { field-sizing: fixed; height: 13rem; min-height: 0; resize: none; font-family: ui-monospace, monospace; font-size: 16px; line-height: 1.15; word-break: break-all }
+
+/* There's room for a refusal, so that the buttons stay where they are. */
+[role="alert"] { min-height: 2.25rem }
+.problem { padding-left: 0.5rem; border-left: 3px solid var(--red) }
+
+.choices { display: flex; gap: 0.5rem }
+.choices button { flex: 1 }
+
+@media (max-width: 520px), (max-height: 520px) {
+  .entry { gap: 0.6rem }
+  h2 { font-size: 1.25rem }
+  textarea { height: 8rem }
+}
+
+/* The preview comes last, where a phone's keyboard covers nothing else. */
+@media (max-width: 520px) {
+  .entry { grid-template-columns: minmax(0, 1fr) }
+  .entry :global(.preview) { max-width: 18rem; margin-inline: auto }
+}
+
+@media (max-height: 520px) {
+  .entry :global(.preview) { max-height: calc(100svh - 5rem) }
+}

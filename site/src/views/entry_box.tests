@@ -1,0 +1,127 @@
+import test_tabs { css, open_tab, wait }
+import ../helpers {
+  enter_puzzle, expect_written, fill_in, heading, marks, one_miss, open_on, outcomes, start_drill,
+  too_hard,
+}
+import ../rules/helpers as positions { many_ways, puzzle_a }
+
+with test_tabs
+
+test "a puzzle starts as it was typed, on one line or on nine, with its singles written" {
+  lines = List.filled_by(9, row => {
+    List.filled_by(3, box => Text(puzzle_a[row * 9 + box * 3..row * 9 + box * 3 + 3])).join(" | ")
+  })
+
+  tab = open_on(many_ways, progress: one_miss)
+  enter_puzzle(tab, each(Text(puzzle_a), lines.join("\n").replace(".", "0")))
+  expect_written(tab, 16)
+  expect marks(tab, "r5c3") == "2 3 5 8" and tab.is_focused(css("#r5c5"))
+  expect tab.texts(css(".printed")).join("") == puzzle_a.replace(".", "")
+}
+
+test "the preview follows the typing" {
+  tab = open_tab("/")
+  tab.click("Enter a puzzle")
+  expect tab.is_focused("Puzzle") and tab.count(css(".preview .digit")) == 0
+  tab.type("Puzzle", "1.. | 000 | x..\n.7")
+  expect tab.texts(css(".preview .digit")) == ["1", "7"]
+  expect tab.texts(css(".preview .digit[x='90'][y='90']")) == ["7"]
+  tab.type("Puzzle", "5".repeat(90))
+  expect tab.count(css(".preview .digit")) == 81
+}
+
+test "each refusal keeps the text, and refusing and canceling change nothing else" {
+  tab = open_on(many_ways, progress: one_miss)
+  start_drill(tab, "Claiming")
+  tab.click("Hint")
+  wait(7.5s)
+  earlier = (tab.screen(), tab.stored(:session, "round"), tab.stored(:local, "progress"))
+  tab.click("Enter a puzzle")
+  refusals = [
+    ("x" + puzzle_a[1..], "A puzzle can't have “x”. Use 1 to 9, and 0 or a dot."),
+    (Text(puzzle_a[..80]), "That has 80 cells, and a puzzle needs 81."),
+    ("9" + puzzle_a[1..], "The digit 9 is repeated, in r1c1 and r1c3."),
+    (".4" + puzzle_a[2..], "That puzzle has no solution."),
+    (".".repeat(81), "That puzzle has more than one solution."),
+  ]
+
+  for (text, said) in refusals {
+    tab.type("Puzzle", text)
+    expect tab.count(css(".problem")) == 0
+    tab.click("Start")
+    expect tab.texts(css(".problem")) == [said] and tab.value("Puzzle") == text
+    wait(1m)
+  }
+
+  tab.click("Cancel")
+  expect (tab.screen(), tab.stored(:session, "round"), tab.stored(:local, "progress")) == earlier
+}
+
+test "the shortcuts are off and the clock stops, but only while the box is open" {
+  tab = open_on(many_ways, progress: one_miss)
+  fill_in(tab, 9, "r9c4", "r5c4 r6c4")
+  for key_after in ["c", "k"] {
+    earlier = tab.screen()
+    tab.click("Enter a puzzle")
+    wait(1m)
+    for key in ["h", "c", "k", "n", "escape"] { tab.press_in("Cancel", key) }
+    expect tab.screen() == earlier
+    wait(3.5s)
+    tab.press(key_after)
+    expect tab.is_visible(if key_after == "c" { "Right, in 0:03" } else { "Leave this puzzle" })
+  }
+}
+
+test "an accepted puzzle ends a drill, and the open position is a miss only after a struggle" {
+  has_struggled = each(false, true)
+  tab = open_tab("/")
+  start_drill(tab, "Swordfish")
+  if has_struggled { tab.click("Hint") }
+  enter_puzzle(tab, puzzle_a)
+  expect tab.count(css(".drill, .hint")) == 0
+  expect tab.count(css(".dot.missed")) == if has_struggled { 1 } else { 0 }
+  if has_struggled { expect outcomes(tab, 9) == "Missed" }
+}
+
+test "sparse puzzles that are hard on a search are refused" {
+  (text, said) = each(
+    (
+      ".....5.8....6.1.43..........1.5........1.6...3.......553.....61........4.........",
+      "no solution",
+    ),
+    (
+      ".....6....59.....82....8....45........3........6..3.54...325..6..................",
+      "more than one solution",
+    ),
+  )
+
+  tab = open_on(many_ways, progress: one_miss)
+  enter_puzzle(tab, text)
+  expect tab.is_visible("That puzzle has {said}.") and tab.stored(:local, "progress") == one_miss
+}
+
+test "a puzzle may end at once, which records nothing and outlasts a reload" {
+  (text, written, said) = each(
+    (
+      "..............3.85..1.2.......5.7.....4...1...9.......5......73..2.1........4...9",
+      64,
+      "Solved.",
+    ),
+    (
+      "8..........36......7..9.2...5...7.......457.....1...3...1....68..85...1..9....4..",
+      0,
+      too_hard,
+    ),
+  )
+
+  tab = open_on(many_ways, progress: one_miss)
+  enter_puzzle(tab, text)
+  for _ in 0..2 {
+    expect_written(tab, written)
+    expect tab.is_visible(said) and tab.is_focused("Next position")
+    tab.reload()
+  }
+
+  tab.click("Next position")
+  expect heading(tab) == "Which pencil mark can go?" and tab.stored(:local, "progress") == one_miss
+}
