@@ -50,6 +50,12 @@ pub fn add_miss(intended: Technique, is_studied: Bool) {
 }
 
 pub fn end_unreadable_notice() {
+  // A miss that records nothing hasn't saved over the unreadable text.
+  if @saved.is_unreadable {
+    slots.set_aside(:local, "progress")
+    @saved.read_again()
+  }
+
   if @kept_notice.value { @kept_notice.set(false) }
 }
 

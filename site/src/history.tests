@@ -1,6 +1,8 @@
 import test_tabs { BrowserTab, TabStorageArea, css, open_blank_tab, open_tab, wait }
-import ./helpers { forget_progress, give_answer, heading, one_find, open_on, outcomes }
-import ./rules/helpers as positions { hidden_eight_nine, many_ways }
+import ./helpers {
+  enter_puzzle, forget_progress, give_answer, heading, one_find, one_miss, open_on, outcomes,
+}
+import ./rules/helpers as positions { hidden_eight_nine, many_ways, puzzle_a, puzzle_b }
 
 with test_tabs
 
@@ -148,6 +150,14 @@ test "only finishing or forgetting ends that notice, and nobody else sees it" {
   expect not is_told_of_loss(tab)
 }
 
+test "finishing a position ends that notice even if it records nothing" {
+  tab = open_unreadable()
+  enter_puzzle(tab, puzzle_b)
+  expect is_told_of_loss(tab)
+  tab.click("Show me")
+  expect not is_told_of_loss(tab) and tab.stored(:local, "progress.unread") == "not progress"
+}
+
 // Every text that the browser keeps for the page.
 fn all_kept(tab: BrowserTab) -> Text {
   areas: List<TabStorageArea> = [:local, :session, :device, :tab, :unsent]
@@ -181,6 +191,21 @@ test "whatever is saved, it can be forgotten, and then none of it is kept" {
   expect not all_kept(tab).contains("4711") and tab.count(css(".dot[data-tip]")) == 0
   tab.click("Patterns")
   expect tab.is_disabled("Forget my progress")
+}
+
+test "forgetting drops the tab's puzzle, and the browser keeps nothing of it" {
+  tab = open_on(many_ways, progress: one_miss)
+  enter_puzzle(tab, puzzle_a)
+  tab.click("Hint")
+  expect all_kept(tab).contains("96723")
+  forget_progress(tab)
+  for _ in 0..2 {
+    expect tab.texts(css(".hint strong")) == ["Naked pair."] and not all_kept(tab).contains("96723")
+    expect tab.count(css(".dot[data-tip], .singles")) == 0
+    tab.click("Enter a puzzle")
+    expect tab.value("Puzzle") == ""
+    tab.reload()
+  }
 }
 
 test "two tabs that are played at once both add to the progress" {

@@ -11,3 +11,9 @@ pub fn erase_with_copies(area: StorageArea, slot: Str) {
   _ = Storage.set(area, slot, none)
   for key in copies_of(area, slot) { _ = Storage.set(area, key, none) }
 }
+
+// A slot only does this by itself when it has something new to save.
+pub fn set_aside(area: StorageArea, slot: Str) {
+  text = Storage.get(area, slot) else return
+  if Storage.set(area, "{slot}.unread", text) { _ = Storage.set(area, slot, none) }
+}

@@ -6,7 +6,7 @@ p { margin: 0; font-size: 0.9rem; line-height: 1.25 }
 .help { color: var(--pencil) }
 
 /* The box doesn't grow with its text, so that nothing is pushed off a phone's screen. */
-textarea { field-sizing: fixed; height: 13rem; min-height: 0; resize: none; font-family: ui-monospace, monospace; font-size: 16px; line-height: 1.15; word-break: break-all }
+textarea { field-sizing: fixed; height: 13rem; min-height: 0; resize: none; font-family: ui-monospace, monospace; font-size: 16px; line-height: 1.15; line-break: anywhere }
 
 /* There's room for a refusal, so that the buttons stay where they are. */
 [role="alert"] { min-height: 2.25rem }
@@ -18,7 +18,7 @@ textarea { field-sizing: fixed; height: 13rem; min-height: 0; resize: none; font
 @media (max-width: 520px), (max-height: 520px) {
   .entry { gap: 0.6rem }
   h2 { font-size: 1.25rem }
-  textarea { height: 8rem }
+  textarea { height: 10rem }
 }
 
 /* The preview comes last, where a phone's keyboard covers nothing else. */

@@ -1,8 +1,8 @@
 // These need a layout, so they run in Chromium.
-import test_tabs { BrowserTab, css, open_blank_tab }
-import ../helpers { fill_in, one_find, start_drill }
+import test_tabs { BrowserTab, css, open_blank_tab, wait }
+import ../helpers { fill_in, give_answer, one_find, start_drill, too_hard }
 import ../rules/geometry { all_cells }
-import ../rules/helpers as positions { banked, many_ways }
+import ../rules/helpers as positions { banked, many_ways, puzzle_a, puzzle_b }
 import ../rules/step { intended_step }
 
 with test_tabs
@@ -22,15 +22,18 @@ fn open_phone(size: (Int, Int), progress: Str, round: Str, has_touch: Bool = tru
   Phone { tab, width: size.0, height: size.1 }
 }
 
+fn Phone.expect_on_screen(self, boxes: [test_tabs.BoundingBox]) {
+  for box in boxes {
+    expect 0.0 <= box.x.round() and (box.x + box.width).round() <= F64(@width)
+    expect 0.0 <= box.y.round() and (box.y + box.height).round() <= F64(@height)
+  }
+}
+
 // Each match has to be wholly on the screen, along with the whole grid, and not over it.
 fn Phone.expect_in_sight(self, target: Str) {
   grid = @tab.bounding_box(css(".paper"))
   boxes = @tab.bounding_boxes(target)
-  for box in boxes + [grid] {
-    expect 0.0 <= box.x.round() and (box.x + box.width).round() <= F64(@width)
-    expect 0.0 <= box.y.round() and (box.y + box.height).round() <= F64(@height)
-  }
-
+  @expect_on_screen(boxes + [grid])
   expect not boxes.any(box => box.overlaps(grid))
 
   // Shrinking the grid until its marks can't be read is no way to fit.
@@ -131,4 +134,56 @@ test "each reply comes in sight even if the page had been scrolled away" {
   tab.scroll_by(css(".panel"), 0.0, 500.0)
   tab.press("n")
   phone.expect_in_sight("Check")
+}
+
+fn Phone.start(self, text: Str) {
+  @tab.type("Puzzle", text)
+  @expect_on_screen(@tab.bounding_boxes(css(".entry :is(textarea, button, .preview)")))
+  @tab.tap("Start")
+}
+
+test "on a phone, a puzzle can be typed and its refusal read without scrolling" {
+  set_time_limit(120s)
+  phone = open_phone(each(sizes), one_find, "\{}")
+  phone.press("Enter a puzzle")
+  for text in ["1 2 3 | 4 5 6 | 7 8 9\n".repeat(9), "…\n".repeat(40)] {
+    phone.start(text)
+    boxes = phone.tab.bounding_boxes(css(".entry :is(textarea, button, .preview, .problem)"))
+    expect boxes.size == 5
+    phone.expect_on_screen(boxes)
+  }
+}
+
+test "Keep going and each reply to it come in sight, with the whole grid" {
+  set_time_limit(120s)
+  (puzzle, steps, ending) = each((puzzle_a, 2, "Solved."), (puzzle_b, 1, too_hard))
+  phone = open_phone(each(sizes), "not progress", "\{}")
+  phone.press("Enter a puzzle")
+  phone.start(puzzle)
+  for _ in 0..steps {
+    phone.expect_in_sight(css(".singles"))
+    phone.expect_in_sight("Leave this puzzle")
+    phone.press("Show me")
+    wait(1s)  // A press in the same place at once would be ignored as a double one.
+    phone.press("Keep going")
+  }
+
+  phone.expect_in_sight(css(".account", showing: ending))
+  phone.press("Next position")
+}
+
+test "so do they after the longest explanation, in a drill, with the page scrolled away" {
+  set_time_limit(120s)
+  round = "\{\"position\": \"{many_ways}\", \"drilled\": \"pointing\"}"
+  phone = open_phone(each(sizes), one_find, round)
+  give_answer(phone.tab, 7, "r1c2", "r2c4 r2c8 r6c4 r6c8 r8c2 r8c4 r8c8")
+  phone.expect_in_sight("Keep going")
+  phone.tab.scroll_by(css(".panel"), 0.0, 500.0)
+  phone.tab.click("Pointing")
+  phone.expect_in_sight(css(".account, .onward"))
+  phone.tab.scroll_by(css(".panel"), 0.0, 500.0)
+  phone.tab.press("k")
+  phone.expect_in_sight(css(".parts, .buttons, .so-far"))
+  phone.press("Hint")
+  phone.expect_in_sight(css(".hint"))
 }

@@ -25,7 +25,7 @@ pub view Question(exercise: Exercise) {
 
   <Reveal id="board"/>
   <h2>"Which pencil mark can go?"</h2>
-  <div class="parts">
+  <div id="parts" class="parts">
     <PartOfAnswer part={:mark} number={1} title="Erase">
       if session.sketch.opened is some(cell) {
         <MarkPicker cell={cell}/>
@@ -74,7 +74,7 @@ pub view Question(exercise: Exercise) {
       <p class="singles" role="status">{digits_written(session.fresh_cells.size)}</p>
       <button class="link" on.click={commands.leave()}>"Leave this puzzle"</button>
     </div>
-    if not session.is_technique_told { <Reveal id="puzzle-so-far"/> }
+    if not session.is_technique_told { <Reveal id="puzzle-so-far" from="parts"/> }
   }
 }
 

@@ -13,7 +13,7 @@ pub view Review(exercise: Exercise, ending: Ending) {
   live ways = ways_forward(exercise, ending.answer)
   live (pattern, mark) = (ending.shown.pattern, ending.shown.mark)
 
-  <div class="account" role="status">
+  <div id="account" class="account" role="status">
     <Verdict ending={ending}/>
     <h2>{@pattern.technique().title}</h2>
     <p class="explanation">{explain(@pattern, @grid)}</p>
@@ -26,12 +26,12 @@ pub view Review(exercise: Exercise, ending: Ending) {
     <NextButton/>
     <button on.click={commands.keep_going()}>"Keep going"</button>
   </div>
-  <Reveal id="onward" key={ending.shown}/>
+  <Reveal id="onward" from="account" key={ending.shown}/>
   if @ways.size > 1 { <Ways ways={@ways} shown={ending.shown}/> }
 }
 
 pub view EndOfPuzzle(is_solved: Bool) {
-  <div class="account" role="status">
+  <div id="account" class="account" role="status">
     if is_solved {
       <h2>"Solved."</h2>
     } else {
@@ -42,7 +42,7 @@ pub view EndOfPuzzle(is_solved: Bool) {
     <p class="singles">{digits_written(session.fresh_cells.size)}</p>
   </div>
   <div id="onward" class="onward"><NextButton/></div>
-  <Reveal id="onward"/>
+  <Reveal id="onward" from="account"/>
 }
 
 view NextButton() {

@@ -1,8 +1,9 @@
 import test_tabs { BrowserTab, css, open_tab, wait }
 import ../helpers {
-  expect_written, give_answer, heading, marks, one_miss, open_on, outcomes, start_drill,
+  enter_puzzle, expect_written, give_answer, heading, marks, mix, one_miss, open_on, outcomes,
+  start_drill, too_hard,
 }
-import ../rules/helpers as positions { many_ways }
+import ../rules/helpers as positions { many_ways, puzzle_a, puzzle_b }
 
 with test_tabs
 
@@ -123,4 +124,133 @@ test "a finished position is never opened again, even if it's damaged or couldn'
 
   tab.reload()
   expect tab.texts(css(".digit")) != digits and not tab.is_visible("Leave this puzzle")
+}
+
+fn open_a() -> BrowserTab {
+  tab = open_on(many_ways, progress: one_miss)
+  enter_puzzle(tab, puzzle_a)
+  tab
+}
+
+fn tally(tab: BrowserTab, technique: Str) -> Text {
+  tab.click("Patterns")
+  said = tab.texts(css("#lesson-{technique} .tally"))[0]
+  tab.click("Practice")
+  said
+}
+
+fn dots(tab: BrowserTab) -> Int { tab.count(css(".dot[data-tip]")) }
+
+test "an entered puzzle is played to its end, and only its slow find gets a dot" {
+  tab = open_a()
+  wait(20.5s)
+  give_answer(tab, 2, "r5c3", "r5c3 r6c3")
+  expect heading(tab) == "Hidden pair" and tally(tab, "hidden_pair") == "1 find" and dots(tab) == 1
+  tab.click("Keep going")
+  expect_written(tab, 0)
+  expect marks(tab, "r5c3") == "5 8" and marks(tab, "r6c3") == "5 8"
+  wait(61.5s)
+  give_answer(tab, 5, "r6c5", "r6c3 r6c4")
+  expect heading(tab) == "Naked pair" and outcomes(tab, 3) == "Found slowly"
+  expect mix(tab) == "35% 19% 26% 19%" and tally(tab, "naked_pair") == "1 find"
+  tab.click("Keep going")
+  expect_written(tab, 41)
+  expect heading(tab) == "Solved." and tab.texts(css(".digit"))[..9].join("") == "419672358"
+}
+
+test "a step that's still to come is refused, and leaving is then a miss" {
+  tab = open_a()
+  give_answer(tab, 5, "r6c5", "r6c3 r6c4")
+  expect tab.count(css(".refusal")) == 1 and marks(tab, "r6c3") == "3 5 7 8"
+  tab.click("Leave this puzzle")
+  expect outcomes(tab, 4) == "Missed" and mix(tab) == "32% 18% 18% 32%"
+  expect heading(tab) == "Which pencil mark can go?" and tab.count(css(".singles")) == 0
+}
+
+test "keeping going erases the marks of the argument that's drawn" {
+  set_time_limit(120s)
+  tab = open_a()
+  give_answer(tab, 2, "r5c3", "r5c3 r6c3")
+  tab.reload()
+  expect tally(tab, "hidden_pair") == "1 find"
+  tab.click("Keep going")
+  tab.reload()
+  expect marks(tab, "r6c3") == "5 8"
+  struck = ["r3c5", "r3c9", "r6c9", "r8c5"]
+  expect struck.all(cell => marks(tab, cell).contains("4"))
+  marked = tab.count(css(".mark"))
+  wait(20.5s)
+  give_answer(tab, 4, "r3c5", "r2c5 r2c9 r7c5 r7c9")
+  expect heading(tab) == "X-wing" and dots(tab) == 1 and mix(tab) == "31% 17% 17% 17% 17%"
+  if each(false, true) {
+    tab.click("Naked pair")
+    tab.press("k")
+    expect_written(tab, 41)
+    expect heading(tab) == "Solved."
+  } else {
+    tab.click("Keep going")
+    expect_written(tab, 0)
+    expect not struck.any(cell => marks(tab, cell).contains("4"))
+    expect tab.count(css(".mark")) == marked - 4
+  }
+}
+
+test "a newcomer who misses a hard step is still a newcomer" {
+  tab = open_tab("/")
+  enter_puzzle(tab, puzzle_b)
+  expect_written(tab, 19)
+  expect tab.count(css(".hint")) == 0
+  tab.click("Show me")
+  expect heading(tab) == "X-wing" and tab.texts(css(".mark.erased")) == ["5", "5"]
+  expect tab.count(css(".mark.erased[y='390']:is([x='90'], [x='270'])")) == 2
+  expect dots(tab) == 0 and tab.texts(css(".joins"))[2] == "joins after 9 more finds"
+  expect tab.stored(:local, "progress") == `{"records":[]}`
+  tab.click("Keep going")
+  expect_written(tab, 0)
+  expect tab.is_visible(too_hard) and tab.count(css(".digit")) == 81 - 31
+  expect tab.count(css(".mark")) >= 2 * 31 and not marks(tab, "r7c2").contains("5")
+  expect_to_outlast_reload(tab)
+  tab.click("Next position")
+  expect tab.texts(css(".hint strong")) == ["Naked pair."]
+}
+
+test "nor does walking off from a hard step record a miss, whichever way they go" {
+  tab = open_tab("/")
+  enter_puzzle(tab, puzzle_b)
+  tab.click("Hint")
+  match each("leave", "drill", "enter") {
+    "leave" => tab.click("Leave this puzzle")
+    "drill" => start_drill(tab, "Pointing")
+    else => enter_puzzle(tab, puzzle_a)
+  }
+
+  expect dots(tab) == 0
+}
+
+test "two tabs each have their own puzzle, and both add to the progress" {
+  (first, second) = (open_a(), open_tab("/"))
+  enter_puzzle(second, puzzle_b)
+  first.click("Show me")
+  give_answer(second, 5, "r7c2", "r6c2 r6c5 r8c2 r8c5")
+  for tab in [first, second] { tab.click("Keep going") }
+  for tab in [first, second] { tab.reload() }
+  expect marks(first, "r6c3") == "5 8" and second.is_visible(too_hard)
+  expect outcomes(second, 4) == "Missed" and tally(first, "x_wing") == "1 find"
+}
+
+test "neither a double click nor a held Enter on Keep going skips the ending" {
+  tab = open_tab("/")
+  enter_puzzle(tab, puzzle_b)
+  tab.click("Show me")
+  _ = tab.bounding_box(css(".panel"))  // This moves the test to Chromium.
+  if each(false, true) {
+    tab.double_click("Keep going")
+  } else {
+    tab.focus("Keep going")
+    tab.key_down("enter")
+    tab.key_repeat("enter")
+    tab.key_up("enter")
+  }
+
+  expect tab.is_visible(too_hard)
 }
