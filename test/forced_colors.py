@@ -1,72 +1,16 @@
 #!/usr/bin/env python3
 """Looks at the built page with forced colors, which Stet's test browser can't turn on.
 
-It drives Chromium over a pipe, and compares pictures of parts of the page.
+It compares pictures of parts of the page.
 """
-import fcntl, functools, http.server, itertools, json, os, shutil, signal, subprocess, sys
-import tempfile, threading, time
+import itertools, json, sys, time
+
+sys.dont_write_bytecode = True
+from support.chromium import browser_and_site
 
 POSITION = "1hgdbc569492g561c8c561h924gec964g8b1g64b1hiec218i356g4h4c5ibg169g5c614h2621hgdci5"
+PUZZLE = "..96723..8......1..5.........63....5...4.7...1....92.........3..8......6..42839.."
 OUTCOMES = ["quick", "slow", "overlooked", "helped", "missed"]
-
-
-class QuietFiles(http.server.SimpleHTTPRequestHandler):
-    def log_message(self, *_):
-        pass
-
-
-class Browser:
-    def __init__(self, program, profile):
-        (its_input, to_browser), (from_browser, its_output) = os.pipe(), os.pipe()
-
-        def connect():  # Chromium reads descriptor 3, and writes 4.
-            ends = [fcntl.fcntl(end, fcntl.F_DUPFD, 10) for end in (its_input, its_output)]
-            os.dup2(ends[0], 3)
-            os.dup2(ends[1], 4)
-
-        flags = ["--headless", "--remote-debugging-pipe", "--window-size=1280,1100"]
-        flags += [f"--user-data-dir={profile}", "--disable-background-networking"]
-        if os.geteuid() == 0:  # Its sandbox doesn't run as root, and it only opens this page.
-            flags.append("--no-sandbox")
-        self.process = subprocess.Popen(
-            [program, *flags], preexec_fn=connect, close_fds=False, stderr=subprocess.DEVNULL
-        )
-        os.close(its_input)
-        os.close(its_output)
-        self.to_browser, self.from_browser = to_browser, from_browser
-        self.unread, self.calls, self.session = b"", 0, {}
-        target = self.call("Target.createTarget", url="about:blank")["targetId"]
-        self.session = self.call("Target.attachToTarget", targetId=target, flatten=True)
-
-    def call(self, method, **params):
-        self.calls += 1
-        request = {"id": self.calls, "method": method, "params": params, **self.session}
-        os.write(self.to_browser, json.dumps(request).encode() + b"\0")
-        while True:
-            while b"\0" not in self.unread:
-                self.unread += os.read(self.from_browser, 1 << 20) or sys.exit("Chromium stopped")
-            message, self.unread = self.unread.split(b"\0", 1)
-            reply = json.loads(message)
-            if reply.get("id") == self.calls:
-                return reply["result"] if "result" in reply else sys.exit(f"{method}: {reply}")
-
-    def run(self, script):
-        reply = self.call("Runtime.evaluate", expression=script, returnByValue=True, awaitPromise=True)
-        assert "exceptionDetails" not in reply, reply
-        return reply["result"].get("value")
-
-    def wait_for(self, selector):
-        while not self.run(f"!!document.querySelector({selector!r})"):
-            time.sleep(0.05)
-
-    def click(self, selector):
-        self.wait_for(selector)
-        self.run(f"document.querySelector({selector!r}).click()")
-
-    def close(self):
-        self.session = {}
-        self.call("Browser.close")
-        self.process.wait()
 
 
 def pictures(browser, boxes):
@@ -138,32 +82,35 @@ def faults(browser):
             if not is_legible(grays):
                 yield f"{name!r} can't be read"
 
+    browser.click(".enter")
+    browser.start_puzzle("x")
+    for name, grays in pictures(browser, texts(".entry :is(h2, p, button)")):
+        if not is_legible(grays):
+            yield f"{name!r} can't be read"
+
+    # Only a digit that's just been written has anything drawn beside it.
+    browser.start_puzzle(PUZZLE)
+    margins = pictures(browser, """[...document.querySelectorAll('[aria-label*="filled"]')].map(it => {
+        const { x, y, width } = it.getBoundingClientRect()
+        return [it.ariaDescription, { x: x + width * 0.06, y: y + width / 2, width: width / 8, height: 2 }]
+    })""")
+    if [name for name, grays in margins if is_legible(grays)] != ["Just written"] * 16:
+        yield "the digits that were just written don't stand out"
+
 
 def main():
-    named = os.environ.get("CHROME_PATH") or os.environ.get("CHROME")
-    program = named or shutil.which("chromium") or sys.exit("Set CHROME_PATH to Chromium's path.")
-    signal.signal(signal.SIGALRM, lambda *_: sys.exit("timed out"))
-    signal.alarm(240)
-    files = functools.partial(QuietFiles, directory=os.environ["SITE"])
-    server = http.server.ThreadingHTTPServer(("127.0.0.1", 0), files)
     progress = json.dumps({"records": [["pointing", {"recent": OUTCOMES}]]})
     saved = f"localStorage.progress = {progress!r}\n"
     saved += f"sessionStorage.round = {json.dumps({'position': POSITION})!r}"
     found = []
-    with tempfile.TemporaryDirectory(ignore_cleanup_errors=True) as profile:
-        browser = Browser(program, profile)
-        try:
-            threading.Thread(target=server.serve_forever, daemon=True).start()
-            browser.call("Page.enable")
-            browser.call("Page.addScriptToEvaluateOnNewDocument", source=saved)
-            for scheme in ["light", "dark"]:
-                media = {"forced-colors": "active", "prefers-color-scheme": scheme}
-                features = [{"name": name, "value": value} for name, value in media.items()]
-                browser.call("Emulation.setEmulatedMedia", features=features)
-                browser.call("Page.navigate", url=f"http://127.0.0.1:{server.server_port}/?{scheme}")
-                found += [f"{scheme}: {fault}" for fault in dict.fromkeys(faults(browser))]
-        finally:
-            browser.close()
+    with browser_and_site() as (browser, site):
+        browser.call("Page.addScriptToEvaluateOnNewDocument", source=saved)
+        for scheme in ["light", "dark"]:
+            media = {"forced-colors": "active", "prefers-color-scheme": scheme}
+            features = [{"name": name, "value": value} for name, value in media.items()]
+            browser.call("Emulation.setEmulatedMedia", features=features)
+            browser.call("Page.navigate", url=f"{site}?{scheme}")
+            found += [f"{scheme}: {fault}" for fault in dict.fromkeys(faults(browser))]
     if found:
         sys.exit("\n".join(found))
 
