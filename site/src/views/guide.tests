@@ -35,6 +35,15 @@ test "the guide says that Enter taps, and that C checks" {
   expect keys.contains("Space or Enter taps the cell.") and keys.contains("Check the answer C")
 }
 
+test "the guide explains entering a puzzle, keeping going, and how they're scored" {
+  tab = open_tab("/")
+  tab.click("Patterns")
+  notes = tab.texts(css(".reference"))[0]
+  expect notes.contains("takes 81 cells in reading order")
+    and notes.contains("a quick find gets no dot")
+  expect notes.contains("“Keep going” erases every mark") and notes.contains("Keep going K")
+}
+
 test "reading the guide keeps the answer so far, and doesn't count toward the time" {
   tab = open_on(many_ways)
   wait(7.5s)

@@ -30,6 +30,31 @@ pub view Reference() {
       </p>
     </section>
     <section>
+      <h3>"Your own puzzle"</h3>
+      <p>
+        "On the practice screen, “Enter a puzzle” takes 81 cells in reading order: 1 to 9, or 0 or a "
+        "dot for a blank. Spaces, new lines, |, - and + are ignored. The puzzle has to have exactly "
+        "one solution, and starting it ends a drill."
+      </p>
+      <p>
+        "You may have studied a position that you entered, or reached by keeping going. So there, no "
+        "find is a best time, nothing is overlooked, and a quick find gets no dot. A miss only counts "
+        "if its pattern has joined your mix."
+      </p>
+    </section>
+    <section>
+      <h3>"Keeping going"</h3>
+      <p>
+        "After any position, “Keep going” erases every mark that the drawn argument strikes out. "
+        "The page then writes in and rings the singles, which are digits that are alone in a cell, "
+        "row, column or box, and asks for the next mark."
+      </p>
+      <p>
+        "The nine patterns can finish any position that's dealt, but your own puzzle may need a "
+        "harder one. “Leave this puzzle” deals the next position, and is a miss after a hint or a slip."
+      </p>
+    </section>
+    <section>
       <h3>"Keys"</h3>
       <p>
         "In the grid, the arrows move, a digit chooses that mark, and Space or Enter taps the cell."
