@@ -1,9 +1,10 @@
 import json
 import test_tabs { BrowserTab, css, open_tab, wait }
 import ./helpers {
-  fill_in, forget_progress, give_answer, heading, mix, one_find, open_on, outcomes, start_drill,
+  enter_puzzle, fill_in, forget_progress, give_answer, heading, mix, one_find, open_on, outcomes,
+  start_drill, too_hard,
 }
-import ./rules/helpers as positions { exercise_of, many_ways }
+import ./rules/helpers as positions { exercise_of, many_ways, puzzle_a, puzzle_b }
 import ./rules/progress { Progress }
 import ./rules/record { Outcome, Record }
 
@@ -240,27 +241,40 @@ type Move =
   | drill(Technique)
   | press_idle_keys
   | forget
+  | enter(is_hard: Bool)
+  | keep_going
+  | leave
 
 // What the README says should be remembered, kept as plainly as possible.
 data Ledger {
   entries: List<(Technique, Outcome)> = [],
   finds: List<Technique> = [],
   drilled: Technique? = none,
+  timed: List<Technique> = [],
+  is_studied: Bool = false,
   is_over: Bool = false,
   has_struggled: Bool = false,
   has_dawdled: Bool = false,
 }
 
 fn Ledger.start_next(edit self) {
-  self = Ledger { entries: @entries, finds: @finds, drilled: @drilled }
+  self = Ledger { entries: @entries, finds: @finds, timed: @timed, drilled: @drilled }
 }
 
 fn Ledger.add_find(edit self, intended: Technique, used: Technique) {
   outcome: Outcome = if @has_struggled { :helped } else if @has_dawdled { :slow } else { :quick }
   @finds.push(used)
-  if outcome != :quick or @drilled != used { @entries.push((used, outcome)) }
-  if used != intended { @entries.push((intended, :overlooked)) }
+  if outcome != :helped and not @is_studied { @timed.push(used) }
+  if outcome != :quick or (@drilled != used and not @is_studied) { @entries.push((used, outcome)) }
+  if used != intended and not @is_studied { @entries.push((intended, :overlooked)) }
   @is_over = true
+}
+
+fn Ledger.add_miss(edit self, intended: Technique) {
+  has_joined = Int(intended) < 4 + @finds.size / 3
+    or @finds.has(intended)
+    or @entries.any(entry => entry.0 == intended)
+  if has_joined or not @is_studied { @entries.push((intended, :missed)) }
 }
 
 fn open_exercise(tab: BrowserTab) -> Exercise {
@@ -279,6 +293,27 @@ fn enter(tab: BrowserTab, answer: Answer) {
 
 fn make_move(tab: BrowserTab, move: Move, edit ledger: Ledger) {
   if move == :forget and ledger.entries.is_empty() and ledger.finds.is_empty() { return }
+  if move == :keep_going {
+    if not ledger.is_over { make_move(tab, :give_up, edit ledger) }
+    tab.press("k")
+    ledger.start_next()
+    ledger.is_studied = true
+    ledger.is_over = tab.is_visible("Solved.") or tab.is_visible(too_hard)
+    return
+  }
+
+  if move is :enter(is_hard) {
+    if ledger.has_struggled and not ledger.is_over {
+      ledger.add_miss(open_exercise(tab).technique())
+    }
+
+    enter_puzzle(tab, if is_hard { puzzle_b } else { puzzle_a })
+    ledger.drilled = none
+    ledger.start_next()
+    ledger.is_studied = true
+    return
+  }
+
   if ledger.is_over and move is not :reload | :drill(_) | :press_idle_keys | :forget {
     tab.click("Next position")
     ledger.start_next()
@@ -286,7 +321,10 @@ fn make_move(tab: BrowserTab, move: Move, edit ledger: Ledger) {
 
   if ledger.is_over {
     match move {
-      :reload => tab.reload()
+      :reload => {
+        tab.reload()
+        if ledger.is_studied { return }
+      }
       :drill(technique) => {
         start_drill(tab, technique.title)
         ledger.drilled = technique
@@ -333,7 +371,7 @@ fn make_move(tab: BrowserTab, move: Move, edit ledger: Ledger) {
     }
     :give_up => {
       tab.click("Show me")
-      ledger.entries.push((intended, :missed))
+      ledger.add_miss(intended)
       ledger.is_over = true
     }
     :reload => {
@@ -343,12 +381,20 @@ fn make_move(tab: BrowserTab, move: Move, edit ledger: Ledger) {
     :drill(technique) => {
       start_drill(tab, technique.title)
       expect open_exercise(tab).technique() == technique
-      if ledger.has_struggled { ledger.entries.push((intended, :missed)) }
+      if ledger.has_struggled { ledger.add_miss(intended) }
       ledger.drilled = technique
       ledger.start_next()
     }
-    :press_idle_keys => for key in ["c", "n"] { tab.press(key) }
+    :press_idle_keys => for key in ["c", "k", "n"] { tab.press(key) }
     :forget => forget_all(tab, edit ledger)
+    :leave => {
+      expect tab.is_visible("Leave this puzzle") == ledger.is_studied
+      if not ledger.is_studied { return }
+      tab.click("Leave this puzzle")
+      if ledger.has_struggled { ledger.add_miss(intended) }
+      ledger.start_next()
+    }
+    :enter(_) | :keep_going => panic("these were made above")
   }
 }
 
@@ -365,6 +411,7 @@ fn expect_saved(tab: BrowserTab, ledger: Ledger) {
     earned = ledger.entries.filter(entry => entry.0 == technique).map(entry => entry.1)
     expect progress.record(technique).recent == earned[max(earned.size - 5, 0)..]
     expect progress.record(technique).finds == ledger.finds.count(used => used == technique)
+    expect (progress.record(technique).best_seconds is not none) == ledger.timed.has(technique)
   }
 }
 
@@ -380,6 +427,9 @@ fn random_move(edit rng: random.Rng) -> Move {
     :drill(Technique.all[rng.below(9)]),
     :press_idle_keys,
     :forget,
+    :enter(rng.chance(0.5)),
+    :keep_going,
+    :leave,
   ]
 
   moves[rng.below(moves.size)]
@@ -436,6 +486,28 @@ test "and so it does through a sitting that has every kind of move" {
     :forget,
     easiest,
   ])
+}
+
+test "and through one that enters puzzles and keeps going" {
+  set_time_limit(120s)
+  (easiest, hardest) = (Move.answer_rightly(false), Move.answer_rightly(true))
+  play(
+    each(
+      [
+        :enter(true),
+        :hint,
+        :enter(true),
+        easiest,
+        :reload,
+        :keep_going,
+        :reload,
+        :enter(true),
+        :give_up,
+      ],
+      [:enter(false), :dawdle, easiest, :keep_going, hardest, :keep_going, :answer_wrongly, :leave],
+      [hardest, :keep_going, :hint, :reload, :drill(:pointing), :keep_going, easiest, :forget],
+    )
+  )
 }
 
 test "whatever a tab was doing, nothing of it reaches the record that follows forgetting" {

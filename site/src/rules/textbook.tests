@@ -1,11 +1,15 @@
 // Checks the rules against the techniques as a book would describe them. This shares none of their
 // code apart from the grid, so a technique that's defined too narrowly or too loosely shows up.
+import random
 import ./bank { positions_for }
+import ./exercise { Exercise }
 import ./geometry { Cell, Digit, House, HouseKind, Mark, all_cells, all_houses, one_to_nine }
 import ./grid { Grid }
 import ./helpers { exercise_of }
 import ./judge { Answer, judge }
+import ./stage { Stage }
 import ./technique { Technique }
+import ./position
 
 data Step { technique: Technique, cells: List<Cell>, mark: Mark }
 
@@ -132,22 +136,58 @@ fn textbook_steps(grid: Grid) -> List<Step> {
     + fish(grid, :swordfish, 3)
 }
 
+fn expect_textbook_steps(exercise: Exercise) {
+  grid = exercise.grid
+  expected = textbook_steps(grid)
+  known = exercise.uses.flat_map(pattern => {
+    pattern.erased(grid)
+      .map(mark => Step { technique: pattern.technique(), cells: pattern.cells(grid), mark })
+  })
+
+  expect Set.of(known) == Set.of(expected)
+  expect expected.map(step => Int(step.technique)).min() == Int(exercise.technique())
+  for step in expected {
+    expect judge(exercise, Answer { mark: step.mark, cells: step.cells }) is :accepted(_)
+  }
+}
+
 test "in every position of the bank, the page knows just the steps that a textbook does" {
   set_time_limit(120s)
   technique = each(Technique.all)
   for text in positions_for(technique) {
     exercise = exercise_of(text)
-    grid = exercise.grid
-    expected = textbook_steps(grid)
-    known = exercise.uses.flat_map(pattern => {
-      pattern.erased(grid)
-        .map(mark => Step { technique: pattern.technique(), cells: pattern.cells(grid), mark })
-    })
+    expect exercise.technique() == technique
+    expect_textbook_steps(exercise)
+  }
+}
 
-    expect Set.of(known) == Set.of(expected)
-    expect expected.map(step => Int(step.technique)).min() == Int(technique)
-    for step in expected {
-      expect judge(exercise, Answer { mark: step.mark, cells: step.cells }) is :accepted(_)
+// Takes out one single at a time, along with the marks that it rules out.
+fn without_singles(marks: [Mark]) -> List<Mark> {
+  single = marks.first_where(mark => {
+    marks.count(other => other.cell == mark.cell) == 1 or HouseKind.all.any(kind => {
+      marks.count(other => other.digit == mark.digit and mark.cell.house(kind).has(other.cell)) == 1
+    })
+  }) else return marks
+
+  without_singles(marks.filter(mark => {
+    mark.cell != single.cell and not (mark.digit == single.digit and mark.cell.sees(single.cell))
+  }))
+}
+
+test "and so it does at every step to a puzzle's end, with just the marks that should be left" {
+  set_time_limit(120s)
+  technique = each(Technique.all)
+  var rng = random.new(Int(technique))
+  for text in rng.sample(positions_for(technique), 6) {
+    var reached = Stage.exercise(exercise_of(text))
+    var marks = reached.position().grid().all_marks()
+    while reached is :exercise(exercise) {
+      expect_textbook_steps(exercise)
+      pattern = copy exercise.uses[rng.below(exercise.uses.size)]
+      marks = without_singles(marks.filter(mark => not pattern.erases(exercise.grid, mark)))
+      reached = Stage.after(exercise, pattern)
+      expect reached.position().grid().all_marks() == marks
+      expect position.Position.parse(reached.position().text()) == reached.position()
     }
   }
 }
