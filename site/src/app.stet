@@ -3,6 +3,7 @@ import widgets/tooltips
 import ./commands
 import ./history
 import ./rules/judge
+import ./rules/position { Position }
 import ./screens { Screen }
 import ./session
 import ./views/entry_box { EntryBox }
@@ -21,6 +22,9 @@ claim never uses session.start_afresh except [reference.offer_to_forget]
 // An answer is only judged by a check, which only its button and its shortcut can ask for.
 claim never uses judge.judge except [session.check]
 claim never uses session.check except [question.CheckButton, commands.hear]
+
+// Nothing but Keep going applies an argument to a puzzle.
+claim never uses Position.after_erasing except [session.keep_going]
 
 view Page() {
   <div

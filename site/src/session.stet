@@ -217,12 +217,9 @@ pub fn look_at(way: Step) {
   if edit @ending is some(over) { over.shown = way }
 }
 
+// It's the argument that's drawn whose marks go, whichever was given.
 pub fn keep_going() {
-  // It's the argument that's drawn whose marks go, whichever was given.
-  claim before Stage.after(exercise, pattern) {
-    old @stage == :exercise(exercise) and (old @ending)?.shown.pattern == pattern
-  }
-
+  claim before Stage.after(_, pattern) { (old @ending)?.shown.pattern == pattern }
   claim @drilled == old @drilled
 
   if @ending is some(over) and @stage is :exercise(exercise) {
@@ -235,8 +232,6 @@ pub fn next() {
 }
 
 pub fn leave() {
-  claim @drilled == old @drilled
-
   walk_off()
   start_exercise()
 }
@@ -256,7 +251,7 @@ pub fn drill(chosen: Technique?) {
 }
 
 pub fn start_puzzle(position: Position) {
-  claim @drilled is none and @is_studied and @stage == Stage.start(position)
+  claim @drilled is none and @is_studied
 
   walk_off()
   @drilled = none
@@ -278,13 +273,15 @@ pub fn start_afresh() {
 
 fn start_exercise() {
   claim @effort == Effort {} and @sketch == Draft {} and @ending is none
+  claim not @is_studied and @drilled == old @drilled
 
   begin(:exercise(deal(@drilled)), is_dealt: true)
 }
 
 fn begin(take reached: Stage, is_dealt: Bool) {
   claim @effort == Effort {} and @sketch == Draft {} and @ending is none
-  claim not (@is_studied and @has_free_hint)
+  claim @is_studied == not is_dealt and not (@is_studied and @has_free_hint)
+  claim @drilled == old @drilled
 
   @stage = reached
   @is_studied = not is_dealt

@@ -107,7 +107,15 @@ fn find_repeat(clues: [Digit?]) -> Problem? {
   }
 
   cells = all_cells()
-  for first in cells {
+  for at, first in cells {
+    invariant every earlier: Cell {
+      every other: Cell {
+        every digit: Digit {
+          not (earlier.index() < at and is_repeated(clues, digit, earlier, other))
+        }
+      }
+    }
+
     digit = clues[first.index()] else continue
     second =
       cells.first_where(other => first.sees(other) and clues[other.index()] == digit) else continue

@@ -1,5 +1,6 @@
 // Where the search should look next. This decides how long it takes, and never what it finds.
 import ./geometry { Cell, Digit, House, Mark, Nine, all_cells, all_houses, one_to_nine }
+import ./solution { Solution }
 
 // Something that any solution fills in one of nine ways: a cell needs a digit, and a house needs a
 // place for each digit.
@@ -9,6 +10,18 @@ pub fn Gap.mark(self, way: Nine) -> Mark {
   match self {
     :cell(cell) => Mark { cell, digit: way }
     :digit(house, digit) => Mark { cell: house.cell(way), digit }
+  }
+}
+
+// The one way in which a solution fills the gap.
+pub spec fn Gap.way_in(self, solution: Solution) -> Nine {
+  opaque
+
+  claim every way: Nine { solution.has(@mark(way)) == (way == result) }
+
+  match self {
+    :cell(cell) => solution.at(cell)
+    :digit(house, digit) => house.place_of(solution.cell_of(house, digit))
   }
 }
 

@@ -34,11 +34,11 @@ pub fn Grid.new(take digits: List<Digit?>, erased: [Mark]) -> Grid {
     result.has(mark) == (not result.rules_out(mark) and not erased.has(mark))
   }
 
-  marks = List.filled_by(81, index => candidates(digits, erased, Cell.at(index)))
+  marks = List.filled_by(81, index => marks_left(digits, erased, Cell.at(index)))
   Grid { digits, marks }
 }
 
-fn candidates(digits: [Digit?], erased: [Mark], cell: Cell) -> List<Digit> {
+fn marks_left(digits: [Digit?], erased: [Mark], cell: Cell) -> List<Digit> {
   require digits.size == 81
   claim every digit: Digit {
     result.has(digit) == (is_possible(digits, cell, digit) and not erased.has(Mark { cell, digit }))
@@ -46,11 +46,18 @@ fn candidates(digits: [Digit?], erased: [Mark], cell: Cell) -> List<Digit> {
 
   claim has_no_repeats(result)
 
+  candidates(digits, cell).filter(digit => not erased.has(Mark { cell, digit }))
+}
+
+fn candidates(digits: [Digit?], cell: Cell) -> List<Digit> {
+  require digits.size == 81
+  claim every digit: Digit { result.has(digit) == is_possible(digits, cell, digit) }
+  claim has_no_repeats(result)
+
   if digits[cell.index()] is not none { return [] }
   seen = all_cells().filter(other => cell.sees(other))
   prove every digit: Digit { one_to_nine.has(digit) }
-  possible = one_to_nine.filter(digit => not seen.any(other => digits[other.index()] == digit))
-  possible.filter(digit => not erased.has(Mark { cell, digit }))
+  one_to_nine.filter(digit => not seen.any(other => digits[other.index()] == digit))
 }
 
 pub fn Grid.digit_at(self, cell: Cell) -> Digit? { @digits[cell.index()] }
@@ -142,4 +149,16 @@ pub spec fn Grid.leads_to(self, solution: Solution) -> Bool {
 pub proof fn marks_include_the_answer(grid: Grid, solution: Solution, cell: Cell) {
   require grid.leads_to(solution)
   claim grid.has(Mark { cell, digit: solution.at(cell) }) == (grid.digit_at(cell) is none)
+}
+
+pub proof fn a_single_is_the_answer(grid: Grid, solution: Solution, mark: Mark) {
+  require grid.leads_to(solution) and grid.is_single(mark)
+  claim solution.has(mark)
+
+  marks_include_the_answer(grid, solution, mark.cell)
+  prove every house: House {
+    if grid.is_alone_in(house, mark) { solution.has(mark) }
+  } by {
+    marks_include_the_answer(grid, solution, solution.cell_of(house, mark.digit))
+  }
 }

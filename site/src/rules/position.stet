@@ -1,5 +1,5 @@
 import ./geometry { Cell, Digit, Mark, Nine, all_cells }
-import ./grid { Grid }
+import ./grid { Grid, a_single_is_the_answer }
 import ./pattern { Pattern }
 import ./solution { Solution }
 
@@ -38,6 +38,12 @@ pub fn Position.after_erasing(self, pattern: Pattern) -> Position {
     result.grid().has(mark) == (@grid().has(mark) and not pattern.erases(@grid(), mark))
   }
 
+  prove every mark: Mark {
+    if pattern.erases(@grid(), mark) { not @solution.has(mark) }
+  } by {
+    pattern.spares_the_answer(@grid(), @solution, mark)
+  }
+
   Position { ..self, erased: @erased + pattern.erased(@grid()) }
 }
 
@@ -71,10 +77,29 @@ pub spec fn Position.is_filled_in_by(self, later: Position) -> Bool {
   }
 }
 
+pub proof fn Position.loses_only_what_digits_rule_out(self, later: Position) {
+  require @is_filled_in_by(later)
+  claim every mark: Mark {
+    later.grid().has(mark) == (@grid().has(mark) and not later.grid().rules_out(mark))
+  }
+
+  prove every cell: Cell {
+    if @grid().digit_at(cell) is not none { later.grid().digit_at(cell) == @grid().digit_at(cell) }
+  }
+
+  prove every mark: Mark {
+    if @grid().rules_out(mark) { later.grid().rules_out(mark) }
+  }
+}
+
 fn Position.after_writing(take self, singles: [Mark]) -> Position {
   // The solution is at hand, but it never gives away a digit that isn't a single.
   proved require every mark in singles { @grid().is_single(mark) }
   claim every mark in singles { result.grid().digit_at(mark.cell) == mark.digit }
+
+  prove every mark in singles { @solution.has(mark) } by {
+    a_single_is_the_answer(@grid(), @solution, mark)
+  }
 
   inks = List.filled_by(81, index => {
     if singles.any(mark => mark.cell.index() == index) { Ink.fresh } else { @inks[index] }

@@ -37,14 +37,16 @@ fn search(digits: [Digit?], edit scout: Scout) -> List<Solution> {
     }
   }
 
-  if digits.all(digit => digit is not none) {
-    solution = Solution.of(digits.map(digit => digit else panic("none is blank"))) else return []
-    return [solution]
-  }
+  if digits.all(digit => digit is not none) { return solutions_of_full(digits) }
 
   tightest = scout.tightest_gap(digits)
   var found = List<Solution>()
   for way in 1..10 {
+    invariant found.size < 2
+    invariant every solution: Solution {
+      found.has(solution) == (solves(solution, digits) and tightest.way_in(solution) < way)
+    }
+
     mark = tightest.mark(way)
     if not fits(mark, digits) { continue }
     found.append(search(with_digit(digits, mark), edit scout))
@@ -55,14 +57,33 @@ fn search(digits: [Digit?], edit scout: Scout) -> List<Solution> {
   found
 }
 
+fn solutions_of_full(digits: [Digit?]) -> List<Solution> {
+  proved require digits.size == 81 and every digit in digits { digit is not none }
+  claim result.size < 2
+  claim every solution: Solution { result.has(solution) == solves(solution, digits) }
+
+  written = digits.map(digit => digit else panic("none is blank"))
+  prove every solution: Solution { solves(solution, digits) == solution.is_spelled_by(written) }
+  if Solution.of(written) is some(solution) { [solution] } else { [] }
+}
+
 fn fits(mark: Mark, digits: [Digit?]) -> Bool {
   proved require digits.size == 81
+  claim every solution: Solution {
+    if solves(solution, digits) and solution.has(mark) { result }
+  }
 
   if digits[mark.cell.index()] is some(digit) { return digit == mark.digit }
   not cells.any(other => digits[other.index()] == mark.digit and other.sees(mark.cell))
 }
 
 fn with_digit(digits: [Digit?], mark: Mark) -> List<Digit?> {
+  proved require digits.size == 81 and fits(mark, digits)
+  claim result.size == 81
+  claim every solution: Solution {
+    solves(solution, result) == (solves(solution, digits) and solution.has(mark))
+  }
+
   var more: List<Digit?> = copy digits
   more[mark.cell.index()] = mark.digit
   more

@@ -14,6 +14,8 @@ pub type Solution { digits: List<Digit> }
 
 // Takes the digits in reading order, and returns none if they break the rules.
 pub fn Solution.of(take digits: List<Digit>) -> Solution? {
+  claim every solution: Solution { (result == solution) == solution.is_spelled_by(digits) }
+
   if digits.size != 81 { return none }
   cells = all_cells()
   if cells.any(a => cells.any(b => a.sees(b) and digits[a.index()] == digits[b.index()])) {
@@ -31,6 +33,14 @@ pub fn Solution.of(take digits: List<Digit>) -> Solution? {
 pub fn Solution.at(self, cell: Cell) -> Digit { @digits[cell.index()] }
 
 pub fn Solution.has(self, mark: Mark) -> Bool { @at(mark.cell) == mark.digit }
+
+pub spec fn Solution.is_spelled_by(self, digits: [Digit]) -> Bool {
+  claim result == (digits.size == 81 and every cell: Cell { @at(cell) == digits[cell.index()] })
+
+  prove every index in 0..81 { @at(Cell.at(index)) == @digits[index] }
+
+  @digits == digits
+}
 
 pub spec fn Solution.cell_of(self, house: House, digit: Digit) -> Cell {
   opaque

@@ -64,7 +64,9 @@ pub fn Stage.after(exercise: Exercise, pattern: Pattern) -> Stage {
 
   claim result.is_truthful() and not later.has_single()
 
-  Stage.start(exercise.position.after_erasing(pattern))
+  thinned = exercise.position.after_erasing(pattern)
+  proof thinned.loses_only_what_digits_rule_out(thinned.after_singles())
+  Stage.start(thinned)
 }
 
 // Whether taking the easiest step each time solves the puzzle.

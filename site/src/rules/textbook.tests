@@ -9,7 +9,7 @@ import ./helpers { exercise_of }
 import ./judge { Answer, judge }
 import ./stage { Stage }
 import ./technique { Technique }
-import ./position
+import ./position { Position }
 
 data Step { technique: Technique, cells: List<Cell>, mark: Mark }
 
@@ -187,7 +187,7 @@ test "and so it does at every step to a puzzle's end, with just the marks that s
       marks = without_singles(marks.filter(mark => not pattern.erases(exercise.grid, mark)))
       reached = Stage.after(exercise, pattern)
       expect reached.position().grid().all_marks() == marks
-      expect position.Position.parse(reached.position().text()) == reached.position()
+      expect Position.parse(reached.position().text()) == reached.position()
     }
   }
 }
