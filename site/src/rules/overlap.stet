@@ -71,7 +71,7 @@ pub proof fn Overlap.spares_the_answer(self, grid: Grid, solution: Solution, mar
   // The digit isn't written in `home` yet, so it ends up on one of its marks, which sees this one.
   spec place = solution.cell_of(@home, @digit)
   prove grid.has(@marks(grid)[0])
-  marks_include_the_answer(grid, solution, place)
+  marks_include_the_answer(grid, solution, place)  // No erasure has taken that mark.
   prove @marks(grid).has(Mark { cell: place, digit: @digit })
 
   // Both cells are in `cover`.

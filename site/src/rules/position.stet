@@ -82,14 +82,6 @@ pub proof fn Position.loses_only_what_digits_rule_out(self, later: Position) {
   claim every mark: Mark {
     later.grid().has(mark) == (@grid().has(mark) and not later.grid().rules_out(mark))
   }
-
-  prove every cell: Cell {
-    if @grid().digit_at(cell) is not none { later.grid().digit_at(cell) == @grid().digit_at(cell) }
-  }
-
-  prove every mark: Mark {
-    if @grid().rules_out(mark) { later.grid().rules_out(mark) }
-  }
 }
 
 fn Position.after_writing(take self, singles: [Mark]) -> Position {

@@ -63,7 +63,6 @@ fn solutions_of_full(digits: [Digit?]) -> List<Solution> {
   claim every solution: Solution { result.has(solution) == solves(solution, digits) }
 
   written = digits.map(digit => digit else panic("none is blank"))
-  prove every solution: Solution { solves(solution, digits) == solution.is_spelled_by(written) }
   if Solution.of(written) is some(solution) { [solution] } else { [] }
 }
 

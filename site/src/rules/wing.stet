@@ -106,9 +106,9 @@ pub proof fn Wing.spares_the_answer(self, grid: Grid, solution: Solution, mark: 
   require grid.leads_to(solution) and @holds(grid) and @aims_at(mark)
   claim not solution.has(mark)
 
-  marks_include_the_answer(grid, solution, @pivot.cell)
-  marks_include_the_answer(grid, solution, @left.cell)   // It takes one of its two marks.
-  marks_include_the_answer(grid, solution, @right.cell)  // So does this one.
+  marks_include_the_answer(grid, solution, @pivot.cell)  // It takes one of its two marks.
+  marks_include_the_answer(grid, solution, @left.cell)   // So does this end,
+  marks_include_the_answer(grid, solution, @right.cell)  // and so does this one.
 
   // Whichever digit the pivot takes, one of the ends is left with the wing's digit.
   prove solution.at(@left.cell) == @digit() or solution.at(@right.cell) == @digit()
