@@ -15,7 +15,7 @@ From the easiest, the techniques are pointing, claiming, naked pair, hidden pair
 hidden triple, X-wing, Y-wing and swordfish.
 
     stet run --watch    # serves it at http://127.0.0.1:8080
-    stet test --scripts # some of the page's tests need Chromium, and the script Python too
+    stet test --scripts # some of the page's tests need Chromium, and the scripts Python too
     stet prove
     stet release        # writes the site to site/dist
 
@@ -79,7 +79,22 @@ with a screen reader.
   of that statement too.
 - **No single is waiting** in an exercise: no mark is alone in its cell, row, column or box.
 - **An empty cell's marks always include its true digit.** They're exactly the digits that the cell
-  can't see (`Exercise`, `Grid`).
+  can't see, less those that have been erased (`Exercise`, `Grid.new`).
+- **A puzzle is accepted just when it has exactly one solution** and no stray character. A refusal
+  gives the first problem that applies, and it's true. An accepted puzzle has just the typed digits,
+  and every mark that they allow (entry.stet, search.stet). Which characters are digits, blanks,
+  ignored or stray is only tested.
+- **In a step of a puzzle, a mark goes just if the argument erases it or a written digit rules it
+  out.** None comes back, no digit goes, and no wrong one is written (`Stage.after`). Only Keep going
+  applies an argument, and it passes the one that's being shown (`session.keep_going`). Drawing that
+  one, and keeping the marks across a reload, are only tested.
+- **Only singles are written in, until none is left,** and just those digits count as fresh. A
+  puzzle is solved just when it's full, and too hard just when it isn't and no technique applies
+  (`Position.after_singles`, `Stage`).
+- **In a studied position,** a find sets no best time and changes no other technique's record. A
+  quick one leaves no outcome and takes no ticket. A miss counts just if its technique is in the mix
+  (`Progress.add_studied_find`, `add_studied_miss`). That the page scores just the studied positions
+  this way is only tested. The three rules on finds and trouble below are about dealt positions.
 - **No technique erases a true digit,** so no accepted answer does (`Pattern.spares_the_answer`).
 - **The reason that's chosen for a refusal is true** (`Flaw`). A player who has a mark that can go,
   and only has to add cells or take some back, is always told that they're close.
@@ -110,7 +125,7 @@ The proofs stop in these places:
   grid (geometry.stet) and the order of difficulty, which are only tested.
 - They start from the answer, the time, the hints, the slips and the drill that the page hands over.
   Gathering those from clicks and keys is only tested, and so is showing the result.
-- They say nothing of a call that panics.
+- They say nothing of a call that panics or never ends, or of how long one takes.
 - The last three rules rest on Stet's experimental model of a page, and the draw on the browser's
   random numbers being fair.
 
@@ -118,12 +133,18 @@ The proofs stop in these places:
 
 - A position's solution obeys the rules of sudoku. That's checked whenever one is read or disguised.
 - A dealt position is still an exercise once it's disguised, or else the deal panics.
-- A saved position that isn't an exercise is replaced, and unreadable progress is set aside.
+- A saved position is replaced if it erases a true digit, or if it's neither an exercise nor a
+  puzzle's ending. Unreadable progress is set aside.
 
 ### Only tested
 
-- A third, plain version of the techniques agrees on every position in the bank (`textbook.tests`).
-- Each puzzle has exactly one solution.
+- A third, plain version of the techniques agrees on every position in the bank, and on each step to
+  the end of 54 of them (`textbook.tests`).
+- Each puzzle in the bank has exactly one solution. The nine techniques finish all 270, both by the
+  easiest steps and, disguised, by random ones.
+- That no text freezes the page. test/never_freezes.py times the built page on very long texts, and
+  on puzzles that were bred to slow its search. They take about a tenth of a second.
+- That refusing or canceling an entry changes nothing, and that leaving a puzzle keeps the drill.
 - A position that's dealt for a technique is filed under that technique, and all 30 get dealt.
 - The pars, the order of difficulty, and the tickets that each outcome is worth.
 - That the page records each outcome once, against the right technique. Whole sittings are compared
@@ -145,7 +166,7 @@ The proofs stop in these places:
 - A find is slow if it's over the par of the technique that was used: 1:00 for pointing and a naked
   pair, 1:15 for claiming, 1:30 for a hidden pair, 2:00 for a naked triple, 2:30 for an X-wing, 3:00
   for a hidden triple and a Y-wing, and 4:00 for a swordfish. The clock stops while the page is
-  hidden or the guide is open.
+  hidden, or the guide or the entry box is open.
 - A hint or a wrong answer makes a find count as helped. Show me is a miss, and so is starting or
   stopping a drill after a hint or a wrong answer.
 - A position that's dealt in a drill, or to a newcomer, has its technique named from the start. That
@@ -154,12 +175,19 @@ The proofs stop in these places:
   third find brings in the next. One that's been found or missed joins at once, as in a drill.
 - Progress stays in the browser. An unfinished position and its clock outlast a reload, but a
   half-made answer doesn't. If the position has to be replaced, its clock, hints and slips go too.
+- A dealt position that's finished doesn't outlast a reload. A studied one does, with whichever way
+  forward was drawn. If storage is too full to save a puzzle's step, a reload drops the puzzle and
+  any drill, so as not to go back to a step that's been played.
+- The entry box starts empty each time, and a tap outside doesn't close it. A refusal goes once the
+  text is edited. White space is Unicode's. A full grid that obeys the rules is accepted, as solved.
+- A puzzle alone isn't progress, so it doesn't enable "Forget my progress".
+- The guide's worked examples are never dealt, so they needn't be ones that can be finished.
 
 ## The code
 
 | Where | What |
 |-|-|
-| site/src/rules | The grid, the techniques, the judge and the lottery, with their claims |
+| site/src/rules | The grid, the techniques, the judge, the lottery and the search for solutions, with their claims |
 | site/src/rules/reason.stet, agreement.stet | The techniques as a book states them, and the proof that they match. Neither runs |
 | site/src/drawing, site/src/words | What's drawn for an argument, and what's said about it |
 | site/src/session.stet, history.stet, slots.stet | The state of an exercise, the saved progress, and erasing them |
