@@ -90,7 +90,7 @@ with a screen reader.
   one, and keeping the marks across a reload, are only tested.
 - **Only singles are written in, until none is left,** and just those digits count as fresh. A
   puzzle is solved just when it's full, and too hard just when it isn't and no technique applies
-  (`Position.after_singles`, `Stage`).
+  (`Position.after_writing`, `after_singles`, `Stage`).
 - **In a studied position,** a find sets no best time and changes no other technique's record. A
   quick one leaves no outcome and takes no ticket. A miss counts just if its technique is in the mix
   (`Progress.add_studied_find`, `add_studied_miss`). That the page scores just the studied positions

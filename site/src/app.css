@@ -19,3 +19,9 @@ main :global([role="tabpanel"]) { margin: 0; padding: 0 }
   h1 { flex: 1 1 5.6rem }
   .enter { flex: 0 1 auto; min-height: 2rem; margin: 0; padding: 0 0.4rem; line-height: 1; white-space: normal }
 }
+
+@media (max-width: 389px) {
+  header img { display: none }
+  h1 { font-size: 0.9rem }
+  .enter { flex-basis: min-content; min-width: 3.9rem }
+}
