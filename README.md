@@ -9,7 +9,8 @@ every candidate penciled in and no digit that can simply be written, and asks fo
 The page draws the argument that it recognized, and lets you look through the other techniques that
 would have worked. Techniques that you miss, overlook or find slowly then come up more often. The
 Patterns tab has a worked example of each, a drill for each, and the keys. You can also enter a
-puzzle of your own, and keep going from any finished position to see where it leads.
+puzzle of your own, less the marks that you've already erased, and keep going from any finished
+position to see where it leads.
 
 From the easiest, the techniques are pointing, claiming, naked pair, hidden pair, naked triple,
 hidden triple, X-wing, Y-wing and swordfish.
@@ -21,6 +22,13 @@ hidden triple, X-wing, Y-wing and swordfish.
 
 It's written in Stet, whose pages are experimental. It has only been tried in Chromium, and not
 with a screen reader.
+
+## An open question for the owner
+
+**What if "Marks already erased" lists an empty cell's true digit?** The ticket doesn't say, and
+SPEC.md says that the candidates always include the true answer. So Start refuses the list, and names
+the first such mark, even if a single would have filled that cell. That gives the cell's answer away,
+as the advice on a wrong answer does. A vaguer refusal wouldn't, but would leave the player to hunt.
 
 ## The owner's decisions
 
@@ -43,27 +51,39 @@ with a screen reader.
   differ in shape. The guide says that boxes run from 1 to 9 in reading order.
 - **Walking off isn't always a miss.** Closing the tab records nothing, and nor does leaving for a
   drill when only the clock has run.
-- **A puzzle is accepted just when it has exactly one solution.** It's 81 cells in reading order,
-  with 0 or a dot for a blank. White space, `|`, `-` and `+` are ignored. Start refuses with the
-  first of these: another character, not 81 cells, a repeated digit, no solution, more than one. No
-  text may freeze the page. While the box is open, the clock stops and the shortcuts are off. An
-  accepted puzzle ends a drill, leaves the open position as stopping a drill does, and is never
-  disguised.
+- **A puzzle is accepted just when it has exactly one solution,** unless its list of erased marks is
+  refused. It's 81 cells in reading order, with 0 or a dot for a blank. White space, `|`, `-` and `+`
+  are ignored. Start refuses with the first of these: another character, not 81 cells, a repeated
+  digit, no solution, more than one. No text may freeze the page. While the box is open, the clock
+  stops and the shortcuts are off. An accepted puzzle ends a drill, leaves the open position as
+  stopping a drill does, and is never disguised.
+- **A puzzle starts without the marks in "Marks already erased",** and then singles are written. That
+  box is optional, and takes words separated by white space or commas. A word is one or more digits
+  from 1 to 9 and then a cell, in either case, so `23r5c3` is the 2 and the 3 in r5c3. No argument is
+  asked for, and the marks earn nothing and cost nothing. One that's listed twice, or that wouldn't
+  have been penciled in, is no mistake. With an empty list, the puzzle starts with every mark.
+- **The puzzle's five refusals come first,** and go by its box alone. Then Start refuses the first
+  word that isn't in that form, and shows it, cut short if it's long. A refusal keeps both texts,
+  changes nothing else, and goes once either is edited. No list may freeze the page.
+- **Entering the same puzzle again scores again.**
 - **Keep going (K) erases all that the drawn argument strikes out.** After that, or Start, the page
   writes in singles, says how many, and makes them stand out. Then the puzzle is solved, or needs a
   harder pattern, or asks for an elimination afresh, with no technique named. The two endings record
   nothing. "Leave this puzzle" is a miss after a hint or a slip. None of this ends a drill.
-- **In a puzzle, a mark only goes because a shown argument erases it, or a written digit rules it
-  out.** It never comes back, and an empty cell never loses its true digit. Judging, filing, hints,
-  advice and drawings go by the marks that are left.
+- **Keep going is the main button, and has the focus,** on a finished position that was entered or
+  reached by Keep going. On a dealt one and at the two endings, that's "Next position".
+- **Once a puzzle has started, a mark only goes because a shown argument erases it, or a written
+  digit rules it out.** It never comes back, nor does one that was left out at the start, and an empty
+  cell never loses its true digit. Judging, filing, hints, advice and drawings go by the marks that
+  are left.
 - **A position that was entered, or reached by Keep going, may have been studied.** There, no find
   sets a best time, nothing is overlooked, and any quick find counts as a drilled technique's does.
   Other outcomes get their dots, but a miss of a technique that hasn't joined the mix records nothing.
 - **A studied position outlasts a reload,** open or finished, and so do both endings. Nothing is
   recorded twice. Each tab has its own puzzle, and forgetting progress in that tab drops it.
 - **The nine techniques can finish every dealt position.**
-- **On a phone,** a puzzle can be typed and its refusal read without scrolling by hand. Keep going
-  and each reply to it come in sight with the whole grid.
+- **On a phone,** a puzzle and its list can be typed, letters included, and a refusal read without
+  scrolling by hand. Keep going and each reply to it come in sight with the whole grid.
 
 ## The rules that it keeps
 
@@ -178,8 +198,11 @@ The proofs stop in these places:
 - A dealt position that's finished doesn't outlast a reload. A studied one does, with whichever way
   forward was drawn. If storage is too full to save a puzzle's step, a reload drops the puzzle and
   any drill, so as not to go back to a step that's been played.
-- The entry box starts empty each time, and a tap outside doesn't close it. A refusal goes once the
-  text is edited. White space is Unicode's. A full grid that obeys the rules is accepted, as solved.
+- The entry box starts empty each time, and a tap outside doesn't close it. White space is Unicode's.
+  A full grid that obeys the rules is accepted, as solved.
+- A phone offers its number pad for the puzzle, which has no letters, and its whole keyboard for the
+  list. A word that's out of form is refused ahead of a true digit, wherever each is in the list.
+- "Next position" and "Keep going" stay in the same places, whichever is the main button.
 - A puzzle alone isn't progress, so it doesn't enable "Forget my progress".
 - The guide's worked examples are never dealt, so they needn't be ones that can be finished.
 
