@@ -23,8 +23,15 @@ pub view Review(exercise: Exercise, ending: Ending) {
     }
   </div>
   <div id="onward" class="onward">
-    <NextButton/>
-    <button on.click={commands.keep_going()}>"Keep going"</button>
+    // Partway through a puzzle, Enter mustn't throw it away.
+    <NextButton is_main={not session.is_studied}/>
+    <button
+      class.primary={session.is_studied}
+      autofocus={session.is_studied}
+      on.click={commands.keep_going()}
+    >
+      "Keep going"
+    </button>
   </div>
   <Reveal id="onward" from="account" key={ending.shown}/>
   if @ways.size > 1 { <Ways ways={@ways} shown={ending.shown}/> }
@@ -41,12 +48,14 @@ pub view EndOfPuzzle(is_solved: Bool) {
     }
     <p class="singles">{digits_written(session.fresh_cells.size)}</p>
   </div>
-  <div id="onward" class="onward"><NextButton/></div>
+  <div id="onward" class="onward"><NextButton is_main={true}/></div>
   <Reveal id="onward" from="account"/>
 }
 
-view NextButton() {
-  <button id="next" class="primary" autofocus on.click={commands.next()}>"Next position"</button>
+view NextButton(is_main: Bool) {
+  <button id="next" class.primary={is_main} autofocus={is_main} on.click={commands.next()}>
+    "Next position"
+  </button>
 }
 
 view Verdict(ending: Ending) {

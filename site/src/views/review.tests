@@ -1,7 +1,7 @@
 import test_tabs { BrowserTab, css, open_tab, wait }
 import ../helpers {
-  enter_puzzle, expect_written, give_answer, heading, marks, mix, one_miss, open_on, outcomes,
-  start_drill, too_hard,
+  enter_puzzle, expect_written, fill_in, give_answer, heading, marks, mix, one_miss, open_on,
+  outcomes, start_drill, too_hard,
 }
 import ../rules/helpers as positions { many_ways, puzzle_a, puzzle_b }
 
@@ -253,4 +253,33 @@ test "neither a double click nor a held Enter on Keep going skips the ending" {
   }
 
   expect tab.is_visible(too_hard)
+}
+
+fn expect_main_button(tab: BrowserTab, label: Str) {
+  expect tab.texts(css(".onward .primary")) == [Text(label)] and tab.is_focused(label)
+}
+
+test "Keep going is the main button after a step that was entered or reached, and only then" {
+  tab = if each(false, true) { open_a() } else { open_studied() }
+  tab.click("Show me")
+  expect_main_button(tab, "Keep going")
+  tab.reload()
+  expect_main_button(tab, "Keep going")
+  tab.press("enter")
+  expect tab.is_visible("Leave this puzzle") and tab.is_focused(css(".cell[tabindex='0']"))
+  tab.click("Leave this puzzle")
+  tab.click("Show me")
+  expect_main_button(tab, "Next position")
+}
+
+test "holding Enter down on Check doesn't go on to keep going" {
+  tab = open_a()
+  fill_in(tab, 2, "r5c3", "r5c3 r6c3")
+  _ = tab.bounding_box(css(".panel"))  // This moves the test to Chromium.
+  tab.focus("Check")
+  tab.key_down("enter")
+  tab.key_repeat("enter")
+  tab.key_up("enter")
+  expect heading(tab) == "Hidden pair"
+  expect_main_button(tab, "Keep going")
 }
