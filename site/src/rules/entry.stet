@@ -1,5 +1,6 @@
-// Reads a puzzle that a player has typed.
-import ./geometry { Cell, Digit, all_cells }
+// Reads a puzzle that a player has typed, and their list of the marks that they've erased.
+import ./geometry { Cell, Digit, Mark, all_cells }
+import ./listing { marks_listed, marks_named, words_in }
 import ./position { Ink, Position }
 import ./search { solutions_of, solves }
 import ./solution { Solution }
@@ -13,6 +14,8 @@ pub type Problem =
   | repeated(Digit, Cell, Cell)
   | no_solution
   | many_solutions
+  | malformed(Text)
+  | true_digit(Mark)
 
 fn is_ignored(letter: Char) -> Bool { letter.is_space() or letter is '|' | '-' | '+' }
 
@@ -52,7 +55,7 @@ spec fn has_repeat(clues: [Digit?]) -> Bool {
 // Whether this is wrong with the clues, and nothing that comes before it is.
 spec fn Problem.is_first_in(self, clues: [Digit?]) -> Bool {
   match self {
-    :stray(_) => false
+    :stray(_) | :malformed(_) | :true_digit(_) => false
     :miscounted(count) => count == clues.size and count != 81
     :repeated(digit, first, second) => is_repeated(clues, digit, first, second)
     :no_solution => clues.size == 81
@@ -61,6 +64,29 @@ spec fn Problem.is_first_in(self, clues: [Digit?]) -> Bool {
     :many_solutions => not has_one_solution(clues)
       and any solution: Solution { solves(solution, clues) }
   }
+}
+
+pub fn read_entry(puzzle: Str, list: Str) -> Entry {
+  match read_puzzle(puzzle) {
+    :refused(problem) => :refused(problem)
+    :accepted(position) => apply_list(position, words_in(list))
+  }
+}
+
+fn apply_list(position: Position, words: [Text]) -> Entry {
+  if words.first_where(word => marks_named(word) is none) is some(word) {
+    return :refused(:malformed(word))
+  }
+
+  grid = position.grid()
+  penciled = marks_listed(words).filter(mark => grid.has(mark))
+
+  // Without its true digit, a cell could never be filled in.
+  if penciled.first_where(mark => position.solution.has(mark)) is some(mark) {
+    return :refused(:true_digit(mark))
+  }
+
+  :accepted(position.without(penciled))
 }
 
 pub fn read_puzzle(text: Str) -> Entry {

@@ -1,4 +1,4 @@
-import ./helpers { cell, puzzle_a, solved }
+import ./helpers { cell, mark, puzzle_a, solved }
 
 fn problem(text: Str) -> Problem? {
   if read_puzzle(text) is :refused(found) { found } else { none }
@@ -34,4 +34,38 @@ test "two solutions are one too many" {
   // The 1s and 3s of rows 4 and 5 could be swapped in columns 6 and 9.
   expect problem(solved.replace("859761423426853791", "85976.42.42685.79."))
     == Problem.many_solutions
+}
+
+fn list_problem(list: Str) -> Problem? {
+  if read_entry(puzzle_a, list) is :refused(found) { found } else { none }
+}
+
+test "a puzzle starts without just the listed marks, and only keeps note of each once" {
+  :accepted(whole) = read_puzzle(puzzle_a) else panic("refused")
+  :accepted(position) = read_entry(puzzle_a, "23r5c3 37r6c3 2r5c3") else panic("refused")
+  expect position.text() == "{whole.text()} 2r5c3 3r5c3 3r6c3 7r6c3"
+}
+
+test "a list that names no penciled mark changes nothing, even if it names a printed digit" {
+  list = each("", " ,\n,", "9r5c3", "1r1c3", "9r1c3", "123456789r1c3")
+  expect read_entry(puzzle_a, list) == read_puzzle(puzzle_a)
+}
+
+test "a puzzle's own problem comes before its list's" {
+  puzzle =
+    each("x" + puzzle_a, "9" + puzzle_a, "9" + puzzle_a[1..], ".4" + puzzle_a[2..], ".".repeat(81))
+  expect read_entry(puzzle, each("x", "4r1c1")) == read_puzzle(puzzle)
+}
+
+test "a list is refused for its first malformed word, and then for its first true digit" {
+  expect list_problem("2r5c3 R6c3 x") == Problem.malformed("R6c3")
+  expect list_problem("4r1c1 x") == Problem.malformed("x")
+  expect list_problem("2r5c3 9r1c3 358r1c9 4r1c1") == Problem.true_digit(mark(8, "r1c9"))
+}
+
+test "no empty cell's true digit can be listed, even where a single would fill it" {
+  :accepted(position) = read_puzzle(puzzle_a) else panic("refused")
+  empty = each(position.cells_in(:blank))
+  digit = position.solution.at(empty)
+  expect list_problem("{digit}{empty.name()}") == Problem.true_digit(Mark { cell: empty, digit })
 }

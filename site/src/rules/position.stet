@@ -7,7 +7,8 @@ import ./solution { Solution }
 // fresh if it's one of the singles that were written last.
 pub type Ink = printed | written | blank | fresh
 
-// A moment in the solving of a puzzle. `erased` has the marks that arguments have taken away.
+// A moment in the solving of a puzzle. `erased` has the marks that were left out at the start,
+// and those that arguments have taken away.
 pub type Position { pub readonly solution: Solution, inks: List<Ink>, erased: List<Mark> = [] }
   claim @inks.size == 81
   claim every mark in @erased { not @solution.has(mark) }
@@ -45,6 +46,13 @@ pub fn Position.after_erasing(self, pattern: Pattern) -> Position {
   }
 
   Position { ..self, erased: @erased + pattern.erased(@grid()) }
+}
+
+// Leaves marks out with no argument for them.
+pub fn Position.without(self, marks: [Mark]) -> Position {
+  proved require every mark in marks { not @solution.has(mark) }
+
+  Position { ..self, erased: @erased + marks }
 }
 
 // Writes in singles until none is left.

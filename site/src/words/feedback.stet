@@ -42,8 +42,21 @@ pub fn complaint(problem: Problem) -> Text {
       "The digit {digit} is repeated, in {first.name()} and {second.name()}."
     :no_solution => "That puzzle has no solution."
     :many_solutions => "That puzzle has more than one solution."
+    :malformed(word) => "“{excerpt(word)}” isn't digits and then a cell, as in 23r5c3."
+    :true_digit(mark) => "You can't erase {mark_name(mark)}, because it's that cell's true answer."
   }
 }
+
+// The cut goes by bytes, so a word of wide characters is cut sooner, and still fits on a phone.
+fn excerpt(word: Str) -> Text {
+  start = word.first_bytes(20)
+  letters =
+    start.chars.map(letter => if letter.is_unsafe_to_print() { Text("�") } else { "{letter}" })
+  letters.join("") + if start.size < word.size { "…" } else { "" }
+}
+
+expect excerpt("x".repeat(20)) == "x".repeat(20) and excerpt("x".repeat(21)) == "x".repeat(20) + "…"
+expect excerpt("x" + "😀".repeat(5)) == "x😀😀😀😀…" and excerpt("2\u{202e}r5") == "2�r5"
 
 // Beyond ASCII, a character may be invisible or look like a dot or a dash, so its number is given.
 fn letter_name(letter: Char) -> Text {
