@@ -60,8 +60,9 @@ pub fn expect_written(tab: BrowserTab, count: Int) {
   expect tab.texts(css(".singles")) == ["Wrote {said} digits."] and tab.count(css(".ring")) == count
 }
 
-pub fn enter_puzzle(tab: BrowserTab, text: Str) {
+pub fn enter_puzzle(tab: BrowserTab, text: Str, erased: Str = "") {
   tab.click("Enter a puzzle")
   tab.type("Puzzle", text)
+  if not erased.is_empty() { tab.type("Marks already erased", erased) }
   tab.click("Start")
 }

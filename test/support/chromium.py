@@ -56,14 +56,13 @@ class Browser:
         self.wait_for(selector)
         self.run(f"document.querySelector({selector!r}).click()")
 
-    def start_puzzle(self, text):
-        """Puts the text in the open box, presses Start, and waits for the page to be drawn."""
+    def start_puzzle(self, text, erased=""):
+        """Puts the texts in the open boxes, presses Start, and waits for the page to be drawn."""
         self.wait_for("textarea")
-        self.run(f"""{{
-            const box = document.querySelector("textarea")
-            box.value = {json.dumps(text)}
+        self.run(f"""document.querySelectorAll("textarea").forEach((box, at) => {{
+            box.value = {json.dumps([text, erased])}[at]
             box.dispatchEvent(new InputEvent("input", {{ bubbles: true }}))
-        }}""")
+        }})""")
         self.click(".entry .primary")
         self.run("new Promise(done => requestAnimationFrame(() => requestAnimationFrame(done)))")
 

@@ -89,7 +89,7 @@ fn apply_list(position: Position, words: [Text]) -> Entry {
   :accepted(position.without(penciled))
 }
 
-pub fn read_puzzle(text: Str) -> Entry {
+fn read_puzzle(text: Str) -> Entry {
   spec stray = text.chars.list().first_where(letter => is_stray(letter))
   claim (result is :accepted(_)) == (stray is none and has_one_solution(clues_in(text)))
   claim result

@@ -4,13 +4,15 @@
 h2 { margin: 0; font-family: var(--font-heading); font-size: 1.55rem }
 p { margin: 0; font-size: 0.9rem; line-height: 1.25 }
 .help { color: var(--pencil) }
+label { display: inline; font-size: inherit }
 
-/* The box doesn't grow with its text, so that nothing is pushed off a phone's screen. */
+/* The boxes don't grow with their text, so that nothing is pushed off a phone's screen. */
 textarea { field-sizing: fixed; height: 13rem; min-height: 0; resize: none; font-family: ui-monospace, monospace; font-size: 16px; line-height: 1.15; line-break: anywhere }
+.erasures { height: 4.6rem; line-break: auto }
 
 /* There's room for a refusal, so that the buttons stay where they are. */
 [role="alert"] { min-height: 2.25rem }
-.problem { padding-left: 0.5rem; border-left: 3px solid var(--red) }
+.problem { padding-left: 0.5rem; border-left: 3px solid var(--red); overflow-wrap: anywhere }
 
 .choices { display: flex; gap: 0.5rem }
 .choices button { flex: 1 }
@@ -18,15 +20,18 @@ textarea { field-sizing: fixed; height: 13rem; min-height: 0; resize: none; font
 @media (max-width: 520px), (max-height: 520px) {
   .entry { gap: 0.6rem }
   h2 { font-size: 1.25rem }
-  textarea { height: 10rem }
+  .fields { gap: 0.3rem }
+  textarea { height: 7.5rem }
+  .erasures { height: 3.4rem }
 }
 
 /* The preview comes last, where a phone's keyboard covers nothing else. */
 @media (max-width: 520px) {
   .entry { grid-template-columns: minmax(0, 1fr) }
-  .entry :global(.preview) { max-width: 18rem; margin-inline: auto }
+  .entry :global(.preview) { max-width: 16rem; margin-inline: auto }
 }
 
 @media (max-height: 520px) {
+  textarea:not(.erasures) { height: 6.5rem }
   .entry :global(.preview) { max-height: calc(100svh - 5rem) }
 }

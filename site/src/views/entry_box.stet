@@ -1,6 +1,6 @@
-// Where a player types a puzzle of their own.
+// Where a player types a puzzle of their own, and any marks that they've already erased.
 import widgets/dialog
-import ../rules/entry { Problem, clues_in, read_puzzle }
+import ../rules/entry { Problem, clues_in, read_entry }
 import ../screens
 import ../session
 import ../words/feedback { complaint }
@@ -9,10 +9,12 @@ import ./sheet { Preview }
 
 pub view EntryBox() {
   var text = ""
+  var list = ""
   var problem: Problem? = none
+  live is_list_refused = @problem is some(:malformed(_) | :true_digit(_))
 
   fn start() {
-    match read_puzzle(@text) {
+    match read_entry(@text, @list) {
       :refused(found) => @problem = found
       :accepted(position) => {
         session.start_puzzle(position)
@@ -31,12 +33,29 @@ pub view EntryBox() {
         <textarea
           aria-label="Puzzle"
           aria-describedby="entry-help"
-          aria-invalid={@problem is not none}
+          aria-invalid={@problem is not none and not @is_list_refused}
           inputmode="numeric"
           autocomplete="off"
           spellcheck="false"
           autofocus
           value={edit @text}
+          on.input={@problem = none}
+        ></textarea>
+        <p>
+          <label for="entry-list">"Marks already erased"</label>
+          " "
+          <span id="list-help" class="help">"(optional, as in 23r5c3)"</span>
+        </p>
+        <textarea
+          id="entry-list"
+          class="erasures"
+          aria-describedby="list-help"
+          aria-invalid={@is_list_refused}
+          autocapitalize="none"
+          autocomplete="off"
+          autocorrect="off"
+          spellcheck="false"
+          value={edit @list}
           on.input={@problem = none}
         ></textarea>
         <div role="alert">

@@ -1,9 +1,9 @@
-import test_tabs { css, open_tab, wait }
+import test_tabs { BrowserTab, css, open_tab, wait }
 import ../helpers {
-  enter_puzzle, expect_written, fill_in, heading, marks, one_miss, open_on, outcomes, start_drill,
-  too_hard,
+  enter_puzzle, expect_written, fill_in, give_answer, heading, marks, one_miss, open_on, outcomes,
+  start_drill, too_hard,
 }
-import ../rules/helpers as positions { many_ways, puzzle_a }
+import ../rules/helpers as positions { many_ways, puzzle_a, puzzle_b }
 
 with test_tabs
 
@@ -124,4 +124,117 @@ test "a puzzle may end at once, which records nothing and outlasts a reload" {
 
   tab.click("Next position")
   expect heading(tab) == "Which pencil mark can go?" and tab.stored(:local, "progress") == one_miss
+}
+
+const list_box = "Marks already erased"
+
+fn open_a_without(list: Str) -> BrowserTab {
+  tab = open_on(many_ways, progress: one_miss)
+  enter_puzzle(tab, puzzle_a, erased: list)
+  tab
+}
+
+test "a mark that's listed twice, or that wouldn't be penciled in, is no mistake" {
+  tab = open_a_without("2r5c3,2R5C3, 9r5c3 1r1c3")
+  expect_written(tab, 16)
+  expect tab.name_of(css("#r1c3")) == "r1c3, filled with 9"
+  expect marks(tab, "r5c3") == "3 5 8" and marks(tab, "r6c3") == "3 5 7 8"
+  tab.click("Hint")
+  expect tab.texts(css(".hint strong")) == ["Hidden pair."]
+}
+
+test "a list of only commas and spaces leaves every mark" {
+  expect marks(open_a_without(" , ,, "), "r5c3") == "2 3 5 8"
+}
+
+test "a listed mark doesn't come back, through a reload or Keep going" {
+  tab = open_a_without("4r3c5")
+  tab.reload()
+  expect marks(tab, "r3c5") == "1 3"
+  give_answer(tab, 2, "r5c3", "r5c3 r6c3")
+  tab.click("Keep going")
+  tab.reload()
+  expect marks(tab, "r3c5") == "1 3" and marks(tab, "r5c3") == "5 8"
+}
+
+test "nor does it if storage was too full to save it over the same puzzle" {
+  tab = open_a_without("")
+  tab.set_storage_full(true)
+  enter_puzzle(tab, puzzle_a, erased: "4r3c5")
+  expect marks(tab, "r3c5") == "1 3" and tab.is_visible("Leave this puzzle")
+  tab.reload()
+  expect not tab.is_visible("Leave this puzzle")
+}
+
+test "a list may leave only singles, which earns nothing" {
+  tab = open_a_without("5r6c5")
+  expect_written(tab, 57)
+  expect heading(tab) == "Solved." and tab.texts(css(".digit"))[..9].join("") == "419672358"
+  expect tab.stored(:local, "progress") == one_miss and tab.is_focused("Next position")
+}
+
+test "a list needs no argument from the nine, and both boxes start empty each time" {
+  tab = open_on(many_ways, progress: one_miss)
+  enter_puzzle(tab, puzzle_b, erased: "5r7c2 5r7c5")
+  expect_written(tab, 19)
+  expect tab.is_visible(too_hard) and tab.count(css(".digit")) == 81 - 31
+  tab.click("Enter a puzzle")
+  expect tab.value("Puzzle") == "" and tab.value(list_box) == ""
+  expect tab.has_text(css(".entry"), "23r5c3")
+  tab.click("Cancel")
+  enter_puzzle(tab, puzzle_b, erased: "2r1c3")
+  expect_written(tab, 50)
+  expect heading(tab) == "Solved." and tab.stored(:local, "progress") == one_miss
+}
+
+test "a refusal keeps both texts, goes once either is edited, and changes nothing else" {
+  set_time_limit(120s)
+  tab = open_on(many_ways, progress: one_miss)
+  start_drill(tab, "Claiming")
+  tab.click("Hint")
+  wait(7.5s)
+  earlier = (tab.screen(), tab.stored(:session, "round"), tab.stored(:local, "progress"))
+  tab.click("Enter a puzzle")
+  form = "isn't digits and then a cell, as in 23r5c3."
+  refusals: List<(Str, Str, Text)> = [
+    (puzzle_a, "2r5c3 r6c3 x", "“r6c3” {form}"),
+    (puzzle_a, "0r5c3", "“0r5c3” {form}"),
+    (puzzle_a, "2r5c10", "“2r5c10” {form}"),
+    (puzzle_a, "2r5c33r6c3", "“2r5c33r6c3” {form}"),
+    (
+      puzzle_a,
+      "2r5c3 4r1c1",
+      "You can't erase the 4 in r1c1, because it's that cell's true answer.",
+    ),
+    (puzzle_a[..80], "x", "That has 80 cells, and a puzzle needs 81."),
+  ]
+
+  for (text, list, said) in refusals {
+    for (box, typed) in [(list_box, list), ("Puzzle", text)] {
+      tab.type(box, typed)
+      expect tab.count(css(".problem, [aria-invalid='true']")) == 0
+      tab.click("Start")
+    }
+
+    expect tab.texts(css(".problem")) == [said]
+    expect tab.value("Puzzle") == text and tab.value(list_box) == list
+    expect tab.count(css("[aria-invalid='true']")) == 1
+    expect tab.attribute(if text == puzzle_a { list_box } else { "Puzzle" }, "aria-invalid")
+      == "true"
+    wait(1m)
+  }
+
+  tab.click("Cancel")
+  expect (tab.screen(), tab.stored(:session, "round"), tab.stored(:local, "progress")) == earlier
+}
+
+test "30,000 copies of a word are saved as one" {
+  tab = open_on(many_ways, progress: one_miss)
+  tab.click("Enter a puzzle")
+  tab.paste("Puzzle", puzzle_a)
+  tab.paste(list_box, "2r5c3 ".repeat(30_000))
+  tab.click("Start")
+  expect marks(tab, "r5c3") == "3 5 8" and tab.stored(:session, "round")?.count("2r5c3") == 1
+  tab.reload()
+  expect marks(tab, "r5c3") == "3 5 8"
 }

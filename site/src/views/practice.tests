@@ -149,9 +149,32 @@ test "on a phone, a puzzle can be typed and its refusal read without scrolling" 
   for text in ["1 2 3 | 4 5 6 | 7 8 9\n".repeat(9), "…\n".repeat(40)] {
     phone.start(text)
     boxes = phone.tab.bounding_boxes(css(".entry :is(textarea, button, .preview, .problem)"))
-    expect boxes.size == 5
+    expect boxes.size == 6
     phone.expect_on_screen(boxes)
   }
+}
+
+test "and so can a list, with letters, however long the word that's refused" {
+  set_time_limit(120s)
+  phone = open_phone(each(sizes), one_find, "\{}")
+  tab = phone.tab
+  phone.press("Enter a puzzle")
+  tab.paste("Puzzle", puzzle_a)
+  expect tab.attribute("Marks already erased", "inputmode") is none
+  for list in ["4r1c1", "W".repeat(50), "﷽".repeat(50), "x".repeat(100_000)] {
+    tab.type("Marks already erased", "")
+    tab.paste("Marks already erased", list)
+    tab.tap("Start")
+    boxes = tab.bounding_boxes(css(".entry :is(textarea, label, .help, button, .problem)"))
+    expect boxes.size == 8 and not tab.overflows_horizontally(css(".problem"))
+    phone.expect_on_screen(boxes)
+
+    // Nothing is hidden by the dialog's own edge, either.
+    frame = tab.bounding_box(css("#entry"))
+    expect boxes.all(box => frame.y <= box.y and box.y + box.height <= frame.y + frame.height)
+  }
+
+  expect tab.has_text(css(".problem"), "“{"x".repeat(20)}…”")
 }
 
 test "Keep going and each reply to it come in sight, with the whole grid" {

@@ -272,6 +272,27 @@ test "Keep going is the main button after a step that was entered or reached, an
   expect_main_button(tab, "Next position")
 }
 
+test "a puzzle with listed marks is played to its end by Enter, and only its own step is a find" {
+  tab = open_on(many_ways, progress: one_miss)
+  enter_puzzle(tab, puzzle_a, erased: "23r5c3 37r6c3")
+  expect_written(tab, 16)
+  expect marks(tab, "r5c3") == "5 8" and marks(tab, "r6c3") == "5 8"
+  expect tab.stored(:local, "progress") == one_miss
+  wait(20.5s)
+  give_answer(tab, 5, "r6c5", "r6c3 r6c4")
+  expect heading(tab) == "Naked pair" and tab.texts(css(".verdict")) == ["Right, in 0:20"]
+  expect_main_button(tab, "Keep going")
+  tab.press("enter")
+  expect_written(tab, 41)
+  expect heading(tab) == "Solved."
+  expect_main_button(tab, "Next position")
+  tab.press("enter")
+  expect tally(tab, "naked_pair") == "1 find" and tally(tab, "hidden_pair") == "Not found yet"
+  expect heading(tab) == "Which pencil mark can go?" and dots(tab) == 1
+  tab.click("Show me")
+  expect_main_button(tab, "Next position")
+}
+
 test "holding Enter down on Check doesn't go on to keep going" {
   tab = open_a()
   fill_in(tab, 2, "r5c3", "r5c3 r6c3")
