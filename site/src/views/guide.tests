@@ -44,6 +44,14 @@ test "the guide explains entering a puzzle, keeping going, and how they're score
   expect notes.contains("“Keep going” erases every mark") and notes.contains("Keep going K")
 }
 
+test "the guide explains the list of marks already erased" {
+  tab = open_tab("/")
+  tab.click("Patterns")
+  notes = tab.texts(css(".reference section", showing: "Marks already erased"))[0]
+  expect notes.contains("23r5c3 is the 2 and the 3 in r5c3")
+    and notes.contains("true answer is refused")
+}
+
 test "reading the guide keeps the answer so far, and doesn't count toward the time" {
   tab = open_on(many_ways)
   wait(7.5s)

@@ -37,6 +37,12 @@ pub view Reference() {
         "one solution, and starting it ends a drill."
       </p>
       <p>
+        "To start from where you're stuck, fill in “Marks already erased”, with spaces or commas "
+        "between the words. A word is one or more digits and then a cell, so 23r5c3 is the 2 and the "
+        "3 in r5c3. Those marks need no argument, and earn and cost nothing. A list that erases an "
+        "empty cell's true answer is refused."
+      </p>
+      <p>
         "You may have studied a position that you entered, or reached by keeping going. So there, no "
         "find is a best time, nothing is overlooked, and a quick find gets no dot. A miss only counts "
         "if its pattern has joined your mix."
