@@ -84,7 +84,7 @@ def faults(browser):
 
     browser.click(".enter")
     browser.start_puzzle("x")
-    for name, grays in pictures(browser, texts(".entry :is(h2, p, button)")):
+    for name, grays in pictures(browser, texts(".entry :is(h2, p, label, span, button)")):
         if not is_legible(grays):
             yield f"{name!r} can't be read"
 

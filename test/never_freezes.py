@@ -19,19 +19,40 @@ CASES = [
     (("1." * 40 + "\n") * 2_500, "cells"),
 ]
 
+PUZZLE = "..96723..8......1..5.........63....5...4.7...1....92.........3..8......6..42839.."
+
+# Each of these erases the 2 in r5c3.
+LONG_LISTS = [
+    "2r5c3 " * 30_000,
+    "2r5c3," * 30_000,
+    "2" * 100_000 + "r5c3",
+    "123456789r1c3 " * 30_000 + "2r5c3",
+]
+
+
+def start_in_time(browser, text, erased=""):
+    """Returns what the page then says."""
+    browser.click(".enter")
+    start = time.monotonic()
+    browser.start_puzzle(text, erased)
+    seconds = time.monotonic() - start
+    print(f"{seconds:.2f} s for {(erased or text)[:81]!r}")
+    assert seconds < 2
+    return browser.run("(document.querySelector('.problem') ?? document.querySelector('.panel')).textContent")
+
 
 def main():
     with browser_and_site() as (browser, site):
         browser.call("Page.navigate", url=site)
         for text, expected in CASES:
-            browser.click(".enter")
-            start = time.monotonic()
-            browser.start_puzzle(text)
-            seconds = time.monotonic() - start
-            said = browser.run("(document.querySelector('.problem') ?? document.querySelector('.panel')).textContent")
-            print(f"{seconds:.2f} s for {text[:81]!r}")
+            said = start_in_time(browser, text)
             assert expected in said, said
-            assert seconds < 2
+        for erased in LONG_LISTS:
+            said = start_in_time(browser, PUZZLE, erased)
+            assert "Wrote 16 digits." in said, said
+            assert browser.run("document.querySelector('#r5c3').ariaLabel") == "r5c3, marked 3 5 8"
+        said = start_in_time(browser, PUZZLE, "x" * 100_000)
+        assert "x…” isn't" in said, said
 
 
 if __name__ == "__main__":

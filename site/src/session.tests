@@ -242,6 +242,7 @@ type Move =
   | press_idle_keys
   | forget
   | enter(is_hard: Bool)
+  | enter_with_list
   | keep_going
   | leave
 
@@ -302,12 +303,14 @@ fn make_move(tab: BrowserTab, move: Move, edit ledger: Ledger) {
     return
   }
 
-  if move is :enter(is_hard) {
+  if move is :enter(_) | :enter_with_list {
     if ledger.has_struggled and not ledger.is_over {
       ledger.add_miss(open_exercise(tab).technique())
     }
 
-    enter_puzzle(tab, if is_hard { puzzle_b } else { puzzle_a })
+    // The listed marks are a hidden pair's, which mustn't reach the ledger.
+    list = if move == :enter_with_list { "23r5c3 37r6c3" } else { "" }
+    enter_puzzle(tab, if move == :enter(true) { puzzle_b } else { puzzle_a }, erased: list)
     ledger.drilled = none
     ledger.start_next()
     ledger.is_studied = true
@@ -394,7 +397,7 @@ fn make_move(tab: BrowserTab, move: Move, edit ledger: Ledger) {
       if ledger.has_struggled { ledger.add_miss(intended) }
       ledger.start_next()
     }
-    :enter(_) | :keep_going => panic("these were made above")
+    :enter(_) | :enter_with_list | :keep_going => panic("these were made above")
   }
 }
 
@@ -428,6 +431,7 @@ fn random_move(edit rng: random.Rng) -> Move {
     :press_idle_keys,
     :forget,
     :enter(rng.chance(0.5)),
+    :enter_with_list,
     :keep_going,
     :leave,
   ]
@@ -506,6 +510,7 @@ test "and through one that enters puzzles and keeps going" {
       ],
       [:enter(false), :dawdle, easiest, :keep_going, hardest, :keep_going, :answer_wrongly, :leave],
       [hardest, :keep_going, :hint, :reload, :drill(:pointing), :keep_going, easiest, :forget],
+      [:hint, :enter_with_list, :reload, :dawdle, hardest, :enter_with_list, :give_up, :keep_going],
     )
   )
 }

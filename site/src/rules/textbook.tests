@@ -2,10 +2,11 @@
 // code apart from the grid, so a technique that's defined too narrowly or too loosely shows up.
 import random
 import ./bank { positions_for }
+import ./entry { read_entry }
 import ./exercise { Exercise }
 import ./geometry { Cell, Digit, House, HouseKind, Mark, all_cells, all_houses, one_to_nine }
 import ./grid { Grid }
-import ./helpers { exercise_of }
+import ./helpers { exercise_of, grid_of, puzzle_a, puzzle_b }
 import ./judge { Answer, judge }
 import ./stage { Stage }
 import ./technique { Technique }
@@ -190,4 +191,30 @@ test "and so it does at every step to a puzzle's end, with just the marks that s
       expect Position.parse(reached.position().text()) == reached.position()
     }
   }
+}
+
+// A player's own erasures needn't be any that the nine techniques could make.
+test "and from a random list of erased marks, none of which comes back" {
+  set_time_limit(120s)
+  hard = "8..........36......7..9.2...5...7.......457.....1...3...1....68..85...1..9....4.."
+  (puzzle, seed) = (each(puzzle_a, puzzle_b, hard), each(1..=12))
+  var rng = random.new(seed)
+  :accepted(whole) = read_entry(puzzle, "") else panic("the puzzle was refused")
+  penciled = grid_of(puzzle).all_marks()
+  listed = rng.sample(penciled.filter(mark => not whole.solution.has(mark)), seed * 4)
+  list = listed.map(mark => "{mark.digit}{mark.cell.name()}").join(" ")
+  :accepted(position) = read_entry(puzzle, list) else panic("the list was refused")
+  var reached = Stage.start(position)
+  var marks = without_singles(penciled.filter(mark => not listed.has(mark)))
+  loop {
+    expect reached.position().grid().all_marks() == marks
+    expect Position.parse(reached.position().text()) == reached.position()
+    :exercise(exercise) = copy reached else break
+    expect_textbook_steps(exercise)
+    pattern = copy exercise.uses[rng.below(exercise.uses.size)]
+    marks = without_singles(marks.filter(mark => not pattern.erases(exercise.grid, mark)))
+    reached = Stage.after(exercise, pattern)
+  }
+
+  expect textbook_steps(reached.position().grid()).is_empty()
 }
