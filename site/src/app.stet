@@ -2,6 +2,7 @@ import widgets/tabs
 import widgets/tooltips
 import ./commands
 import ./history
+import ./rules/entry
 import ./rules/judge
 import ./rules/position { Position }
 import ./screens { Screen }
@@ -25,6 +26,9 @@ claim never uses session.check except [question.CheckButton, commands.hear]
 
 // Nothing but Keep going applies an argument to a puzzle.
 claim never uses Position.after_erasing except [session.keep_going]
+
+// Marks only go without an argument as a puzzle is entered.
+claim never uses Position.without except [entry.read_entry]
 
 view Page() {
   <div

@@ -253,6 +253,11 @@ pub fn drill(chosen: Technique?) {
 pub fn start_puzzle(position: Position) {
   claim @drilled is none and @is_studied
 
+  // Listed marks are never a find, and the only miss is for the position that's being left.
+  claim never uses history.add_find
+  claim never uses history.add_studied_find
+  claim never uses history.add_miss except [walk_off]
+
   walk_off()
   @drilled = none
   begin(Stage.start(position), is_dealt: false)

@@ -1,6 +1,6 @@
 // Reads a puzzle that a player has typed, and their list of the marks that they've erased.
 import ./geometry { Cell, Digit, Mark, all_cells }
-import ./listing { marks_listed, marks_named, words_in }
+import ./listing { is_in_form, is_listed, marks_listed, marks_named, words_in }
 import ./position { Ink, Position }
 import ./search { solutions_of, solves }
 import ./solution { Solution }
@@ -67,13 +67,51 @@ spec fn Problem.is_first_in(self, clues: [Digit?]) -> Bool {
 }
 
 pub fn read_entry(puzzle: Str, list: Str) -> Entry {
+  // The puzzle's own refusals come first, and a list with no words changes nothing.
+  claim if read_puzzle(puzzle) is :accepted(position) {
+    result == apply_list(position, words_in(list))
+  } else {
+    result == read_puzzle(puzzle)
+  }
+
+  claim if words_in(list).is_empty() { result == read_puzzle(puzzle) }
+
   match read_puzzle(puzzle) {
     :refused(problem) => :refused(problem)
     :accepted(position) => apply_list(position, words_in(list))
   }
 }
 
+spec fn loses_true_digit(position: Position, words: [Text], mark: Mark) -> Bool {
+  is_listed(words, mark)
+    and position.solution.has(mark)
+    and position.grid().digit_at(mark.cell) is none
+}
+
 fn apply_list(position: Position, words: [Text]) -> Entry {
+  spec are_in_form = every word in words { is_in_form(word) }
+  claim (result is :accepted(_))
+    == (are_in_form and every mark: Mark { not loses_true_digit(position, words, mark) })
+
+  claim if result is :refused(problem) {
+    match problem {
+      :malformed(word) => words.first_where(it => not is_in_form(it)) == word
+      :true_digit(mark) => are_in_form and loses_true_digit(position, words, mark)
+      else => false
+    }
+  }
+
+  // Just the listed marks go, and no digit changes.
+  claim if result is :accepted(thinned) {
+    every mark: Mark {
+      thinned.grid().has(mark) == (position.grid().has(mark) and not is_listed(words, mark))
+        and thinned.grid().digit_at(mark.cell) == position.grid().digit_at(mark.cell)
+    }
+  }
+
+  // No list can make the puzzle impossible to finish.
+  claim if result is :accepted(thinned) { thinned.grid().leads_to(position.solution) }
+
   if words.first_where(word => marks_named(word) is none) is some(word) {
     return :refused(:malformed(word))
   }

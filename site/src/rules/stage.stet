@@ -37,6 +37,13 @@ pub spec fn Stage.is_truthful(self) -> Bool {
 pub fn Stage.start(position: Position) -> Stage {
   claim result.position() == position.after_singles() and result.is_truthful()
 
+  // No mark that was left out comes back, and any other only goes if a written digit rules it out.
+  spec later = result.position().grid()
+  claim every mark: Mark {
+    later.has(mark) == (position.grid().has(mark) and not later.rules_out(mark))
+  }
+
+  proof position.loses_only_what_digits_rule_out(position.after_singles())
   Stage.of(position.after_singles()) else panic("no single is left")
 }
 
