@@ -100,10 +100,18 @@ as the advice on a wrong answer does. A vaguer refusal wouldn't, but would leave
 - **No single is waiting** in an exercise: no mark is alone in its cell, row, column or box.
 - **An empty cell's marks always include its true digit.** They're exactly the digits that the cell
   can't see, less those that have been erased (`Exercise`, `Grid.new`).
-- **A puzzle is accepted just when it has exactly one solution** and no stray character. A refusal
-  gives the first problem that applies, and it's true. An accepted puzzle has just the typed digits,
-  and every mark that they allow (entry.stet, search.stet). Which characters are digits, blanks,
-  ignored or stray is only tested.
+- **With no words in its list, a puzzle is accepted just when it has exactly one solution** and no
+  stray character. A refusal gives the first problem that applies, and it's true. An accepted puzzle
+  has just the typed digits, and every mark that they allow (entry.stet, search.stet). Which
+  characters are digits, blanks, ignored or stray is only tested.
+- **A list is accepted just when each word is in form, and none erases an empty cell's true digit.**
+  The puzzle's own refusal comes first, whatever the list, and then the first word that's out of
+  form. An accepted list takes away just the marks that it names, and changes no digit (`read_entry`,
+  `apply_list`, listing.stet). Splitting the list into words, and which true digit is named if there
+  are several, are only tested.
+- **A listed mark doesn't come back** when the first singles are written (`Stage.start`), or in a
+  step. Starting a puzzle records no find, and no miss but for walking off the open position
+  (`session.start_puzzle`). That the page starts from the position that was accepted is only tested.
 - **In a step of a puzzle, a mark goes just if the argument erases it or a written digit rules it
   out.** None comes back, no digit goes, and no wrong one is written (`Stage.after`). Only Keep going
   applies an argument, and it passes the one that's being shown (`session.keep_going`). Drawing that
@@ -146,8 +154,8 @@ The proofs stop in these places:
 - They start from the answer, the time, the hints, the slips and the drill that the page hands over.
   Gathering those from clicks and keys is only tested, and so is showing the result.
 - They say nothing of a call that panics or never ends, or of how long one takes.
-- The last three rules rest on Stet's experimental model of a page, and the draw on the browser's
-  random numbers being fair.
+- The last three rules, and what's said of `session` elsewhere, rest on Stet's experimental model of a
+  page. The draw rests on the browser's random numbers being fair.
 
 ### Checked as it runs
 
@@ -159,11 +167,12 @@ The proofs stop in these places:
 ### Only tested
 
 - A third, plain version of the techniques agrees on every position in the bank, and on each step to
-  the end of 54 of them (`textbook.tests`).
+  the end of 54 of them, and of three puzzles with random lists of erased marks (`textbook.tests`).
 - Each puzzle in the bank has exactly one solution. The nine techniques finish all 270, both by the
   easiest steps and, disguised, by random ones.
-- That no text freezes the page. test/never_freezes.py times the built page on very long texts, and
-  on puzzles that were bred to slow its search. They take about a tenth of a second.
+- That no text freezes the page. test/never_freezes.py times the built page on very long texts and
+  lists, and on puzzles that were bred to slow its search. They take about a tenth of a second.
+- That a listed mark stays gone after a reload, and which button is the main one and has the focus.
 - That refusing or canceling an entry changes nothing, and that leaving a puzzle keeps the drill.
 - A position that's dealt for a technique is filed under that technique, and all 30 get dealt.
 - The pars, the order of difficulty, and the tickets that each outcome is worth.
@@ -202,6 +211,7 @@ The proofs stop in these places:
   A full grid that obeys the rules is accepted, as solved.
 - A phone offers its number pad for the puzzle, which has no letters, and its whole keyboard for the
   list. A word that's out of form is refused ahead of a true digit, wherever each is in the list.
+  It's cut short after 20 bytes. In the list, a byte order mark counts as white space.
 - "Next position" and "Keep going" stay in the same places, whichever is the main button.
 - A puzzle alone isn't progress, so it doesn't enable "Forget my progress".
 - The guide's worked examples are never dealt, so they needn't be ones that can be finished.
