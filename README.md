@@ -89,73 +89,83 @@ as the advice on a wrong answer does. A vaguer refusal wouldn't, but would leave
 
 ### Proved
 
+Exercises and answers:
+
 - **Any valid use of a supported technique is accepted,** whichever was intended, and nothing else
-  is. If the same cells make several patterns, the easiest is named (`judge`). A valid use's cells
-  are all empty, and are enough to make an answer that can be checked (`any_use_can_be_given`).
+  is. If the same cells make several patterns, the easiest is named (`judge`). A valid use only needs
+  empty cells, and tapping them is enough to let it be checked (`any_use_can_be_given`).
 - **An exercise is filed under a technique only if that one erases something and no easier one
   does** (`Exercise`).
-- **The techniques are a book's.** reason.stet states the nine afresh, and on every grid the page
-  finds just those uses, with the same cells and names (agreement.stet). So the two rules above hold
-  of that statement too.
-- **No single is waiting** in an exercise: no mark is alone in its cell, row, column or box.
-- **An empty cell's marks always include its true digit.** They're exactly the digits that the cell
-  can't see, less those that have been erased (`Exercise`, `Grid.new`).
-- **With no words in its list, a puzzle is accepted just when it has exactly one solution** and no
-  stray character. A refusal gives the first problem that applies, and it's true. An accepted puzzle
-  has just the typed digits, and every mark that they allow (entry.stet, search.stet). Which
-  characters are digits, blanks, ignored or stray is only tested.
-- **A list is accepted just when each word is in form, and none erases an empty cell's true digit.**
-  The puzzle's own refusal comes first, whatever the list, and then the first word that's out of
-  form. An accepted list takes away just the marks that it names, and changes no digit (`read_entry`,
-  `apply_list`, listing.stet). Splitting the list into words, and which true digit is named if there
-  are several, are only tested.
-- **A listed mark doesn't come back** when the first singles are written (`Stage.start`), or in a
-  step. Starting a puzzle records no find, and no miss but for walking off the open position
-  (`session.start_puzzle`). That the page starts from the position that was accepted is only tested.
-- **In a step of a puzzle, a mark goes just if the argument erases it or a written digit rules it
-  out.** None comes back, no digit goes, and no wrong one is written (`Stage.after`). Only Keep going
-  applies an argument, and it passes the one that's being shown (`session.keep_going`). Drawing that
-  one, and keeping the marks across a reload, are only tested.
-- **Only singles are written in, until none is left,** and just those digits count as fresh. A
-  puzzle is solved just when it's full, and too hard just when it isn't and no technique applies
-  (`Position.after_writing`, `after_singles`, `Stage`).
-- **In a studied position,** a find sets no best time and changes no other technique's record. A
-  quick one leaves no outcome and takes no ticket. A miss counts just if its technique is in the mix
-  (`Progress.add_studied_find`, `add_studied_miss`). That the page scores just the studied positions
-  this way is only tested. The three rules on finds and trouble below are about dealt positions.
+- **The techniques are the ones in a textbook.** reason.stet defines the nine a second time, as a
+  book would. On every grid, the page finds just those uses, with the same cells and names
+  (agreement.stet).
+- **No single is waiting** in an exercise. A single is a mark that's alone in its cell, or is its
+  digit's only mark in a row, column or box.
+- **An empty cell's marks always include its true digit.** They're exactly the digits that aren't in
+  its row, column or box, less those that have been erased (`Exercise`, `Grid.new`).
 - **No technique erases a true digit,** so no accepted answer does (`Pattern.spares_the_answer`).
-- **The reason that's chosen for a refusal is true** (`Flaw`). A player who has a mark that can go,
-  and only has to add cells or take some back, is always told that they're close.
+- **The reason for refusing an answer is true** (`Flaw`). A player whose mark can go, and who only
+  has to add cells or take some back, is always told that they're close.
 - **The step that's chosen for Show me works.** So does each of the other ways forward, and no
   technique that applies is left out of them (step.stet).
-- **A find is graded by its par.** It's helped after a hint or a slip, and otherwise it's slow just
-  when it's over par. It changes only the records of the used and the intended techniques, and a
-  miss changes only the intended one's (`Effort`, `Progress`).
+- **Only the Check button and the shortcuts can have an answer judged** (app.stet). That the
+  shortcut is C alone, and that only a wrong answer adds a slip, are only tested.
+
+Entering a puzzle, and keeping going:
+
+- **With no marks listed, a puzzle is accepted just when it has exactly one solution** and no stray
+  character. A refusal gives the first problem that applies, and it's true. An accepted puzzle has
+  just the typed digits, and every mark that they allow (entry.stet, search.stet). Which characters
+  are digits, blanks, ignored or stray is only tested.
+- **A list of erased marks is accepted just when each word is digits and then a cell, and none erases
+  an empty cell's true digit.** A problem with the puzzle is reported first, and then the first badly
+  formed word. An accepted list takes away just the marks that it names, and changes no digit
+  (`read_entry`, `apply_list`, listing.stet). Splitting the list into words, and which true digit is
+  named if there are several, are only tested.
+- **Starting a puzzle records no find,** and the only miss that it can record is for the position
+  that's being left (`session.start_puzzle`).
+- **Once a puzzle has started, a mark goes just if an argument erases it or a written digit rules it
+  out.** No mark comes back, listed or not, and no digit goes (`Stage.start`, `Stage.after`). Only
+  Keep going applies an argument, and it uses the one that's being shown (`session.keep_going`).
+- **Singles are written in until none is left.** Every digit that's written is right, and just the new
+  ones stand out (`Position.after_singles`, `Stage.after`). That nothing but singles is written, so
+  that no step is done for the player, is only tested.
+- **A puzzle is called solved just when it's full,** and too hard just when it isn't full and no
+  technique applies (`Stage`).
+
+Your record, and what's dealt next. The next technique is drawn by lottery, so one with more tickets
+comes up more often.
+
+- **In a dealt position, a find is graded by its par.** It's helped after a hint or a slip, and
+  otherwise it's slow just when it's over par. It changes only the records of the used and the
+  intended techniques, and a miss changes only the intended one's (`Effort`, `Progress`).
+- **Trouble in a dealt position earns practice.** Overlooking a technique, or finding it slowly or
+  with help, leaves it more tickets than a quick find in the mix would have. A miss leaves it more
+  than any find in the mix would have, and never makes it less likely. No find takes a technique's
+  last ticket, and one that you've tried always has one. Each chance is rounded to the nearest percent
+  (`Record`, `Progress`).
 - **A quick find of the technique that's being drilled never takes a ticket from any technique.** It
-  changes no outcomes, counts as a find, and brings the technique into the mix. Every other find in
-  a drill counts as it does in the mix (`Progress.add_find`).
-- **Trouble earns practice.** The next technique is drawn by lottery. From the same record,
-  overlooking a technique, or finding it slowly or with help, leaves it more tickets than a quick
-  find, and a miss more than any find. Those comparisons leave out a quick find in the technique's
-  own drill. A miss never makes it less likely, no find puts a technique out of reach, and one that
-  you've tried always keeps a ticket. Each chance is rounded to the nearest percent (`Record`,
-  `Progress`).
+  changes no outcomes, counts as a find, and brings the technique into the mix. Any other find in a
+  drill's dealt positions counts as it does in the mix (`Progress.add_find`).
+- **In a position that was entered, or reached by Keep going, a find sets no best time** and changes
+  no other technique's record. A quick one leaves no outcome and takes no ticket. A miss counts just
+  if its technique is in the mix (`Progress.add_studied_find`, `add_studied_miss`).
 - **Every ticket is in the draw.** Apart from a drill and a newcomer's first position, the bank is
   asked for the technique that holds the drawn ticket (`history.draw_technique`, `session.deal`).
-- **Only the Check button and the shortcuts can have an answer judged** (app.stet). That the
-  shortcut is C alone, and that nothing but a refusal adds a slip, are only tested.
-- **Forgetting records nothing,** and leaves no drill, time, hint or slip (`session.start_afresh`).
-  Erasing what the browser keeps is only tested.
+- **Forgetting your progress records nothing,** and leaves no drill, time, hint or slip
+  (`session.start_afresh`). Erasing what the browser keeps is only tested.
 
 The proofs stop in these places:
 
+- They cover the rules, and little of how the page uses them. It's only tested that the page gathers
+  the right answer, time, hints, slips and drill, and picks the right way to score a position. The
+  same goes for what it does with a result: moving to the new position after Start or Keep going,
+  showing it, and keeping it across a reload.
 - reason.stet is taken as the meaning of the techniques. It shares with the code the shape of the
   grid (geometry.stet) and the order of difficulty, which are only tested.
-- They start from the answer, the time, the hints, the slips and the drill that the page hands over.
-  Gathering those from clicks and keys is only tested, and so is showing the result.
 - They say nothing of a call that panics or never ends, or of how long one takes.
-- The last three rules, and what's said of `session` elsewhere, rest on Stet's experimental model of a
-  page. The draw rests on the browser's random numbers being fair.
+- Whatever cites app.stet, `session` or `history` rests on Stet's experimental model of a page. The
+  draw rests on the browser's random numbers being fair.
 
 ### Checked as it runs
 
