@@ -12,6 +12,9 @@ import ./views/guide { Guide }
 import ./views/practice { Practice }
 import ./views/question
 import ./views/reference
+import ./visits { Channels, Visits }
+
+with Visits = Channels {}
 
 // Whatever handlers are added, only these change the player's progress.
 claim never uses history.add_find except [session.finish]
@@ -31,6 +34,8 @@ claim never uses Position.after_erasing except [session.keep_going]
 claim never uses Position.without except [entry.read_entry]
 
 view Page() {
+  // With nothing drawn, nothing can be played, and the clock can't save over later play.
+  if visits.is_outdated { return }
   <div
     class="desk"
     on.keydown={if screens.screen == :practice and not screens.is_entering { commands.hear(event) }}

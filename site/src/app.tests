@@ -1,10 +1,11 @@
 import test_tabs { css, open_tab }
 import ./drawing/layout { center_of }
-import ./helpers { fill_in, give_answer, heading, one_find, open_on, tap_cells }
+import ./helpers { LoneVisit, fill_in, give_answer, heading, one_find, open_on, tap_cells }
 import ./rules/geometry { all_cells }
 import ./rules/helpers as positions { exercise_of, hidden_eight_nine, many_ways }
+import ./visits { Visits }
 
-with test_tabs
+with test_tabs, Visits = LoneVisit {}
 
 test "the page opens on a grid that's partly solved and penciled in" {
   tab = open_tab("/")

@@ -1,4 +1,12 @@
 import test_tabs { BrowserTab, css, open_tab }
+import ./visits { Visits }
+
+// A test's tab keeps no earlier visit in memory. test/back_and_forward.py has one that does.
+pub data LoneVisit {}
+
+pub LoneVisit is Visits {
+  fn displace(self, _earlier: Str, _name: Str) {}
+}
 
 // The saved progress of a player who isn't a newcomer.
 pub const one_find = `{"records": [["pointing", {"recent": ["quick"]}]]}`

@@ -1,10 +1,12 @@
 import test_tabs { BrowserTab, TabStorageArea, css, open_blank_tab, open_tab, wait }
 import ./helpers {
-  enter_puzzle, forget_progress, give_answer, heading, one_find, one_miss, open_on, outcomes,
+  LoneVisit, enter_puzzle, forget_progress, give_answer, heading, one_find, one_miss, open_on,
+  outcomes,
 }
 import ./rules/helpers as positions { hidden_eight_nine, many_ways, puzzle_a, puzzle_b }
+import ./visits { Visits }
 
-with test_tabs
+with test_tabs, Visits = LoneVisit {}
 
 fn chances(tab: BrowserTab) -> Text { tab.texts(css(".chance"))[..4].join(" ") }
 

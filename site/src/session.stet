@@ -97,9 +97,7 @@ task save_round {
 
   // If storage is full, a reload mustn't go back to a step that's been recorded or left behind.
   has_moved_on = round.position != earlier.position or round.ending != earlier.ending
-  if @saved.has_failed and has_moved_on and (@is_studied or earlier.is_studied) {
-    slots.erase_with_copies(:session, "round")
-  }
+  if @saved.has_failed and has_moved_on { slots.erase_with_copies(:session, "round") }
 }
 
 fn saved_ending() -> SavedEnding? {

@@ -1,14 +1,15 @@
 import json
 import test_tabs { BrowserTab, css, open_tab, wait }
 import ./helpers {
-  enter_puzzle, fill_in, forget_progress, give_answer, heading, mix, one_find, open_on, outcomes,
-  start_drill, too_hard,
+  LoneVisit, enter_puzzle, fill_in, forget_progress, give_answer, heading, mix, one_find, open_on,
+  outcomes, start_drill, too_hard,
 }
 import ./rules/helpers as positions { exercise_of, many_ways, puzzle_a, puzzle_b }
 import ./rules/progress { Progress }
 import ./rules/record { Outcome, Record }
+import ./visits { Visits }
 
-with test_tabs
+with test_tabs, Visits = LoneVisit {}
 
 test "a drill serves one technique, and says which, until it's stopped" {
   tab = open_tab("/")

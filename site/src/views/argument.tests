@@ -1,9 +1,10 @@
 import test_tabs { BrowserTab, css }
-import ../helpers { give_answer, open_on }
+import ../helpers { LoneVisit, give_answer, open_on }
 import ../rules/bank { example_of }
 import ../rules/helpers as positions { hidden_eight_nine, many_ways }
+import ../visits { Visits }
 
-with test_tabs
+with test_tabs, Visits = LoneVisit {}
 
 const y_wing = "ifh7DAE2c5cAI2F8g4bg485Ci16ahEC62gdiC971H426Efdb59Gach75CF194HB8b6d7Eci1d1ibC8FEG"
 

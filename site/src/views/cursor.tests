@@ -1,8 +1,9 @@
 import test_tabs { css }
-import ../helpers { fill_in, heading, one_find, open_on, outcomes }
+import ../helpers { LoneVisit, fill_in, heading, one_find, open_on, outcomes }
 import ../rules/helpers as positions { many_ways }
+import ../visits { Visits }
 
-with test_tabs
+with test_tabs, Visits = LoneVisit {}
 
 test "an exercise can be played with the keys alone" {
   tab = open_on(many_ways)

@@ -1,11 +1,12 @@
 import test_tabs { BrowserTab, css, open_tab, wait }
 import ../helpers {
-  enter_puzzle, expect_written, fill_in, give_answer, heading, marks, one_miss, open_on, outcomes,
-  start_drill, too_hard,
+  LoneVisit, enter_puzzle, expect_written, fill_in, give_answer, heading, marks, one_miss, open_on,
+  outcomes, start_drill, too_hard,
 }
 import ../rules/helpers as positions { many_ways, puzzle_a, puzzle_b }
+import ../visits { Visits }
 
-with test_tabs
+with test_tabs, Visits = LoneVisit {}
 
 test "a puzzle starts as it was typed, on one line or on nine, with its singles written" {
   lines = List.filled_by(9, row => {

@@ -1,8 +1,9 @@
 import test_tabs { css, open_tab, wait }
-import ../helpers { fill_in, give_answer, open_on }
+import ../helpers { LoneVisit, fill_in, give_answer, open_on }
 import ../rules/helpers as positions { many_ways }
+import ../visits { Visits }
 
-with test_tabs
+with test_tabs, Visits = LoneVisit {}
 
 test "each pattern has a worked example" {
   tab = open_tab("/")

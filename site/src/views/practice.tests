@@ -1,11 +1,12 @@
 // These need a layout, so they run in Chromium.
 import test_tabs { BrowserTab, css, open_blank_tab, wait }
-import ../helpers { fill_in, give_answer, one_find, start_drill, too_hard }
+import ../helpers { LoneVisit, fill_in, give_answer, one_find, start_drill, too_hard }
 import ../rules/geometry { all_cells }
 import ../rules/helpers as positions { banked, many_ways, puzzle_a, puzzle_b }
 import ../rules/step { intended_step }
+import ../visits { Visits }
 
-with test_tabs
+with test_tabs, Visits = LoneVisit {}
 
 const sizes = [(390, 664), (667, 375), (844, 390)]
 

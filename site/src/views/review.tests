@@ -1,11 +1,12 @@
 import test_tabs { BrowserTab, css, open_tab, wait }
 import ../helpers {
-  enter_puzzle, expect_written, fill_in, give_answer, heading, marks, mix, one_miss, open_on,
-  outcomes, start_drill, too_hard,
+  LoneVisit, enter_puzzle, expect_written, fill_in, give_answer, heading, marks, mix, one_miss,
+  open_on, outcomes, start_drill, too_hard,
 }
 import ../rules/helpers as positions { many_ways, puzzle_a, puzzle_b }
+import ../visits { Visits }
 
-with test_tabs
+with test_tabs, Visits = LoneVisit {}
 
 test "keeping going in a drill names no technique, and leaving goes back to the drill" {
   tab = open_on(many_ways, progress: one_miss)
