@@ -1,6 +1,8 @@
 // These need a layout, so they run in Chromium.
 import test_tabs { BrowserTab, css, open_blank_tab, wait }
-import ../helpers { LoneVisit, fill_in, give_answer, one_find, start_drill, too_hard }
+import ../helpers {
+  LoneVisit, enter_puzzle, fill_in, give_answer, one_find, start_drill, tap_cells, too_hard,
+}
 import ../rules/geometry { all_cells }
 import ../rules/helpers as positions { banked, many_ways, puzzle_a, puzzle_b }
 import ../rules/step { intended_step }
@@ -210,4 +212,40 @@ test "so do they after the longest explanation, in a drill, with the page scroll
   phone.expect_in_sight(css(".parts, .buttons, .so-far"))
   phone.press("Hint")
   phone.expect_in_sight(css(".hint"))
+}
+
+test "in a narrow window, the whole grid is in sight at first, and with each reply" {
+  set_time_limit(120s)
+  (width, height) = each((683, 650), (800, 600), (540, 720), (768, 950))
+  tab = open_blank_tab()
+  tab.resize(width, height)
+  tab.visit("/")
+  window = Phone { tab, width, height }
+  window.expect_in_sight(css(".hint"))
+  enter_puzzle(tab, puzzle_a)
+  window.expect_in_sight(css(".singles"))
+  for hint in ["Hidden pair.", "Look in"] {
+    tab.click("Hint")
+    window.expect_in_sight(css(".hint", showing: hint))
+  }
+
+  for (digit, reply) in [(5, ".refusal"), (2, ".onward button")] {
+    tab.click("Clear")
+    tap_cells(tab, "r5c3")
+    window.expect_in_sight(css(".picker button"))
+    tab.click("Erase {digit}")
+    tap_cells(tab, "r5c3 r6c3")
+    tab.click("Check")
+    window.expect_in_sight(css(reply))
+  }
+
+  tab.press("k")
+  window.expect_in_sight(css(".singles"))
+}
+
+test "the grid is no smaller than it's been, on a phone or a laptop" {
+  (size, least) =
+    each(((390, 664), 332.0), ((667, 375), 332.0), ((844, 390), 347.0), ((1280, 800), 664.0))
+  tab = open_phone(size, one_find, "\{}").tab
+  expect tab.bounding_box(css(".paper")).width.round() >= least
 }
