@@ -51,7 +51,7 @@ body {
   from { stroke-dashoffset: 1; stroke-opacity: 0 }
 }
 
-@media (max-width: 520px), (max-height: 520px) {
+@media (max-width: 820px), (max-height: 520px) {
   .panel { gap: 0.35rem; padding: 0.5rem }
   .panel h2 { font-size: 1.25rem }
   #entry { margin: 0.5rem auto auto; padding: 0.7rem }

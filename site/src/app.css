@@ -7,7 +7,7 @@ h1 { margin: 0 auto 0 0; font-size: 1.6rem }
 header :global([role="tablist"]) { flex: none; margin: 0 }
 main :global([role="tabpanel"]) { margin: 0; padding: 0 }
 
-@media (max-width: 520px), (max-height: 520px) {
+@media (max-width: 820px), (max-height: 520px) {
   .desk { padding-inline: 0.5rem }
   header { gap: 0.45rem; padding: 0 0.2rem }
   header :global([role="tab"]) { min-height: 2.4rem }

@@ -54,6 +54,9 @@ pub var ending = ending_of(resumed_round(), @stage)
 pub var highlighted: Digit? = none
 var last_refusal: Refusal? = none
 
+// This changes even if the same puzzle is entered again.
+pub var positions_begun = 0
+
 pub live grid = @stage.position().grid()
 pub live fresh_cells = @stage.position().cells_in(:fresh)
 
@@ -287,6 +290,7 @@ fn begin(take reached: Stage, is_dealt: Bool) {
   claim @drilled == old @drilled
 
   @stage = reached
+  @positions_begun += 1
   @is_studied = not is_dealt
   @effort = Effort {}
   @has_free_hint = is_dealt and earns_free_hint()

@@ -9,7 +9,8 @@
   column-gap: 2rem;
 }
 
-.play { grid-area: play }
+/* Beside the panel, the grid stays put while the rest scrolls. */
+.play { grid-area: play; position: sticky; top: 0 }
 .side { grid-area: side; display: grid; gap: 1.1rem; padding-top: 1.2rem }
 
 .unreadable { grid-area: notice; margin: 1.2rem 0 0; padding: 0.2rem 0.75rem; border-left: 3px solid var(--amber); background: var(--paper); font-size: 0.9rem }
@@ -25,26 +26,27 @@
   font-weight: 600;
 }
 
-@media (max-width: 820px) {
-  .practice { grid-template: "notice" "play" "side" / minmax(0, 36rem) }
-  .unreadable { margin: 0 0 0.3rem }
-  .side { padding-top: 0.6rem }
-}
-
-@media (max-width: 520px), (max-height: 520px) {
-  .side { padding-top: 0.35rem }
+@media (max-width: 820px), (max-height: 520px) {
+  .side { padding-top: 0.2rem }
   .unreadable { margin: 0; padding-block: 0; line-height: 1.25 }
   .drill { padding-block: 0 }
   .drill button { min-height: 1.8rem }
 }
 
-/* On an upright phone, the grid leaves room under it for the answer, the advice and a hint. */
-@media (max-width: 520px) {
-  .play :global(.board) { max-width: max(19rem, 100svh - 20.75rem); margin-inline: auto }
+/* In a narrow window, the grid leaves room under it for the answer, the advice and a hint. */
+@media (max-width: 820px) {
+  .practice { grid-template: "notice" "play" "side" / minmax(0, 36rem) }
+  .play { position: static }
+  .play :global(.board) { max-width: max(19rem, 100svh - var(--below, 20.75rem)); margin-inline: auto }
 }
 
-/* On its side, the grid is as tall as the screen allows, and stays put while the rest scrolls. */
-@media (max-height: 520px) and (min-width: 521px) {
+/* A taller one has the panel's heading there too. */
+@media (min-height: 741px) {
+  .play { --below: 23rem }
+}
+
+/* If the window is on its side, there's more room for the grid beside all that. */
+@media (min-width: 521px) and (max-height: 520px), (min-width: 667px) and (max-width: 820px) and (orientation: landscape) {
   .practice {
     grid-template:
       "board notice" auto
@@ -55,6 +57,6 @@
   }
 
   .play { display: contents }
-  .play :global(.board) { grid-area: board; position: sticky; top: 0 }
+  .play :global(.board) { grid-area: board; position: sticky; top: 0; max-width: none; margin: 0 }
   .play :global(.spotlight) { grid-area: spotlight }
 }

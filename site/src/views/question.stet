@@ -23,7 +23,7 @@ pub view Question(exercise: Exercise) {
     }
   }
 
-  <Reveal id="board"/>
+  <Reveal id="parts"/>
   <h2>"Which pencil mark can go?"</h2>
   <div id="parts" class="parts">
     <PartOfAnswer part={:mark} number={1} title="Erase">

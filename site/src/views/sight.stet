@@ -5,12 +5,16 @@ import ../session
 // element, `from` is where.
 pub view Reveal(id: Str, from: Str = "board") {
   task scroll {
-    restart on session.stage
+    restart on session.positions_begun
 
-    // A scroll that's made any sooner is lost if the page has just been reloaded.
-    _ = await Window.next_frame()
-    Window.scroll_into_view("board")
-    Window.scroll_into_view(from)
-    Window.scroll_into_view(id)
+    loop {
+      _ = await Window.next_frame()
+      Window.scroll_into_view("board")
+      Window.scroll_into_view(from)
+      Window.scroll_into_view(id)
+
+      // After a reload or Back, the browser may put its old scroll back until the page has loaded.
+      await Window.wait_for(["load"])
+    }
   }
 }
