@@ -1,7 +1,8 @@
 // These need a layout, so they run in Chromium.
 import test_tabs { BrowserTab, css, open_blank_tab, wait }
 import ../helpers {
-  LoneVisit, enter_puzzle, fill_in, give_answer, one_find, start_drill, tap_cells, too_hard,
+  LoneVisit, enter_puzzle, expect_written, fill_in, give_answer, marks, one_find, start_drill,
+  tap_cells, too_hard,
 }
 import ../rules/geometry { all_cells }
 import ../rules/helpers as positions { banked, many_ways, puzzle_a, puzzle_b }
@@ -248,4 +249,28 @@ test "the grid is no smaller than it's been, on a phone or a laptop" {
     each(((390, 664), 332.0), ((667, 375), 332.0), ((844, 390), 347.0), ((1280, 800), 664.0))
   tab = open_phone(size, one_find, "\{}").tab
   expect tab.bounding_box(css(".paper")).width.round() >= least
+}
+
+test "on a phone, typing that was lost to Escape or to Next position can be brought back" {
+  set_time_limit(120s)
+  phone = open_phone(each(sizes), "\{}", "\{}")
+  (tab, offer, list_box) = (phone.tab, "Bring back what I typed", "Marks already erased")
+  tab.click("Enter a puzzle")
+  expect not tab.is_visible(offer)
+  tab.type("Puzzle", puzzle_a[..60])
+  tab.type(list_box, "4r3c5")
+  tab.press("escape")
+  for label in ["Enter a puzzle", "Cancel", "Enter a puzzle"] { tab.click(label) }
+  phone.expect_on_screen(tab.bounding_boxes(css(".entry :is(textarea, button)")))
+  tab.tap(offer)
+  expect tab.value("Puzzle") == puzzle_a[..60] and tab.value(list_box) == "4r3c5"
+
+  tab.type("Puzzle", puzzle_a)
+  for label in ["Start", "Show me", "Next position", "Enter a puzzle", offer, "Start"] {
+    wait(1s)
+    tab.tap(label)
+  }
+
+  expect_written(tab, 16)
+  expect marks(tab, "r3c5") == "1 3"
 }
