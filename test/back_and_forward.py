@@ -65,6 +65,14 @@ class Tab:
     def boxes(self):
         return self.run("[...document.querySelectorAll('textarea')].map(it => it.value)")
 
+    def brought_back(self):
+        """Opens the box if it's closed, and returns what it can bring back."""
+        if not self.boxes():
+            self.press("Enter a puzzle")
+        if "Bring back what I typed" in self.texts("button"):
+            self.press("Bring back what I typed")
+        return self.boxes()
+
     def tally(self, technique):
         self.press("Patterns")
         said = self.texts(f"#lesson-{technique} .tally")[0]
@@ -108,6 +116,7 @@ def a_forgotten_puzzle_stays_forgotten(tab):
     tab.forget()
     tab.go(-2)
     assert tab.texts(".hint strong") == ["Naked pair. "] and not tab.texts(".so-far, .dot[data-tip]")
+    assert tab.brought_back() == ["", ""]
 
 
 def going_straight_back_keeps_the_typing(tab):
@@ -184,7 +193,27 @@ def forgetting_drops_what_was_being_typed(tab):
     tab.come_back()
     tab.forget()
     tab.go(-2)
-    assert tab.boxes() == []
+    assert tab.boxes() == [] and tab.brought_back() == ["", ""]
+
+
+def the_latest_typing_can_be_had_in_any_visit(tab):
+    tab.press("Enter a puzzle")
+    tab.fill_boxes(A[:60])
+    tab.come_back()
+    tab.go(-2)
+    assert tab.brought_back() == [A[:60], ""]
+    tab.go(2)
+    tab.enter("4r3c5")
+    tab.go(-2)
+    assert tab.brought_back() == [A, "4r3c5"]
+
+    # Going straight Back hasn't closed the box.
+    tab.fill_boxes("123")
+    tab.leave()
+    tab.go(-1)
+    tab.fill_boxes("")
+    tab.settle()
+    assert tab.brought_back() == [A, "4r3c5"]
 
 
 def forgetting_holds_when_storage_is_blocked(tab):
@@ -290,6 +319,7 @@ TESTS = [
     forgetting_drops_a_finished_position_though_the_next_is_finished_too,
     forgetting_drops_progress_that_was_never_saved,
     forgetting_drops_what_was_being_typed,
+    the_latest_typing_can_be_had_in_any_visit,
     forgetting_holds_when_storage_is_blocked,
     a_visit_that_is_woken_anyway_catches_up,
     a_step_that_could_not_be_saved_is_not_played_again,

@@ -101,6 +101,8 @@ def replies(browser):
 
     # It's a new position even if it's the same one again.
     press_from_afar("Enter a puzzle", 9999)
+    browser.press("Start")
+    yield ".entry :is(textarea, button, .problem)"
     browser.start_puzzle(PUZZLE)
     browser.settle()
     yield ".parts, .so-far"
