@@ -7,6 +7,7 @@ import ./rules/judge
 import ./rules/position { Position }
 import ./screens { Screen }
 import ./session
+import ./typing
 import ./views/entry_box { EntryBox }
 import ./views/guide { Guide }
 import ./views/practice { Practice }
@@ -32,6 +33,9 @@ claim never uses Position.after_erasing except [session.keep_going]
 
 // Marks only go without an argument as a puzzle is entered.
 claim never uses Position.without except [entry.read_entry]
+
+// However the entry box is closed, its texts have been kept.
+claim before screens.close_entry() { typing.keep called }
 
 view Page() {
   // With nothing drawn, nothing can be played, and the clock can't save over later play.

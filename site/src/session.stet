@@ -14,6 +14,7 @@ import ./rules/stage as stages { Stage }
 import ./rules/step { SavedStep, Step, intended_step }
 import ./rules/technique { Technique }
 import ./slots
+import ./typing
 
 // A drill, an unfinished exercise and any studied position outlast a reload. Each tab has its own.
 // `has_free_hint` is none if an earlier version of the page saved the round.
@@ -272,6 +273,7 @@ pub fn start_afresh() {
   claim never uses history.add_studied_find
 
   history.forget()
+  typing.forget()
   slots.erase_with_copies(:session, "round")
   @drilled = none
   start_exercise()

@@ -7,8 +7,12 @@ p { margin: 0; font-size: 0.9rem; line-height: 1.25 }
 label { display: inline; font-size: inherit }
 
 /* The boxes don't grow with their text, so that nothing is pushed off a phone's screen. */
-textarea { field-sizing: fixed; height: 13rem; min-height: 0; resize: none; font-family: ui-monospace, monospace; font-size: 16px; line-height: 1.15; line-break: anywhere }
+textarea { field-sizing: fixed; min-height: 0; resize: none; font-family: ui-monospace, monospace; font-size: 16px; line-height: 1.15; line-break: anywhere }
 .erasures { height: 4.6rem; line-break: auto }
+
+/* The offer to bring typing back borrows room from the empty box, so a second tap on it lands there. */
+.puzzle { display: flex; flex-direction: column; gap: 0.3rem; height: 13rem }
+.puzzle textarea { flex: 1 1 0 }
 
 /* There's room for a refusal, so that the buttons stay where they are. */
 [role="alert"] { min-height: 2.25rem }
@@ -21,7 +25,7 @@ textarea { field-sizing: fixed; height: 13rem; min-height: 0; resize: none; font
   .entry { gap: 0.6rem }
   h2 { font-size: 1.25rem }
   .fields { gap: 0.3rem }
-  textarea { height: 7.5rem }
+  .puzzle { height: 7.5rem }
   .erasures { height: 3.4rem }
 }
 
@@ -32,6 +36,6 @@ textarea { field-sizing: fixed; height: 13rem; min-height: 0; resize: none; font
 }
 
 @media (max-height: 520px) {
-  textarea:not(.erasures) { height: 6.5rem }
+  .puzzle { height: 6.5rem }
   .entry :global(.preview) { max-height: calc(100svh - 5rem) }
 }

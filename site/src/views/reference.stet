@@ -40,7 +40,8 @@ pub view Reference() {
         "To start from where you're stuck, fill in “Marks already erased”, with spaces or commas "
         "between the words. A word is one or more digits and then a cell, so 23r5c3 is the 2 and the "
         "3 in r5c3. Those marks need no argument, and earn and cost nothing. A list that erases an "
-        "empty cell's true answer is refused."
+        "empty cell's true answer is refused. While both boxes are empty, “Bring back what I typed” "
+        "refills them with what you last left there."
       </p>
       <p>
         "You may have studied a position that you entered, or reached by keeping going. So there, no "
