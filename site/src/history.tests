@@ -174,6 +174,15 @@ test "forgetting erases unreadable progress, whether or not it's been set aside 
   expect not all_kept(tab).contains("not progress") and not is_told_of_loss(tab)
 }
 
+test "a copy that's set aside by a miss that records nothing can be forgotten" {
+  tab = open_on(many_ways, progress: `{"records":{"poi`)
+  enter_puzzle(tab, puzzle_b)
+  for label in ["Show me", "Patterns"] { tab.click(label) }
+  expect tab.is_enabled("Forget my progress") and all_kept(tab).contains(`{"poi`)
+  for label in ["Forget my progress", "Forget it"] { tab.click(label) }
+  expect tab.is_disabled("Forget my progress") and not all_kept(tab).contains(`{"poi`)
+}
+
 test "whatever is saved, it can be forgotten, and then none of it is kept" {
   set_time_limit(120s)
   (key, text) = each(
