@@ -183,6 +183,32 @@ test "a copy that's set aside by a miss that records nothing can be forgotten" {
   expect tab.is_disabled("Forget my progress") and not all_kept(tab).contains(`{"poi`)
 }
 
+test "however play goes, in either tab, the button works just when there's something to forget" {
+  set_time_limit(120s)
+  text = each("not progress", `{"records": [], "from_a_later_version": 4711}`, "\{}")
+  labels: List<Str> = each(["Show me"], ["Hint", "Leave this puzzle"], ["Leave this puzzle"])
+  (tab, other) = (open_on(many_ways, progress: text), open_tab("/"))
+  other.click("Patterns")
+  enter_puzzle(tab, each(puzzle_a, puzzle_b))
+  for label in labels + ["Patterns"] { tab.click(label) }
+
+  is_copied = tab.stored_keys(:local).any(key => key.starts_with("progress."))
+  is_unreadable = tab.stored(:local, "progress") == "not progress"
+  has_record = tab.count(css(".lesson .dot[data-tip]")) > 0
+  for shown in [tab, other] {
+    expect shown.is_enabled("Forget my progress") == (is_copied or is_unreadable or has_record)
+  }
+}
+
+test "the button works for a copy that was made while its tab was asleep" {
+  tab = open_tab("/")
+  tab.click("Patterns")
+  tab.hide()
+  tab.store(:local, "progress.unread", "not progress", is_heard: false)
+  tab.show()
+  expect tab.is_enabled("Forget my progress")
+}
+
 test "whatever is saved, it can be forgotten, and then none of it is kept" {
   set_time_limit(120s)
   (key, text) = each(
