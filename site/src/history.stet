@@ -10,15 +10,12 @@ live saved = storage.slot("progress", Progress {})
 // Walking off saves a miss over unreadable progress, and the notice has to outlast that.
 live kept_notice = storage.slot("unreadable_notice", false)
 
-var has_copy = finds_copy()
-live other_tabs = storage.watch("progress.", on.outside_change: @has_copy = finds_copy())
-
 pub live so_far = @saved.value
 pub live is_newcomer = @so_far.records.is_empty()
-pub live can_forget = not @is_newcomer or @saved.is_unreadable or @has_copy
+pub live has_progress = not @is_newcomer or @saved.is_unreadable
 pub live shows_unreadable_notice = @saved.is_unreadable or @kept_notice.value
 
-fn finds_copy() -> Bool { not slots.copies_of(:local, "progress").is_empty() }
+pub fn finds_copy() -> Bool { not slots.copies_of(:local, "progress").is_empty() }
 
 // A newcomer starts on the pattern that they're likeliest to know.
 pub fn draw_technique() -> Technique {
@@ -64,6 +61,5 @@ pub fn forget() {
 
   // The slot may still hold progress that it had no room to save.
   @saved.set(Progress {})
-  @has_copy = finds_copy()
   end_unreadable_notice()
 }

@@ -71,12 +71,33 @@ pub view Reference() {
     <section>
       <h3>"Your progress"</h3>
       <p>"It's kept in this browser, and isn't sent anywhere."</p>
-      <button disabled={not history.can_forget} on.click={await offer_to_forget()}>
-        "Forget my progress"
-      </button>
+      <ForgetButton/>
     </section>
   </div>
   <dialog.ConfirmDialog/>
+}
+
+view ForgetButton() {
+  // Any play may set a copy aside, so this looks afresh each time that the guide opens.
+  var has_copy = history.finds_copy()
+
+  // So may another tab, and this one doesn't hear of that while it's asleep.
+  task look_again {
+    loop {
+      await Window.wait_for(["storage", "visibilitychange"])
+      @has_copy = history.finds_copy()
+    }
+  }
+
+  <button
+    disabled={not history.has_progress and not @has_copy}
+    on.click={
+      await offer_to_forget()
+      @has_copy = history.finds_copy()
+    }
+  >
+    "Forget my progress"
+  </button>
 }
 
 fn offer_to_forget() {
