@@ -230,6 +230,11 @@ test "a refusal keeps both texts, goes once either is edited, and changes nothin
   expect (tab.screen(), tab.stored(:session, "round"), tab.stored(:local, "progress")) == earlier
 }
 
+test "a refused word that looks right is told by its first character beyond ASCII" {
+  (word, number) = each(("2r5c3\u{200b}", "U+200B"), ("2r5\u{441}3", "U+0441"))
+  expect open_a_without(word).has_text(css(".problem"), number)
+}
+
 test "30,000 copies of a word are saved as one" {
   tab = open_on(many_ways, progress: one_miss)
   tab.click("Enter a puzzle")

@@ -165,13 +165,15 @@ test "and so can a list, with letters, however long the word that's refused" {
   phone.press("Enter a puzzle")
   tab.paste("Puzzle", puzzle_a)
   expect tab.attribute("Marks already erased", "inputmode") is none
-  for list in ["4r1c1", "W".repeat(50), "﷽".repeat(50), "x".repeat(100_000)] {
+  (accented, widest) = ("x".repeat(30) + "é", "W".repeat(30) + "﷽")
+  for list in ["4r1c1", "W".repeat(50), "﷽".repeat(50), accented, widest, "x".repeat(100_000)] {
     tab.type("Marks already erased", "")
     tab.paste("Marks already erased", list)
     tab.tap("Start")
     boxes = tab.bounding_boxes(css(".entry :is(textarea, label, .help, button, .problem)"))
     expect boxes.size == 8 and not tab.overflows_horizontally(css(".problem"))
     phone.expect_on_screen(boxes)
+    expect tab.has_text(css(".problem"), "U+00E9") == (list == accented)
 
     // Nothing is hidden by the dialog's own edge, either.
     frame = tab.bounding_box(css("#entry"))
