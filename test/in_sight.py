@@ -93,7 +93,7 @@ def replies(browser):
     yield ".parts, .hint"
 
     browser.press("Enter a puzzle")
-    browser.start_puzzle(PUZZLE, "W" * 50)
+    browser.start_puzzle(PUZZLE, "W" * 50 + "\ufdfd")
     yield ".entry :is(textarea, button, .problem)"
     browser.start_puzzle(PUZZLE)
     browser.settle()

@@ -1,4 +1,5 @@
-// What the player last typed in the entry box, so that a slip doesn't lose it. Each tab has its own.
+// What the player last typed in the entry box, so that a slip doesn't lose it. Each tab has its
+// own.
 import json { Json }
 import storage
 import ./slots
