@@ -42,7 +42,8 @@ pub fn complaint(problem: Problem) -> Text {
       "The digit {digit} is repeated, in {first.name()} and {second.name()}."
     :no_solution => "That puzzle has no solution."
     :many_solutions => "That puzzle has more than one solution."
-    :malformed(word) => "“{excerpt(word)}” isn't digits and then a cell, as in 23r5c3."
+    :malformed(word) =>
+      "“{excerpt(word)}” isn't digits and then a cell, as in 23r5c3.{oddity_in(word)}"
     :true_digit(mark) => "You can't erase {mark_name(mark)}, because it's that cell's true answer."
   }
 }
@@ -57,6 +58,11 @@ fn excerpt(word: Str) -> Text {
 
 expect excerpt("x".repeat(20)) == "x".repeat(20) and excerpt("x".repeat(21)) == "x".repeat(20) + "…"
 expect excerpt("x" + "😀".repeat(5)) == "x😀😀😀😀…" and excerpt("2\u{202e}r5") == "2�r5"
+
+fn oddity_in(word: Str) -> Text {
+  letter = word.chars.list().first_where(it => Int(it) > 127) else return ""
+  " It has {letter_name(letter)}."
+}
 
 // Beyond ASCII, a character may be invisible or look like a dot or a dash, so its number is given.
 fn letter_name(letter: Char) -> Text {
