@@ -268,6 +268,7 @@ pub fn start_puzzle(position: Position) {
 // The open exercise goes unrecorded, however much of a struggle it was.
 pub fn start_afresh() {
   claim @drilled is none and @effort == Effort {} and @ending is none and not @is_studied
+  claim typing.forget called
   claim never uses history.add_miss
   claim never uses history.add_find
   claim never uses history.add_studied_find

@@ -18,8 +18,9 @@ pub var kept = @saved.value
 pub fn keep(typed: Typed) {
   claim @kept == if typed.is_empty() { old @kept } else { typed }
 
-  if not typed.is_empty() { @kept = typed }
+  if typed.is_empty() { return }
   leave_for_next_visit(typed)
+  @kept = typed
 }
 
 pub fn leave_for_next_visit(typed: Typed) {
