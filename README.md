@@ -25,10 +25,11 @@ with a screen reader.
 
 ## An open question for the owner
 
-**What if "Marks already erased" lists an empty cell's true digit?** The ticket doesn't say, and
-SPEC.md says that the candidates always include the true answer. So Start refuses the list, and names
-the first such mark, even if a single would have filled that cell. That gives the cell's answer away,
-as the advice on a wrong answer does. A vaguer refusal wouldn't, but would leave the player to hunt.
+**Is one gap in Back acceptable?** While a copy of a tab that was made by `window.open` is still open,
+Chromium keeps the first visit's process, and gives any page that's loaded there the tab's storage as
+it was. So coming back, playing and pressing Back then still undoes that play. The browser's own
+"Duplicate" couldn't be tried, and may do the same. A page can't tell that storage from a copied
+tab's, so closing the gap would let one tab's play replace another's. It's been left open.
 
 ## The owner's decisions
 
@@ -36,15 +37,19 @@ as the advice on a wrong answer does. A vaguer refusal wouldn't, but would leave
   out of its last five outcomes, and pushes none out. It's still a find, can be a best time, and
   makes the technique join the mix. Every other outcome in a drill counts in full, and so does a
   newcomer's first position. So a slow or helped find in a drill can still push out a miss.
-- **A phone shows the page's replies.** At 390 by 664, 667 by 375 and 844 by 390, the whole grid
-  fits, and the digit buttons, the advice and the newest hint each appear wholly in sight with it.
-  The page scrolls by itself if it has to. To make room, a short screen hides the panel's heading,
-  and a phone cuts a long list of tapped cells short.
+- **Any window that's as large as a phone's shows the page's replies.** That's at least 390 by 664,
+  or at least 667 by 375. The whole grid fits, and each new position, the digit buttons, the advice
+  and the newest hint each appear wholly in sight with it. The page scrolls by itself if it has to. To
+  make room, a short screen hides the panel's heading, and a small one cuts a long list of tapped
+  cells short. The grid keeps its size at those two sizes, at 844 by 390 and at 1280 by 800.
+- **After Back or Forward, a tab carries on from its latest play:** the position, marks, hints, slips,
+  clock and drill. No erased mark returns, and no step is recorded twice. If you only left and went
+  straight Back, everything is as you left it.
 - **Only Check and the C key can cost a slip.** On a cell, Enter does just what Space does.
-- **Once you've forgotten your progress, nothing that you did before in that tab reaches your new
-  record.** A yes erases the progress and any copy that was set aside, ends a drill, drops the open
-  position unrecorded, and deals a newcomer's first. The button works whenever there's progress or
-  such a copy. Another tab keeps its open position and hints.
+- **Once you've forgotten your progress, nothing that you did before in that tab comes back or reaches
+  your new record.** A yes erases the progress, any copy that was set aside and what was typed, ends a
+  drill, drops the open position unrecorded, and deals a newcomer's first. The button works whenever
+  there's progress or such a copy. Another tab keeps its open position, hints and typing.
 - **A player whose progress can't be read is told so** on the practice screen, until they next
   finish a position or forget their progress. Walking off doesn't finish one, even when it's a miss.
 - **With forced colors,** the active step's label and the mix's bars show, and the five outcomes
@@ -63,9 +68,16 @@ as the advice on a wrong answer does. A vaguer refusal wouldn't, but would leave
   asked for, and the marks earn nothing and cost nothing. One that's listed twice, or that wouldn't
   have been penciled in, is no mistake. With an empty list, the puzzle starts with every mark.
 - **The puzzle's five refusals come first,** and go by its box alone. Then Start refuses the first
-  word that isn't in that form, and shows it, cut short if it's long. A refusal keeps both texts,
-  changes nothing else, and goes once either is edited. No list may freeze the page.
-- **Entering the same puzzle again scores again.**
+  word that isn't in that form, and shows it, cut short if it's long. If the word has a character
+  beyond ASCII, the refusal gives the first one's number, even if that's been cut off. A refusal keeps
+  both texts, changes nothing else, and goes once either is edited. No list may freeze the page.
+- **A list that erases an empty cell's true digit is refused,** with the mark named, even if a single
+  would have filled that cell.
+- **The time that the browser itself takes to show a huge paste** doesn't count as freezing the page.
+- **The boxes open empty, and offer "Bring back what I typed".** That refills both as they were when
+  the box last closed with any text in it, by Start, Cancel or Escape, and starts nothing. It's offered
+  only while both are empty and there's something to bring back. Each tab has its own.
+- **Entering the same puzzle again scores again.** So does a copied tab, which is a tab of its own.
 - **Keep going (K) erases all that the drawn argument strikes out.** After that, or Start, the page
   writes in singles, says how many, and makes them stand out. Then the puzzle is solved, or needs a
   harder pattern, or asks for an elimination afresh, with no technique named. The two endings record
@@ -82,8 +94,9 @@ as the advice on a wrong answer does. A vaguer refusal wouldn't, but would leave
 - **A studied position outlasts a reload,** open or finished, and so do both endings. Nothing is
   recorded twice. Each tab has its own puzzle, and forgetting progress in that tab drops it.
 - **The nine techniques can finish every dealt position.**
-- **On a phone,** a puzzle and its list can be typed, letters included, and a refusal read without
-  scrolling by hand. Keep going and each reply to it come in sight with the whole grid.
+- **On a phone, or in any window that's as large,** a puzzle and its list can be typed, letters
+  included, and a refusal read without scrolling by hand. Keep going and each reply to it come in
+  sight with the whole grid.
 
 ## The rules that it keeps
 
@@ -122,6 +135,9 @@ Entering a puzzle, and keeping going:
   formed word. An accepted list takes away just the marks that it names, and changes no digit
   (`read_entry`, `apply_list`, listing.stet). Splitting the list into words, and which true digit is
   named if there are several, are only tested.
+- **The entry box never closes without keeping texts to bring back,** and empty ones don't replace
+  those that were kept (app.stet, `typing.keep`). That they're the texts in the boxes, and bringing
+  them back, are only tested.
 - **Starting a puzzle records no find,** and the only miss that it can record is for the position
   that's being left (`session.start_puzzle`).
 - **Once a puzzle has started, a mark goes just if an argument erases it or a written digit rules it
@@ -153,19 +169,20 @@ comes up more often.
 - **Every ticket is in the draw.** Apart from a drill and a newcomer's first position, the bank is
   asked for the technique that holds the drawn ticket (`history.draw_technique`, `session.deal`).
 - **Forgetting your progress records nothing,** and leaves no drill, time, hint or slip
-  (`session.start_afresh`). Erasing what the browser keeps is only tested.
+  (`session.start_afresh`). It drops the kept typing too (`typing.forget`). Erasing what the
+  browser keeps is only tested.
 
 The proofs stop in these places:
 
 - They cover the rules, and little of how the page uses them. It's only tested that the page gathers
   the right answer, time, hints, slips and drill, and picks the right way to score a position. The
   same goes for what it does with a result: moving to the new position after Start or Keep going,
-  showing it, and keeping it across a reload.
+  showing it, and keeping it across a reload, Back or Forward.
 - reason.stet is taken as the meaning of the techniques. It shares with the code the shape of the
   grid (geometry.stet) and the order of difficulty, which are only tested.
 - They say nothing of a call that panics or never ends, or of how long one takes.
-- Whatever cites app.stet, `session` or `history` rests on Stet's experimental model of a page. The
-  draw rests on the browser's random numbers being fair.
+- Whatever cites app.stet, `session`, `history` or `typing` rests on Stet's experimental model of a
+  page. The draw rests on the browser's random numbers being fair.
 
 ### Checked as it runs
 
@@ -191,8 +208,11 @@ The proofs stop in these places:
 - The clock, the best times, what's saved, and that progress is only forgotten after a yes.
 - That only taking a hint changes what's been told about an open position, and that holding a key
   does no more than pressing it, apart from moving.
-- What's in sight on a phone (`practice.tests`), and what shows with forced colors
-  (test/forced_colors.py).
+- Back and Forward, on examples and a random walk through a tab's history
+  (test/back_and_forward.py).
+- What's in sight on a phone (`practice.tests`) and in some 45 windows, on both sides of each size at
+  which the styles change (test/in_sight.py). What shows with forced colors (test/forced_colors.py).
+- When "Forget my progress" is enabled, and the number that a refusal gives for a character.
 - The drawings and the wording. The hint and the figure are checked for every pattern in the bank,
   and the rest on examples.
 
@@ -215,10 +235,14 @@ The proofs stop in these places:
 - Progress stays in the browser. An unfinished position and its clock outlast a reload, but a
   half-made answer doesn't. If the position has to be replaced, its clock, hints and slips go too.
 - A dealt position that's finished doesn't outlast a reload. A studied one does, with whichever way
-  forward was drawn. If storage is too full to save a puzzle's step, a reload drops the puzzle and
-  any drill, so as not to go back to a step that's been played.
-- The entry box starts empty each time, and a tap outside doesn't close it. White space is Unicode's.
-  A full grid that obeys the rules is accepted, as solved.
+  forward was drawn. If storage is too full to save a step, a reload drops the position and any
+  drill, so as not to go back to a step that's been played.
+- Once the page has been opened again in a tab, Back or Forward to another visit acts as a reload.
+- A tap outside the entry box doesn't close it. White space is Unicode's. A full grid that obeys the
+  rules is accepted, as solved.
+- What was typed outlasts a reload, if storage has room, and so does what was in a box that was still
+  open. Either can then be brought back. A lone space counts as text.
+- A window up to 820 wide is laid out as a phone is, with the grid above the panel if it's upright.
 - A phone offers its number pad for the puzzle, which has no letters, and its whole keyboard for the
   list. A word that's out of form is refused ahead of a true digit, wherever each is in the list.
   It's cut short after 20 bytes. In the list, a byte order mark counts as white space.
@@ -234,6 +258,7 @@ The proofs stop in these places:
 | site/src/rules/reason.stet, agreement.stet | The techniques as a book states them, and the proof that they match. Neither runs |
 | site/src/drawing, site/src/words | What's drawn for an argument, and what's said about it |
 | site/src/session.stet, history.stet, slots.stet | The state of an exercise, the saved progress, and erasing them |
+| site/src/visits.stet, typing.stet | Keeping an earlier visit from undoing a later one, and the texts to bring back |
 | site/src/views | The HTML and SVG |
 | miner | The program that found the positions |
 
