@@ -210,7 +210,7 @@ The proofs stop in these places:
   does no more than pressing it, apart from moving.
 - Back and Forward, on examples and a random walk through a tab's history
   (test/back_and_forward.py).
-- What's in sight on a phone (`practice.tests`) and in some 45 windows, on both sides of each size at
+- What's in sight on a phone (`practice.tests`) and in some 40 windows, on both sides of each size at
   which the styles change (test/in_sight.py). What shows with forced colors (test/forced_colors.py).
 - When "Forget my progress" is enabled, and the number that a refusal gives for a character.
 - The drawings and the wording. The hint and the figure are checked for every pattern in the bank,

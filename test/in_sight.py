@@ -6,9 +6,13 @@ It tries both sides of every size at which the built styles change, and sizes dr
 argument says how many of those to draw. Stet's own tests take too long for so many windows.
 """
 import json, random, re, sys
+from concurrent.futures import ProcessPoolExecutor
 
 sys.dont_write_bytecode = True
 from support.chromium import browser_and_site
+
+# Most of the time goes on waiting for frames, so the windows are shared out.
+BROWSERS = 2
 
 PUZZLE = "..96723..8......1..5.........63....5...4.7...1....92.........3..8......6..42839.."
 
@@ -110,15 +114,22 @@ def replies(browser):
     yield ".parts"
 
 
-def main():
+def faults_in_share(share):
     found = []
     with browser_and_site() as (browser, site):
         browser.navigate("Page.navigate", url=site)
-        for width, height in sizes(browser, int(sys.argv[1]) if sys.argv[1:] else 4):
-            browser.call("Emulation.setDeviceMetricsOverride", width=width, height=height, deviceScaleFactor=1, mobile=False)
+        for width, height in sizes(browser, int(sys.argv[1]) if sys.argv[1:] else 4)[share::BROWSERS]:
+            metrics = dict(width=width, height=height, deviceScaleFactor=1, mobile=False)
+            browser.call("Emulation.setDeviceMetricsOverride", **metrics)
             for step, reply in enumerate(replies(browser), 1):
                 faults = browser.run(f"({OUT_OF_SIGHT})({reply!r})")
                 found += [f"{width} by {height}, step {step}, {reply}: {fault}" for fault in faults]
+    return found
+
+
+def main():
+    with ProcessPoolExecutor(BROWSERS) as pool:
+        found = sum(pool.map(faults_in_share, range(BROWSERS)), [])
     if found:
         sys.exit("\n".join(found))
 
