@@ -23,14 +23,6 @@ hidden triple, X-wing, Y-wing and swordfish.
 It's written in Stet, whose pages are experimental. It has only been tried in Chromium, and not
 with a screen reader.
 
-## An open question for the owner
-
-**Is one gap in Back acceptable?** While a copy of a tab that was made by `window.open` is still open,
-Chromium keeps the first visit's process, and gives any page that's loaded there the tab's storage as
-it was. So coming back, playing and pressing Back then still undoes that play. The browser's own
-"Duplicate" couldn't be tried, and may do the same. A page can't tell that storage from a copied
-tab's, so closing the gap would let one tab's play replace another's. It's been left open.
-
 ## The owner's decisions
 
 - **A drill can't wipe out trouble with quick finds.** A quick find of the drilled technique stays
@@ -44,7 +36,9 @@ tab's, so closing the gap would let one tab's play replace another's. It's been 
   cells short. The grid keeps its size at those two sizes, at 844 by 390 and at 1280 by 800.
 - **After Back or Forward, a tab carries on from its latest play:** the position, marks, hints, slips,
   clock and drill. No erased mark returns, and no step is recorded twice. If you only left and went
-  straight Back, everything is as you left it.
+  straight Back, everything is as you left it. There's one known limit: while a copy of the tab that
+  was made by `window.open` is still open, Back can undo play from a later visit. The browser's own
+  Duplicate hasn't been tried.
 - **Only Check and the C key can cost a slip.** On a cell, Enter does just what Space does.
 - **Once you've forgotten your progress, nothing that you did before in that tab comes back or reaches
   your new record.** A yes erases the progress, any copy that was set aside and what was typed, ends a
