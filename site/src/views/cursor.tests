@@ -124,3 +124,13 @@ test "no key but C costs a slip" {
   tab.press("c")
   expect tab.stored(:session, "round")?.contains(`"slips":1`) == true
 }
+
+test "Page Up and Page Down move by a box, Home and End along the row, and none leaves the grid" {
+  tab = open_on(many_ways)
+  tab.focus(css("#r5c5"))
+  cells = "r2c5 r1c5 r1c9 r1c9 r4c9 r4c1".words().list()
+  for at, key in "pageup pageup end right pagedown home".words().list() {
+    tab.press(key)
+    expect tab.is_focused(css("#{cells[at]}"))
+  }
+}

@@ -235,6 +235,15 @@ test "a refused word that looks right is told by its first character beyond ASCI
   expect open_a_without(word).has_text(css(".problem"), number)
 }
 
+test "a byte order mark is refused in the puzzle, but is white space in the list" {
+  tab = open_tab("/")
+  enter_puzzle(tab, "\u{feff}{puzzle_a}")
+  expect tab.has_text(css(".problem"), "U+FEFF")
+  tab.click("Cancel")
+  enter_puzzle(tab, puzzle_a, erased: "\u{feff}2r5c3\u{feff}4r3c5")
+  expect marks(tab, "r5c3") == "3 5 8" and marks(tab, "r3c5") == "1 3"
+}
+
 test "30,000 copies of a word are saved as one" {
   tab = open_on(many_ways, progress: one_miss)
   tab.click("Enter a puzzle")
@@ -321,4 +330,20 @@ test "if storage is full, the latest texts still come back, and older ones never
   tab.reload()
   tab.click("Enter a puzzle")
   expect brought_back(tab) is none
+}
+
+test "a tap outside doesn't close the box, and after a reload its texts can be brought back" {
+  tab = open_tab("/")
+  tab.resize(1280, 800)
+  tab.click("Enter a puzzle")
+  tab.type("Puzzle", puzzle_a[..60])
+  tab.type(list_box, "4r3c5")
+  tab.point_at(css("#entry"), -100.0, 0.0)
+  tab.pointer_down()
+  tab.pointer_up()
+  expect boxes(tab) == (Text(puzzle_a[..60]), Text("4r3c5"))
+  tab.reload()
+  expect not tab.is_visible("Start")
+  tab.click("Enter a puzzle")
+  expect brought_back(tab) == (Text(puzzle_a[..60]), Text("4r3c5"))
 }

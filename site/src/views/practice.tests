@@ -246,6 +246,24 @@ test "in a narrow window, the whole grid is in sight at first, and with each rep
   window.expect_in_sight(css(".singles"))
 }
 
+test "the panel is below the grid or beside it, and only a short window hides its heading" {
+  set_time_limit(120s)
+  (size, is_beside, has_heading) = each(
+    ((666, 664), false, false),
+    ((768, 950), false, true),
+    ((667, 664), true, false),
+    ((820, 740), true, false),
+    ((820, 741), true, true),
+  )
+
+  tab = open_phone(size, "\{}", "\{}").tab
+  enter_puzzle(tab, puzzle_a)
+  (grid, panel) = (tab.bounding_box(css(".paper")), tab.bounding_box(css(".panel")))
+  expect (panel.x >= grid.x + grid.width) == is_beside
+  expect (panel.y >= grid.y + grid.height) == not is_beside
+  expect (tab.bounding_box(css(".panel h2")).height > 1.0) == has_heading
+}
+
 test "the grid is no smaller than it's been, on a phone or a laptop" {
   (size, least) =
     each(((390, 664), 332.0), ((667, 375), 332.0), ((844, 390), 347.0), ((1280, 800), 664.0))

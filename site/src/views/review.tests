@@ -127,6 +127,23 @@ test "a finished position is never opened again, even if it's damaged or couldn'
   expect tab.texts(css(".digit")) != digits and not tab.is_visible("Leave this puzzle")
 }
 
+test "a round and progress that an earlier release saved still open" {
+  progress = `{"records":[["hidden_pair",{"recent":["helped"],"finds":1}]]}`
+  round = `{"position":"MJ96723NQ8bcRdNO1gO5gachdibid63bagh5bch4e7Jfi1gehf92dcgibeaOQ3dc8agidNb6NO`
+    + `42839PJ 4r3c5","effort":{"seconds":1,"slips":0,"hints":1},"has_free_hint":false,`
+    + `"is_studied":true,"ending":{"was_found":true,"answer":{"pattern":2,"mark":0},`
+    + `"shown":{"pattern":4,"mark":0}}}`
+  tab = open_tab("/")
+  tab.store(:local, "progress", progress)
+  tab.store(:session, "round", round, is_heard: false)
+  tab.reload()
+  expect tab.is_visible("Another way forward") and heading(tab) == "X-wing"
+  expect tab.is_visible("That erases the 4 in r3c9, and 2 other marks.")
+  tab.click("Keep going")
+  expect ["r3c9", "r3c5", "r5c3"].map(cell => marks(tab, cell)) == ["2 7 9", "1 3", "2 3 5 8"]
+  expect tally(tab, "hidden_pair") == "1 find"
+}
+
 fn open_a() -> BrowserTab {
   tab = open_on(many_ways, progress: one_miss)
   enter_puzzle(tab, puzzle_a)
@@ -228,6 +245,20 @@ test "nor does walking off from a hard step record a miss, whichever way they go
   expect dots(tab) == 0
 }
 
+test "a puzzle alone isn't progress, but a helped find in it ends being a newcomer" {
+  tab = open_tab("/")
+  enter_puzzle(tab, puzzle_b)
+  for label in ["Hint", "Patterns"] { tab.click(label) }
+  expect tab.is_disabled("Forget my progress")
+  tab.click("Practice")
+  give_answer(tab, 5, "r7c2", "r6c2 r6c5 r8c2 r8c5")
+  expect outcomes(tab, 7) == "Found after a hint or a slip" and dots(tab) == 1
+  expect mix(tab) == "18% 18% 18% 18% 27%"
+  expect tab.texts(css(".joins"))[0] == "joins after 2 more finds"
+  tab.click("Next position")
+  expect heading(tab) == "Which pencil mark can go?" and tab.count(css(".hint")) == 0
+}
+
 test "two tabs each have their own puzzle, and both add to the progress" {
   (first, second) = (open_a(), open_tab("/"))
   enter_puzzle(second, puzzle_b)
@@ -271,6 +302,18 @@ test "Keep going is the main button after a step that was entered or reached, an
   tab.click("Leave this puzzle")
   tab.click("Show me")
   expect_main_button(tab, "Next position")
+}
+
+test "both buttons keep their places, whichever is the main one" {
+  tab = open_tab("/")
+  tab.resize(1280, 800)
+  lefts = [false, true].map(is_entered => {
+    if is_entered { enter_puzzle(tab, puzzle_a) }
+    tab.click("Show me")
+    (tab.bounding_box("Next position").x, tab.bounding_box("Keep going").x)
+  })
+
+  expect lefts[0].0 < lefts[0].1 and lefts[0] == lefts[1]
 }
 
 test "a puzzle with listed marks is played to its end by Enter, and only its own step is a find" {

@@ -29,3 +29,9 @@ test "either box gives the number of its first character beyond ASCII, wherever 
 test "a word that's all ASCII is only quoted" {
   expect refusal_of(puzzle_a, "r6c3 é") == "“r6c3” isn't digits and then a cell, as in 23r5c3."
 }
+
+test "punctuation that's neither a blank nor ignored is refused" {
+  stray = each(":", "/", ",", "_")
+  expect refusal_of(stray + puzzle_a[1..], "")
+    == "A puzzle can't have “{stray}”. Use 1 to 9, and 0 or a dot."
+}
