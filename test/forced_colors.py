@@ -6,10 +6,9 @@ It compares pictures of parts of the page.
 import itertools, json, sys, time
 
 sys.dont_write_bytecode = True
-from support.chromium import browser_and_site
+from support.page import open_page
+from support.puzzles import MANY_WAYS, PUZZLE_A
 
-POSITION = "1hgdbc569492g561c8c561h924gec964g8b1g64b1hiec218i356g4h4c5ibg169g5c614h2621hgdci5"
-PUZZLE = "..96723..8......1..5.........63....5...4.7...1....92.........3..8......6..42839.."
 OUTCOMES = ["quick", "slow", "overlooked", "helped", "missed"]
 
 
@@ -57,8 +56,14 @@ def differ(one, other):
     return sum(abs(a - b) > 80 for a, b in zip(one, other)) >= 6
 
 
-def faults(browser):
-    browser.wait_for(".mix")
+def illegible(browser, selector):
+    for name, grays in pictures(browser, texts(selector)):
+        if not is_legible(grays):
+            yield f"{name!r} can't be read"
+
+
+def faults(page):
+    browser = page.browser
 
     # The first row has each outcome, and the second has none.
     dots = pictures(browser, elements(".mix .dot"))[: len(OUTCOMES) + 1]
@@ -71,25 +76,19 @@ def faults(browser):
         yield "a bar of 49% looks like one of 17%"
 
     # Between them, these steps turn on each kind of button that stays pressed.
-    answer = ['[aria-label="Highlight 5"]', "#r9c4"], ['[aria-label="Erase 9"]', "#r5c4"]
-    check, hint, show_me = (f".buttons button:nth-child({place})" for place in (1, 3, 4))
-    for clicks in [*answer, [check, hint], [show_me]]:
-        for selector in clicks:
-            browser.click(selector)
+    steps = [(["Highlight 5"], "r9c4"), (["Erase 9"], "r5c4"), (["Check", "Hint"], ""), (["Show me"], "")]
+    for labels, cells in steps:
+        page.press(*labels)
+        page.tap_cells(cells)
 
         # Forced colors leave the grid's drawing alone, and a disabled button is meant to be faint.
-        for name, grays in pictures(browser, texts("body :not(svg *, :disabled, .sr-only)")):
-            if not is_legible(grays):
-                yield f"{name!r} can't be read"
+        yield from illegible(browser, "body :not(svg *, :disabled, .sr-only)")
 
-    browser.click(".enter")
-    browser.start_puzzle("x")
-    for name, grays in pictures(browser, texts(".entry :is(h2, p, label, span, button)")):
-        if not is_legible(grays):
-            yield f"{name!r} can't be read"
+    page.enter_puzzle("x")
+    yield from illegible(browser, ".entry :is(h2, p, label, span, button)")
 
     # Only a digit that's just been written has anything drawn beside it.
-    browser.start_puzzle(PUZZLE)
+    page.start_puzzle(PUZZLE_A)
     margins = pictures(browser, """[...document.querySelectorAll('[aria-label*="filled"]')].map(it => {
         const { x, y, width } = it.getBoundingClientRect()
         return [it.ariaDescription, { x: x + width * 0.06, y: y + width / 2, width: width / 8, height: 2 }]
@@ -101,16 +100,16 @@ def faults(browser):
 def main():
     progress = json.dumps({"records": [["pointing", {"recent": OUTCOMES}]]})
     saved = f"localStorage.progress = {progress!r}\n"
-    saved += f"sessionStorage.round = {json.dumps({'position': POSITION})!r}"
+    saved += f"sessionStorage.round = {json.dumps({'position': MANY_WAYS})!r}"
     found = []
-    with browser_and_site() as (browser, site):
-        browser.call("Page.addScriptToEvaluateOnNewDocument", source=saved)
+    with open_page() as page:
+        page.browser.call("Page.addScriptToEvaluateOnNewDocument", source=saved)
         for scheme in ["light", "dark"]:
             media = {"forced-colors": "active", "prefers-color-scheme": scheme}
             features = [{"name": name, "value": value} for name, value in media.items()]
-            browser.call("Emulation.setEmulatedMedia", features=features)
-            browser.call("Page.navigate", url=f"{site}?{scheme}")
-            found += [f"{scheme}: {fault}" for fault in dict.fromkeys(faults(browser))]
+            page.browser.call("Emulation.setEmulatedMedia", features=features)
+            page.reload()
+            found += [f"{scheme}: {fault}" for fault in dict.fromkeys(faults(page))]
     if found:
         sys.exit("\n".join(found))
 

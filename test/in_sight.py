@@ -9,16 +9,14 @@ import json, random, re, sys
 from concurrent.futures import ProcessPoolExecutor
 
 sys.dont_write_bytecode = True
-from support.chromium import browser_and_site
+from support.page import open_page
+from support.puzzles import MANY_WAYS, PUZZLE_A
 
 # Most of the time goes on waiting for frames, so the windows are shared out.
 BROWSERS = 2
 
-PUZZLE = "..96723..8......1..5.........63....5...4.7...1....92.........3..8......6..42839.."
-
 # Swordfish has the longest hint, and the longest explanation is for using it when there's an easier way.
 SWORDFISH = "8IGFad3B546C52Ig8aaBeC7H9FDgcH95bda6e1Fdhgb3i2dia36hegce4h9aFgbi7ab63e486h2gdeaI3"
-MANY_WAYS = "1hgdbc569492g561c8c561h924gec964g8b1g64b1hiec218i356g4h4c5ibg169g5c614h2621hgdci5"
 
 # What's hidden or cut off, of the matches and the grid, or of the matches alone if they're in the entry box.
 OUT_OF_SIGHT = """selector => {
@@ -60,26 +58,24 @@ def sizes(browser, drawn):
     return list(filter(is_promised, found)) + list(filter(is_promised, at_random))[:drawn]
 
 
-def replies(browser):
+def replies(page):
     """Plays, and gives a selector for what each step has brought."""
+    browser = page.browser
 
     def load(**saved):
         browser.run(f"localStorage.progress = 'unreadable'; sessionStorage.round = {json.dumps(saved)!r}")
-        browser.navigate("Page.reload")
-        browser.wait_for(".panel")
-        browser.settle()
+        page.reload()
 
     def press_from_afar(label, top):
         browser.run(f"scrollTo(0, {top})")
-        browser.press(label)
+        page.press(label)
         browser.settle()
 
     load(position=SWORDFISH, drilled="swordfish", has_free_hint=False)
     yield ".parts"
-    browser.click("#r6c3")
-    browser.settle()
+    page.tap_cells("r6c3")
     yield ".picker button"
-    browser.press("Erase 5")
+    page.press("Erase 5")
     browser.run("document.querySelectorAll('.cell[aria-label*=marked]').forEach(it => it.click())")
     browser.settle()
     for label, reply in [("Check", ".refusal"), ("Hint", "#technique-hint"), ("Hint", "#place-hint")]:
@@ -88,7 +84,7 @@ def replies(browser):
 
     load(position=MANY_WAYS, drilled="pointing")
     yield ".hint"
-    browser.fill_in(7, "r1c2", "r2c4 r2c8 r6c4 r6c8 r8c2 r8c4 r8c8")
+    page.fill_in(7, "r1c2", "r2c4 r2c8 r6c4 r6c8 r8c2 r8c4 r8c8")
     press_from_afar("Check", 0)
     yield ".account, .onward"
     press_from_afar("Keep going", 9999)
@@ -96,18 +92,17 @@ def replies(browser):
     press_from_afar("Next position", 9999)
     yield ".parts, .hint"
 
-    browser.press("Enter a puzzle")
-    browser.start_puzzle(PUZZLE, "W" * 50 + "\ufdfd")
+    page.enter_puzzle(PUZZLE_A, "W" * 50 + "\ufdfd")
     yield ".entry :is(textarea, button, .problem)"
-    browser.start_puzzle(PUZZLE)
+    page.start_puzzle(PUZZLE_A)
     browser.settle()
     yield ".parts, .so-far"
 
     # It's a new position even if it's the same one again.
     press_from_afar("Enter a puzzle", 9999)
-    browser.press("Start")
+    page.press("Start")
     yield ".entry :is(textarea, button, .problem)"
-    browser.start_puzzle(PUZZLE)
+    page.start_puzzle(PUZZLE_A)
     browser.settle()
     yield ".parts, .so-far"
     press_from_afar("Leave this puzzle", 9999)
@@ -116,12 +111,12 @@ def replies(browser):
 
 def faults_in_share(share):
     found = []
-    with browser_and_site() as (browser, site):
-        browser.navigate("Page.navigate", url=site)
+    with open_page() as page:
+        browser = page.browser
         for width, height in sizes(browser, int(sys.argv[1]) if sys.argv[1:] else 4)[share::BROWSERS]:
             metrics = dict(width=width, height=height, deviceScaleFactor=1, mobile=False)
             browser.call("Emulation.setDeviceMetricsOverride", **metrics)
-            for step, reply in enumerate(replies(browser), 1):
+            for step, reply in enumerate(replies(page), 1):
                 faults = browser.run(f"({OUT_OF_SIGHT})({reply!r})")
                 found += [f"{width} by {height}, step {step}, {reply}: {fault}" for fault in faults]
     return found

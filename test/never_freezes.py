@@ -3,7 +3,8 @@
 import sys, time
 
 sys.dont_write_bytecode = True
-from support.chromium import browser_and_site
+from support.page import open_page
+from support.puzzles import PUZZLE_A
 
 CASES = [
     (".....5.8....6.1.43..........1.5........1.6...3.......553.....61........4.........", "no solution"),
@@ -19,9 +20,7 @@ CASES = [
     (("1." * 40 + "\n") * 2_500, "cells"),
 ]
 
-PUZZLE = "..96723..8......1..5.........63....5...4.7...1....92.........3..8......6..42839.."
-
-# Each of these erases the 2 in r5c3.
+# Each of these erases the 2 in r5c3 of puzzle A.
 LONG_LISTS = [
     "2r5c3 " * 30_000,
     "2r5c3," * 30_000,
@@ -30,28 +29,28 @@ LONG_LISTS = [
 ]
 
 
-def start_in_time(browser, text, erased=""):
+def start_in_time(page, text, erased=""):
     """Returns what the page then says."""
-    browser.click(".enter")
+    if not page.boxes():
+        page.press("Enter a puzzle")
     start = time.monotonic()
-    browser.start_puzzle(text, erased)
+    page.start_puzzle(text, erased)
     seconds = time.monotonic() - start
     print(f"{seconds:.2f} s for {(erased or text)[:81]!r}")
     assert seconds < 2
-    return browser.run("(document.querySelector('.problem') ?? document.querySelector('.panel')).textContent")
+    return (page.texts(".problem") or page.texts(".panel"))[0]
 
 
 def main():
-    with browser_and_site() as (browser, site):
-        browser.call("Page.navigate", url=site)
+    with open_page() as page:
         for text, expected in CASES:
-            said = start_in_time(browser, text)
+            said = start_in_time(page, text)
             assert expected in said, said
         for erased in LONG_LISTS:
-            said = start_in_time(browser, PUZZLE, erased)
+            said = start_in_time(page, PUZZLE_A, erased)
             assert "Wrote 16 digits." in said, said
-            assert browser.run("document.querySelector('#r5c3').ariaLabel") == "r5c3, marked 3 5 8"
-        said = start_in_time(browser, PUZZLE, "x" * 100_000)
+            assert page.marks("r5c3") == "3 5 8"
+        said = start_in_time(page, PUZZLE_A, "x" * 100_000)
         assert "x…” isn't" in said, said
 
 

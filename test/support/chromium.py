@@ -1,11 +1,5 @@
-"""Serves the built page, and drives Chromium over a pipe."""
-import contextlib, fcntl, functools, http.server, json, os, shutil, signal, subprocess, sys
-import tempfile, threading, time
-
-
-class QuietFiles(http.server.SimpleHTTPRequestHandler):
-    def log_message(self, *_):
-        pass
+"""Drives Chromium over a pipe. What's particular to this project's page is in page.py."""
+import contextlib, fcntl, json, os, shutil, signal, subprocess, sys, tempfile, time
 
 
 class Browser:
@@ -68,6 +62,19 @@ class Browser:
             time.sleep(0.01)
         self.settle()
 
+    def visit(self, address):
+        self.navigate("Page.navigate", url=address)
+
+    def reload(self):
+        self.navigate("Page.reload")
+
+    def go(self, steps):
+        """Presses Forward this many times, or Back if it's negative."""
+        for _ in range(abs(steps)):
+            history = self.call("Page.getNavigationHistory")
+            entry = history["entries"][history["currentIndex"] + (1 if steps > 0 else -1)]
+            self.navigate("Page.navigateToHistoryEntry", entryId=entry["id"])
+
     def run(self, script):
         reply = self.call("Runtime.evaluate", expression=script, returnByValue=True, awaitPromise=True)
         assert "exceptionDetails" not in reply, reply
@@ -77,39 +84,13 @@ class Browser:
         while not self.run(f"!!document.querySelector({selector!r})"):
             time.sleep(0.05)
 
-    def click(self, selector):
-        self.wait_for(selector)
-        self.run(f"document.querySelector({selector!r}).click()")
+    def read_all(self, selector, property_name):
+        return self.run(f"[...document.querySelectorAll({selector!r})].map(it => it.{property_name})")
 
-    def texts(self, selector):
-        return self.run(f"[...document.querySelectorAll({selector!r})].map(it => it.textContent)")
-
-    def press(self, *labels):
-        """Presses each button, by its label, and waits for the page to be drawn."""
-        for label in labels:
-            self.run(f"""[...document.querySelectorAll("button, [role=tab]")]
-                .find(it => (it.ariaLabel ?? it.textContent) == {label!r}).click()""")
-            self.settle()
-
-    def fill_in(self, digit, cell, reason):
-        self.click(f"#{cell}")
-        self.settle()
-        self.press(f"Erase {digit}")
-        self.run(f"for (const id of {reason.split()}) document.getElementById(id).click()")
-        self.settle()
-
-    def fill_boxes(self, text, erased=""):
-        self.wait_for("textarea")
-        self.run(f"""document.querySelectorAll("textarea").forEach((box, at) => {{
-            box.value = {json.dumps([text, erased])}[at]
-            box.dispatchEvent(new InputEvent("input", {{ bubbles: true }}))
-        }})""")
-
-    def start_puzzle(self, text, erased=""):
-        """Puts the texts in the open boxes, presses Start, and waits for the page to be drawn."""
-        self.fill_boxes(text, erased)
-        self.click(".entry .primary")
-        self.settle()
+    def fill_storage(self, area):
+        self.run(f"""for (let size = 1 << 23; size >= 1; size >>= 1) {{
+            try {{ {area}.filler = ({area}.filler ?? "") + "x".repeat(size) }} catch {{}}
+        }}""")
 
     def settle(self):
         self.run("new Promise(done => requestAnimationFrame(() => requestAnimationFrame(done)))")
@@ -121,17 +102,14 @@ class Browser:
 
 
 @contextlib.contextmanager
-def browser_and_site():
+def chromium():
     named = os.environ.get("CHROME_PATH") or os.environ.get("CHROME")
     program = named or shutil.which("chromium") or sys.exit("Set CHROME_PATH to Chromium's path.")
     signal.signal(signal.SIGALRM, lambda *_: sys.exit("timed out"))
     signal.alarm(240)
-    files = functools.partial(QuietFiles, directory=os.environ["SITE"])
-    server = http.server.ThreadingHTTPServer(("127.0.0.1", 0), files)
     with tempfile.TemporaryDirectory(ignore_cleanup_errors=True) as profile:
         browser = Browser(program, profile)
         try:
-            threading.Thread(target=server.serve_forever, daemon=True).start()
-            yield browser, f"http://127.0.0.1:{server.server_port}/"
+            yield browser
         finally:
             browser.close()
