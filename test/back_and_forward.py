@@ -146,7 +146,7 @@ def the_latest_typing_can_be_had_in_any_visit(page):
 
 
 def forgetting_holds_when_storage_is_blocked(page):
-    page.browser.call("Page.addScriptToEvaluateOnNewDocument", source="""
+    page.browser.run_before_each_load("""
         for (const area of ["localStorage", "sessionStorage"])
             Object.defineProperty(window, area, { get() { throw new DOMException("", "SecurityError") } })
     """)
@@ -165,7 +165,7 @@ def forgetting_holds_when_storage_is_blocked(page):
 def a_visit_that_is_woken_anyway_catches_up(page):
     """With no other site in between, and no messages, Chromium acts as another browser may."""
     silence = "BroadcastChannel.prototype.postMessage = () => {}"
-    page.browser.call("Page.addScriptToEvaluateOnNewDocument", source=silence)
+    page.browser.run_before_each_load(silence)
     page.enter_puzzle(PUZZLE_A)
     page.visit("?again")
     page.press("Show me", "Keep going")

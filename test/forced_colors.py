@@ -99,16 +99,13 @@ def faults(page):
 
 def main():
     progress = json.dumps({"records": [["pointing", {"recent": OUTCOMES}]]})
-    saved = f"localStorage.progress = {progress!r}\n"
-    saved += f"sessionStorage.round = {json.dumps({'position': MANY_WAYS})!r}"
     found = []
     with open_page() as page:
-        page.browser.call("Page.addScriptToEvaluateOnNewDocument", source=saved)
         for scheme in ["light", "dark"]:
             media = {"forced-colors": "active", "prefers-color-scheme": scheme}
             features = [{"name": name, "value": value} for name, value in media.items()]
             page.browser.call("Emulation.setEmulatedMedia", features=features)
-            page.reload()
+            page.reload_with(progress, position=MANY_WAYS)
             found += [f"{scheme}: {fault}" for fault in dict.fromkeys(faults(page))]
     if found:
         sys.exit("\n".join(found))

@@ -5,7 +5,7 @@ as large as a phone's.
 It tries both sides of every size at which the built styles change, and sizes drawn at random. An
 argument says how many of those to draw. Stet's own tests take too long for so many windows.
 """
-import json, random, re, sys
+import random, re, sys
 from concurrent.futures import ProcessPoolExecutor
 
 sys.dont_write_bytecode = True
@@ -62,16 +62,12 @@ def replies(page):
     """Plays, and gives a selector for what each step has brought."""
     browser = page.browser
 
-    def load(**saved):
-        browser.run(f"localStorage.progress = 'unreadable'; sessionStorage.round = {json.dumps(saved)!r}")
-        page.reload()
-
     def press_from_afar(label, top):
         browser.run(f"scrollTo(0, {top})")
         page.press(label)
         browser.settle()
 
-    load(position=SWORDFISH, drilled="swordfish", has_free_hint=False)
+    page.reload_with("unreadable", position=SWORDFISH, drilled="swordfish", has_free_hint=False)
     yield ".parts"
     page.tap_cells("r6c3")
     yield ".picker button"
@@ -82,7 +78,7 @@ def replies(page):
         press_from_afar(label, 9999)
         yield reply
 
-    load(position=MANY_WAYS, drilled="pointing")
+    page.reload_with("unreadable", position=MANY_WAYS, drilled="pointing")
     yield ".hint"
     page.fill_in(7, "r1c2", "r2c4 r2c8 r6c4 r6c8 r8c2 r8c4 r8c8")
     press_from_afar("Check", 0)

@@ -80,6 +80,9 @@ class Browser:
         assert "exceptionDetails" not in reply, reply
         return reply["result"].get("value")
 
+    def run_before_each_load(self, script):
+        return self.call("Page.addScriptToEvaluateOnNewDocument", source=script)["identifier"]
+
     def wait_for(self, selector):
         while not self.run(f"!!document.querySelector({selector!r})"):
             time.sleep(0.05)

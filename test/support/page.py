@@ -43,6 +43,16 @@ class Page:
         self.browser.reload()
         self.wait_until_drawn()
 
+    def reload_with(self, progress, **saved_round):
+        """Reloads, as if this text were the saved progress, and the round had just these fields."""
+        # They're planted as the new visit starts, since the old one's clock would save over them.
+        planting = self.browser.run_before_each_load(f"""
+            localStorage.progress = {progress!r}
+            sessionStorage.round = {json.dumps(saved_round)!r}
+        """)
+        self.reload()
+        self.browser.call("Page.removeScriptToEvaluateOnNewDocument", identifier=planting)
+
     def leave(self):
         """Goes to another site."""
         self.browser.visit(self.address.replace("127.0.0.1", "localhost") + "icon.svg")
