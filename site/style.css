@@ -1,5 +1,8 @@
 @import "stet/look";
 
+/* This has every rule that goes by the window's size. */
+@import "./layouts.css";
+
 @palette { color: #27589c; gray: warm; buttons: ink }
 
 /* The page is a sheet of paper on a desk, marked with a pencil, a red pencil and two highlighters. */
@@ -40,8 +43,6 @@ body {
   font-size: 1.55rem;
 }
 
-#entry { width: 48rem; max-width: calc(100vw - 1rem); max-height: calc(100dvh - 1rem) }
-
 @keyframes fade-in {
   from { opacity: 0 }
 }
@@ -49,12 +50,6 @@ body {
 /* This draws a path whose pathLength and stroke-dasharray are both 1. */
 @keyframes draw {
   from { stroke-dashoffset: 1; stroke-opacity: 0 }
-}
-
-@media (max-width: 820px), (max-height: 520px) {
-  .panel { gap: 0.35rem; padding: 0.5rem }
-  .panel h2 { font-size: 1.25rem }
-  #entry { margin: 0.5rem auto auto; padding: 0.7rem }
 }
 
 /* With forced colors, the look gives a pressed button HighlightText, which needs this behind it. */

@@ -39,12 +39,13 @@ OUT_OF_SIGHT = """selector => {
 
 
 def sizes(browser, drawn):
-    media = browser.run("[...document.styleSheets].flatMap(it => [...it.cssRules]).map(it => it.media?.mediaText)")
+    rules = "[...document.styleSheets].flatMap(it => [...it.cssRules])"
+    media = browser.run(rules + ".map(it => it.media?.mediaText).join(' ')")
+    limits = re.findall(r"\((width|height) ([<>]=?) (\d+)px\)", media)
+    assert 0 < len(limits) == media.count("px"), f"write each limit as in site/layouts.css: {media}"
 
     def edges(side, others):
-        limits = re.findall(rf"(min-|max-){side}: (\d+)px", " ".join(filter(None, media)))
-        assert limits, media
-        lasts = {int(limit) - (kind == "min-") for kind, limit in limits}
+        lasts = {int(limit) - (sign in ("<", ">=")) for which, sign, limit in limits if which == side}
         return sorted(lasts | {last + 1 for last in lasts} | others)
 
     def is_promised(size):

@@ -1,3 +1,6 @@
+/* The dialog is a widget's element, and not this file's own. */
+:global(#entry) { width: 48rem; max-width: calc(100vw - 1rem); max-height: calc(100dvh - 1rem) }
+
 .entry { display: grid; grid-template-columns: minmax(0, 1fr) minmax(0, 1fr); align-items: start; gap: 1.2rem; max-width: none }
 .fields { display: grid; gap: 0.4rem }
 
@@ -20,22 +23,3 @@ textarea { field-sizing: fixed; min-height: 0; resize: none; font-family: ui-mon
 
 .choices { display: flex; gap: 0.5rem }
 .choices button { flex: 1 }
-
-@media (max-width: 520px), (max-height: 520px) {
-  .entry { gap: 0.6rem }
-  h2 { font-size: 1.25rem }
-  .fields { gap: 0.3rem }
-  .puzzle { height: 7.5rem }
-  .erasures { height: 3.4rem }
-}
-
-/* The preview comes last, where a phone's keyboard covers nothing else. */
-@media (max-width: 520px) {
-  .entry { grid-template-columns: minmax(0, 1fr) }
-  .entry :global(.preview) { max-width: 16rem; margin-inline: auto }
-}
-
-@media (max-height: 520px) {
-  .puzzle { height: 6.5rem }
-  .entry :global(.preview) { max-height: calc(100svh - 5rem) }
-}

@@ -50,30 +50,6 @@
 .singles { margin: 0; padding: 0.1rem 0 0.1rem 0.75rem; border-left: 3px solid var(--green) }
 .notes p, .picker, .so-far { scroll-margin-block: 2px }
 
-/* In a small window each part is one row, so that the answer and the replies fit on the screen with the grid. */
-@media (max-width: 820px), (max-height: 520px) {
-  .parts { gap: 0.25rem }
-  .part { grid-template-columns: 7.5rem minmax(0, 1fr); align-items: center; padding: 0 0.15rem 0 0.5rem }
-  .part:has(.picker) { grid-template-columns: auto minmax(0, 1fr); column-gap: 0.6rem }
-  .switch { gap: 0.4rem; min-height: 2.4rem; white-space: nowrap }
-  .part p { padding-left: 0; font-size: 0.9rem; line-height: 1.2 }
-  .picker { gap: 0.2rem }
-  .buttons button { min-height: 2.4rem }
-  .notes { gap: 0.2rem; font-size: 0.9rem; line-height: 1.25 }
-  .notes:empty { margin-top: -0.35rem }
-  .notes p, .singles { padding: 0 0 0 0.5rem }
-  .so-far { font-size: 0.9rem }
-  .so-far button { min-height: 1.8rem }
-
-  /* A long list of cells is cut short, so as not to push the replies down. The grid shows them all. */
-  .part .given { display: -webkit-box; -webkit-box-orient: vertical; -webkit-line-clamp: 2; min-height: 0; overflow: hidden; font-size: 1rem }
-}
-
-/* A short screen leaves the question to the parts' own prompts, and to a screen reader. */
-@media (max-width: 820px) and (max-height: 740px), (max-height: 520px) {
-  h2 { position: absolute; width: 1px; height: 1px; overflow: hidden; clip-path: inset(50%) }
-}
-
 @media (forced-colors: active) {
   .switch { border: 0 }
   .active .number { border-color: currentColor; background: none; color: inherit }

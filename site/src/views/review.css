@@ -13,9 +13,3 @@ p { margin: 0 }
 .ways p { flex-basis: 100%; color: var(--pencil); font-size: 0.9rem }
 .ways button { border: 1px solid var(--rule); border-radius: 1rem; background: none }
 .ways [aria-pressed="true"] { border-color: var(--amber); background: color-mix(in srgb, var(--yellow-wash) 35%, var(--paper)) }
-
-/* In a small window, the longest explanation leaves room for the buttons along with the grid. */
-@media (max-width: 820px), (max-height: 520px) {
-  .account { gap: 0.25rem }
-  .explanation, .conclusion { font-size: 1.05rem; line-height: 1.25 }
-}

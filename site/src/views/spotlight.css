@@ -13,8 +13,3 @@ button[aria-pressed="true"] { border-color: var(--amber); background: var(--yell
 
 .glow { fill: var(--yellow-wash) }
 .faint { fill-opacity: 0.3 }
-
-@media (max-width: 820px), (max-height: 520px) {
-  .spotlight { gap: 0.2rem; margin: 0.2rem 0 0 }
-  button { min-height: 2.1rem }
-}
