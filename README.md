@@ -161,7 +161,7 @@ comes up more often.
   no other technique's record. A quick one leaves no outcome and takes no ticket. A miss counts just
   if its technique is in the mix (`Progress.add_studied_find`, `add_studied_miss`).
 - **Every ticket is in the draw.** Apart from a drill and a newcomer's first position, the bank is
-  asked for the technique that holds the drawn ticket (`history.draw_technique`, `session.deal`).
+  asked for the technique that holds the drawn ticket (`saved_progress.draw_technique`, `session.deal`).
 - **Forgetting your progress records nothing,** and leaves no drill, time, hint or slip
   (`session.start_afresh`). It drops the kept typing too (`typing.forget`). Erasing what the
   browser keeps is only tested.
@@ -175,7 +175,7 @@ The proofs stop in these places:
 - reason.stet is taken as the meaning of the techniques. It shares with the code the shape of the
   grid (geometry.stet) and the order of difficulty, which are only tested.
 - They say nothing of a call that panics or never ends, or of how long one takes.
-- Whatever cites app.stet, `session`, `history` or `typing` rests on Stet's experimental model of a
+- Whatever cites app.stet, `session`, `saved_progress` or `typing` rests on Stet's experimental model of a
   page. The draw rests on the browser's random numbers being fair.
 
 ### Checked as it runs
@@ -251,7 +251,7 @@ The proofs stop in these places:
 | site/src/rules | The grid, the techniques, the judge, the lottery and the search for solutions, with their claims |
 | site/src/rules/reason.stet, agreement.stet | The techniques as a book states them, and the proof that they match. Neither runs |
 | site/src/drawing, site/src/words | What's drawn for an argument, and what's said about it |
-| site/src/session.stet, history.stet, slots.stet | The state of an exercise, the saved progress, and erasing them |
+| site/src/session.stet, saved_progress.stet, slots.stet | The state of an exercise, the saved progress, and erasing them |
 | site/src/visits.stet, typing.stet | Keeping an earlier visit from undoing a later one, and the texts to bring back |
 | site/src/views | The HTML and SVG |
 | miner | The program that found the positions |

@@ -1,7 +1,7 @@
 import widgets/tabs
 import widgets/tooltips
 import ./commands
-import ./history
+import ./saved_progress
 import ./rules/entry
 import ./rules/judge
 import ./rules/position { Position }
@@ -18,10 +18,10 @@ import ./visits { Channels, Visits }
 with Visits = Channels {}
 
 // Whatever handlers are added, only these change the player's progress.
-claim never uses history.add_find except [session.finish]
-claim never uses history.add_studied_find except [session.finish]
-claim never uses history.add_miss except [session.finish, session.walk_off]
-claim never uses history.forget except [session.start_afresh]
+claim never uses saved_progress.add_find except [session.finish]
+claim never uses saved_progress.add_studied_find except [session.finish]
+claim never uses saved_progress.add_miss except [session.finish, session.walk_off]
+claim never uses saved_progress.forget except [session.start_afresh]
 claim never uses session.start_afresh except [reference.offer_to_forget]
 
 // An answer is only judged by a check, which only its button and its shortcut can ask for.

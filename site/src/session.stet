@@ -2,7 +2,7 @@
 import json { Json }
 import random
 import storage
-import ./history
+import ./saved_progress
 import ./rules/bank
 import ./rules/draft { Draft, Part }
 import ./rules/exercise { Exercise }
@@ -138,12 +138,12 @@ fn resumed_round() -> SavedRound {
   if @stage.position().text() == @saved.value.position { @saved.value } else { SavedRound {} }
 }
 
-fn earns_free_hint() -> Bool { @drilled is not none or history.is_newcomer }
+fn earns_free_hint() -> Bool { @drilled is not none or saved_progress.is_newcomer }
 
 fn deal(chosen: Technique?) -> Exercise {
   claim before bank.deal(technique, _) {
     if chosen is none {
-      last history.draw_technique returned drawn and technique == drawn
+      last saved_progress.draw_technique returned drawn and technique == drawn
     } else {
       chosen == technique
     }
@@ -152,7 +152,7 @@ fn deal(chosen: Technique?) -> Exercise {
   claim last bank.deal returned dealt and result == dealt
 
   var rng = random.new(Random.bytes(8).load_le64(0))
-  bank.deal(chosen else history.draw_technique(), edit rng)
+  bank.deal(chosen else saved_progress.draw_technique(), edit rng)
 }
 
 pub fn add_second() { @effort.seconds = @effort.seconds.saturating_add(1) }
@@ -202,14 +202,14 @@ fn finish(intended: Technique, answer: Step, was_found: Bool) {
   claim @ending == Ending { was_found, answer, shown: answer }
 
   if not was_found {
-    history.add_miss(intended, @is_studied)
+    saved_progress.add_miss(intended, @is_studied)
   } else if @is_studied {
-    history.add_studied_find(answer.pattern.technique(), @effort)
+    saved_progress.add_studied_find(answer.pattern.technique(), @effort)
   } else {
-    history.add_find(intended, answer.pattern.technique(), @effort, @drilled)
+    saved_progress.add_find(intended, answer.pattern.technique(), @effort, @drilled)
   }
 
-  history.end_unreadable_notice()
+  saved_progress.end_unreadable_notice()
   @ending = Ending { was_found, answer, shown: answer }
   @highlighted = none
   clear()
@@ -241,7 +241,7 @@ pub fn leave() {
 // Walking away from a struggle counts as a miss.
 fn walk_off() {
   if @question is some(exercise) and @effort.has_struggled() {
-    history.add_miss(exercise.technique(), @is_studied)
+    saved_progress.add_miss(exercise.technique(), @is_studied)
   }
 }
 
@@ -256,9 +256,9 @@ pub fn start_puzzle(position: Position) {
   claim @drilled is none and @is_studied
 
   // Listed marks are never a find, and the only miss is for the position that's being left.
-  claim never uses history.add_find
-  claim never uses history.add_studied_find
-  claim never uses history.add_miss except [walk_off]
+  claim never uses saved_progress.add_find
+  claim never uses saved_progress.add_studied_find
+  claim never uses saved_progress.add_miss except [walk_off]
 
   walk_off()
   @drilled = none
@@ -269,11 +269,11 @@ pub fn start_puzzle(position: Position) {
 pub fn start_afresh() {
   claim @drilled is none and @effort == Effort {} and @ending is none and not @is_studied
   claim typing.forget called
-  claim never uses history.add_miss
-  claim never uses history.add_find
-  claim never uses history.add_studied_find
+  claim never uses saved_progress.add_miss
+  claim never uses saved_progress.add_find
+  claim never uses saved_progress.add_studied_find
 
-  history.forget()
+  saved_progress.forget()
   typing.forget()
   slots.erase_with_copies(:session, "round")
   @drilled = none

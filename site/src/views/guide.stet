@@ -1,5 +1,5 @@
 // The nine patterns, each with a worked example and the player's record at it.
-import ../history
+import ../saved_progress
 import ../rules/bank { example_of }
 import ../rules/record { Record }
 import ../rules/step { intended_step }
@@ -32,7 +32,7 @@ pub view Guide() {
 view Lesson(technique: Technique) {
   live example = example_of(technique)
   live (pattern, mark) = (@example.intended, intended_step(@example).mark)
-  live so_far = history.so_far.record(technique)
+  live so_far = saved_progress.so_far.record(technique)
 
   <article class="lesson" id="lesson-{technique.name}">
     <h3>{technique.title}</h3>

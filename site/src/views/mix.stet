@@ -1,5 +1,5 @@
 // Each technique's recent outcomes, and its chance of coming next.
-import ../history
+import ../saved_progress
 import ../rules/record { Outcome, Record, remembered }
 import ../rules/technique { Technique }
 
@@ -16,15 +16,15 @@ pub view Mix() {
 }
 
 view Share(technique: Technique) {
-  live percent = history.so_far.percent(technique)
-  live finds_to_join = history.so_far.finds_to_join(technique)
+  live percent = saved_progress.so_far.percent(technique)
+  live finds_to_join = saved_progress.so_far.finds_to_join(technique)
 
   <li class.waiting={@finds_to_join > 0}>
     <span class="name">{technique.title}</span>
     if @finds_to_join > 0 {
       <span class="chance joins">"joins after {@finds_to_join.with_noun("more find")}"</span>
     } else {
-      <Dots record={history.so_far.record(technique)}/>
+      <Dots record={saved_progress.so_far.record(technique)}/>
       <span class="bar"><span style.width="{@percent}%"></span></span>
       <span class="chance">"{@percent}%"</span>
     }

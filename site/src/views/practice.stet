@@ -1,4 +1,4 @@
-import ../history
+import ../saved_progress
 import ../session
 import ./board { Board }
 import ./mix { Mix }
@@ -8,7 +8,7 @@ import ./spotlight { SpotlightButtons }
 
 pub view Practice() {
   <div class="practice">
-    if history.shows_unreadable_notice {
+    if saved_progress.shows_unreadable_notice {
       <p class="unreadable" role="status">
         "Your saved progress couldn't be read, so you're starting afresh."
       </p>

@@ -2,7 +2,7 @@
 import widgets/dialog
 import widgets/shortcuts
 import ../commands
-import ../history
+import ../saved_progress
 import ../rules/record { Outcome }
 import ../session
 import ./mix { Dot }
@@ -79,21 +79,21 @@ pub view Reference() {
 
 view ForgetButton() {
   // Any play may set a copy aside, so this looks afresh each time that the guide opens.
-  var has_copy = history.finds_copy()
+  var has_copy = saved_progress.finds_copy()
 
   // So may another tab, and this one doesn't hear of that while it's asleep.
   task look_again {
     loop {
       await Window.wait_for(["storage", "visibilitychange"])
-      @has_copy = history.finds_copy()
+      @has_copy = saved_progress.finds_copy()
     }
   }
 
   <button
-    disabled={not history.has_progress and not @has_copy}
+    disabled={not saved_progress.has_progress and not @has_copy}
     on.click={
       await offer_to_forget()
-      @has_copy = history.finds_copy()
+      @has_copy = saved_progress.finds_copy()
     }
   >
     "Forget my progress"
