@@ -161,7 +161,7 @@ comes up more often.
   no other technique's record. A quick one leaves no outcome and takes no ticket. A miss counts just
   if its technique is in the mix (`Progress.add_studied_find`, `add_studied_miss`).
 - **Every ticket is in the draw.** Apart from a drill and a newcomer's first position, the bank is
-  asked for the technique that holds the drawn ticket (`saved_progress.draw_technique`, `session.deal`).
+  asked for the technique that holds the drawn ticket (`saved_progress.draw_technique`, `dealer.deal`).
 - **Forgetting your progress records nothing,** and leaves no drill, time, hint or slip
   (`session.start_afresh`). It drops the kept typing too (`typing.forget`). Erasing what the
   browser keeps is only tested.

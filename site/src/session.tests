@@ -1,4 +1,5 @@
 import json
+import random
 import test_tabs { BrowserTab, css, open_tab, wait }
 import ./helpers {
   LoneVisit, enter_puzzle, fill_in, forget_progress, give_answer, heading, mix, one_find, open_on,
@@ -280,8 +281,8 @@ fn Ledger.add_miss(edit self, intended: Technique) {
 }
 
 fn open_exercise(tab: BrowserTab) -> Exercise {
-  round = json.try_decode<SavedRound>(tab.stored(:session, "round") else "")
-  exercise_of(round?.position else panic("no round is saved"))
+  saved = json.parse(tab.stored(:session, "round") else panic("no round is saved"))
+  exercise_of(saved.at("position").text())
 }
 
 fn enter(tab: BrowserTab, answer: Answer) {

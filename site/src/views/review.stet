@@ -2,8 +2,9 @@
 import icons { Icon }
 import ../commands
 import ../rules/exercise { Exercise }
+import ../rules/round { Ending }
 import ../rules/step { Step, ways_forward }
-import ../session { Ending }
+import ../session
 import ../words/explanation { conclusion, explain }
 import ../words/feedback { digits_written, praise }
 import ./sight { Reveal }
@@ -24,10 +25,10 @@ pub view Review(exercise: Exercise, ending: Ending) {
   </div>
   <div id="onward" class="onward">
     // Partway through a puzzle, Enter mustn't throw it away.
-    <NextButton is_main={not session.is_studied}/>
+    <NextButton is_main={not session.round.is_studied}/>
     <button
-      class.primary={session.is_studied}
-      autofocus={session.is_studied}
+      class.primary={session.round.is_studied}
+      autofocus={session.round.is_studied}
       on.click={commands.keep_going()}
     >
       "Keep going"
@@ -63,7 +64,8 @@ view Verdict(ending: Ending) {
     <p class="verdict">"Another way forward"</p>
   } else if ending.was_found {
     <p class="verdict found">
-      <Icon name={icons.circle_check}/>{praise(ending.answer.pattern.technique(), session.effort)}
+      <Icon name={icons.circle_check}/>
+      {praise(ending.answer.pattern.technique(), session.round.effort)}
     </p>
   } else {
     <p class="verdict"><Icon name={icons.eye}/>"Here's the easiest way"</p>

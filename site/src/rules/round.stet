@@ -1,0 +1,22 @@
+import ./record { Effort }
+import ./stage { Stage }
+import ./step { Step }
+import ./technique { Technique }
+
+// A position, and how its play stands.
+pub data Round {
+  drilled: Technique?,
+  stage: Stage,
+  effort: Effort,
+
+  // The position was entered or reached by Keep going, so the player may have seen it before.
+  is_studied: Bool,
+
+  // This is settled by the deal, since the progress can change while a position is open.
+  has_free_hint: Bool,
+  ending: Ending?,
+}
+
+// `answer` is the player's step, or the intended one if they gave up. `shown` is the step that's
+// drawn, since they can look through the others.
+pub data Ending { was_found: Bool, answer: Step, shown: Step }
