@@ -19,7 +19,6 @@ with Visits = Channels {}
 
 // Whatever handlers are added, only these change the player's progress.
 claim never uses saved_progress.add_find except [session.finish]
-claim never uses saved_progress.add_studied_find except [session.finish]
 claim never uses saved_progress.add_miss except [session.finish, session.walk_off]
 claim never uses saved_progress.forget except [session.start_afresh]
 claim never uses session.start_afresh except [reference.offer_to_forget]

@@ -106,12 +106,10 @@ fn finish(intended: Technique, answer: Step, was_found: Bool) {
   proved require @round.ending is none
   claim @round.ending == Ending { was_found, answer, shown: answer }
 
-  if not was_found {
-    saved_progress.add_miss(intended, @round.is_studied)
-  } else if @round.is_studied {
-    saved_progress.add_studied_find(answer.pattern.technique(), @round.effort)
+  if was_found {
+    saved_progress.add_find(intended, answer.pattern.technique(), @round)
   } else {
-    saved_progress.add_find(intended, answer.pattern.technique(), @round.effort, @round.drilled)
+    saved_progress.add_miss(intended, @round)
   }
 
   saved_progress.end_unreadable_notice()
@@ -130,7 +128,7 @@ pub fn keep_going() {
   claim @round.drilled == old @round.drilled
 
   if @round.ending is some(over) and @round.stage is :exercise(exercise) {
-    begin(Stage.after(exercise, over.shown.pattern), is_dealt: false)
+    begin(Stage.after(exercise, over.shown.pattern), is_studied: true)
   }
 }
 
@@ -146,7 +144,7 @@ pub fn leave() {
 // Walking away from a struggle counts as a miss.
 fn walk_off() {
   if @question is some(exercise) and @round.effort.has_struggled() {
-    saved_progress.add_miss(exercise.technique(), @round.is_studied)
+    saved_progress.add_miss(exercise.technique(), @round)
   }
 }
 
@@ -162,12 +160,11 @@ pub fn start_puzzle(position: Position) {
 
   // Listed marks are never a find, and the only miss is for the position that's being left.
   claim never uses saved_progress.add_find
-  claim never uses saved_progress.add_studied_find
   claim never uses saved_progress.add_miss except [walk_off]
 
   walk_off()
   @round.drilled = none
-  begin(Stage.start(position), is_dealt: false)
+  begin(Stage.start(position), is_studied: true)
 }
 
 // The open exercise goes unrecorded, however much of a struggle it was.
@@ -179,7 +176,6 @@ pub fn start_afresh() {
   claim typing.forget called
   claim never uses saved_progress.add_miss
   claim never uses saved_progress.add_find
-  claim never uses saved_progress.add_studied_find
 
   saved_progress.forget()
   typing.forget()
@@ -192,20 +188,20 @@ fn start_exercise() {
   claim @round.effort == Effort {} and @sketch == Draft {} and @round.ending is none
   claim not @round.is_studied and @round.drilled == old @round.drilled
 
-  begin(:exercise(dealer.deal(@round.drilled)), is_dealt: true)
+  begin(:exercise(dealer.deal(@round.drilled)), is_studied: false)
 }
 
-fn begin(take reached: Stage, is_dealt: Bool) {
+fn begin(take reached: Stage, is_studied: Bool) {
   claim @round.effort == Effort {} and @sketch == Draft {} and @round.ending is none
-  claim @round.is_studied == not is_dealt and not (@round.is_studied and @round.has_free_hint)
+  claim @round.is_studied == is_studied and not (is_studied and @round.has_free_hint)
   claim @round.drilled == old @round.drilled
 
   @round = Round {
     drilled: @round.drilled,
     stage: reached,
     effort: Effort {},
-    is_studied: not is_dealt,
-    has_free_hint: is_dealt and dealer.gives_free_hint(@round.drilled),
+    is_studied,
+    has_free_hint: not is_studied and dealer.gives_free_hint(@round.drilled),
     ending: none,
   }
 
