@@ -163,7 +163,7 @@ comes up more often.
 - **Every ticket is in the draw.** Apart from a drill and a newcomer's first position, the bank is
   asked for the technique that holds the drawn ticket (`saved_progress.draw_technique`, `dealer.deal`).
 - **Forgetting your progress records nothing,** and leaves no drill, time, hint or slip
-  (`session.start_afresh`). It drops the kept typing too (`typing.forget`). Erasing what the
+  (`forgetting.forget_all`). It drops the kept typing too (`typing.forget`). Erasing what the
   browser keeps is only tested.
 
 The proofs stop in these places:

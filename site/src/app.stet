@@ -9,10 +9,10 @@ import ./screens { Screen }
 import ./session
 import ./typing
 import ./views/entry_box { EntryBox }
+import ./views/forgetting
 import ./views/guide { Guide }
 import ./views/practice { Practice }
 import ./views/question
-import ./views/reference
 import ./visits { Channels, Visits }
 
 with Visits = Channels {}
@@ -20,8 +20,9 @@ with Visits = Channels {}
 // Whatever handlers are added, only these change the player's progress.
 claim never uses saved_progress.add_find except [session.finish]
 claim never uses saved_progress.add_miss except [session.finish, session.walk_off]
-claim never uses saved_progress.forget except [session.start_afresh]
-claim never uses session.start_afresh except [reference.offer_to_forget]
+claim never uses saved_progress.forget except [forgetting.forget_all]
+claim never uses session.start_afresh except [forgetting.forget_all]
+claim never uses forgetting.forget_all except [forgetting.offer_to_forget]
 
 // An answer is only judged by a check, which only its button and its shortcut can ask for.
 claim never uses judge.judge except [session.check]

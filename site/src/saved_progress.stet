@@ -12,7 +12,7 @@ live kept_notice = storage.slot("unreadable_notice", false)
 
 pub live so_far = @saved.value
 pub live is_newcomer = @so_far.records.is_empty()
-pub live has_progress = not @is_newcomer or @saved.is_unreadable
+pub live is_unreadable = @saved.is_unreadable
 pub live shows_unreadable_notice = @saved.is_unreadable or @kept_notice.value
 
 pub fn finds_copy() -> Bool { not slots.copies_of(:local, "progress").is_empty() }

@@ -193,10 +193,10 @@ test "however play goes, in either tab, the button works just when there's somet
   for label in labels + ["Patterns"] { tab.click(label) }
 
   is_copied = tab.stored_keys(:local).any(key => key.starts_with("progress."))
-  is_unreadable = tab.stored(:local, "progress") == "not progress"
+  is_damaged = tab.stored(:local, "progress") == "not progress"
   has_record = tab.count(css(".lesson .dot[data-tip]")) > 0
   for shown in [tab, other] {
-    expect shown.is_enabled("Forget my progress") == (is_copied or is_unreadable or has_record)
+    expect shown.is_enabled("Forget my progress") == (is_copied or is_damaged or has_record)
   }
 }
 

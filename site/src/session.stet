@@ -12,7 +12,6 @@ import ./rules/step { Step, intended_step }
 import ./rules/technique { Technique }
 import ./saved_progress
 import ./saved_round
-import ./typing
 
 pub data Refusal { answer: Answer, flaw: Flaw }
 
@@ -169,17 +168,8 @@ pub fn start_puzzle(position: Position) {
 
 // The open exercise goes unrecorded, however much of a struggle it was.
 pub fn start_afresh() {
-  claim @round.drilled is none
-    and @round.effort == Effort {}
-    and @round.ending is none
-    and not @round.is_studied
-  claim typing.forget called
-  claim never uses saved_progress.add_miss
-  claim never uses saved_progress.add_find
+  claim @round.is_fresh_start()
 
-  saved_progress.forget()
-  typing.forget()
-  saved_round.erase()
   @round.drilled = none
   start_exercise()
 }

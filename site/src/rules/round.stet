@@ -17,6 +17,11 @@ pub data Round {
   ending: Ending?,
 }
 
+// There's no drill, time, hint or slip, and no puzzle that the player has seen.
+pub spec fn Round.is_fresh_start(self) -> Bool {
+  @drilled is none and @effort == Effort {} and @ending is none and not @is_studied
+}
+
 // `answer` is the player's step, or the intended one if they gave up. `shown` is the step that's
 // drawn, since they can look through the others.
 pub data Ending { was_found: Bool, answer: Step, shown: Step }

@@ -10,4 +10,3 @@ h3 { margin: 0; font-family: var(--font-heading); font-size: 1.25rem }
 p { margin: 0 }
 ul { display: grid; gap: 0.2rem; margin: 0; padding: 0 }
 li { display: flex; align-items: center; gap: 0.5rem; margin: 0 }
-button { justify-self: start }

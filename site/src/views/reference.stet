@@ -2,9 +2,8 @@
 import widgets/dialog
 import widgets/shortcuts
 import ../commands
-import ../saved_progress
 import ../rules/record { Outcome }
-import ../session
+import ./forgetting { ForgetButton }
 import ./mix { Dot }
 
 pub view Reference() {
@@ -75,38 +74,4 @@ pub view Reference() {
     </section>
   </div>
   <dialog.ConfirmDialog/>
-}
-
-view ForgetButton() {
-  // Any play may set a copy aside, so this looks afresh each time that the guide opens.
-  var has_copy = saved_progress.finds_copy()
-
-  // So may another tab, and this one doesn't hear of that while it's asleep.
-  task look_again {
-    loop {
-      await Window.wait_for(["storage", "visibilitychange"])
-      @has_copy = saved_progress.finds_copy()
-    }
-  }
-
-  <button
-    disabled={not saved_progress.has_progress and not @has_copy}
-    on.click={
-      await offer_to_forget()
-      @has_copy = saved_progress.finds_copy()
-    }
-  >
-    "Forget my progress"
-  </button>
-}
-
-fn offer_to_forget() {
-  is_sure = await dialog.confirm(
-    "Forget your progress?",
-    detail: "Your finds, misses and best times will be erased for good.",
-    accept: "Forget it",
-    is_destructive: true,
-  )
-
-  if is_sure { session.start_afresh() }
 }
