@@ -142,7 +142,6 @@ pub fn Progress.add_studied_miss(edit self, intended: Technique) {
   if @finds_to_join(intended) == 0 { @add_miss(intended) }
 }
 
-// The player may have studied the position before its clock started, so speed shows nothing.
 pub fn Progress.add_studied_find(edit self, used: Technique, effort: Effort) {
   spec is_quick = not effort.has_struggled() and effort.seconds <= used.par_seconds
   spec earlier = old @record(used)
@@ -161,10 +160,7 @@ pub fn Progress.add_studied_find(edit self, used: Technique, effort: Effort) {
 
   claim @tickets(used) > 0
 
-  outcome = effort.outcome_of_finding(used)
-  var record = if outcome == :quick { @record(used) } else { @record(used).after(outcome) }
-  record.finds = record.finds.saturating_add(1)
-  @records[used] = record
+  @records[used] = @record(used).after_studied_finding(used, effort)
 }
 
 // Only the lemma below uses this, since a claim can't call a method that edits.

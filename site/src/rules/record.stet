@@ -72,14 +72,20 @@ pub fn Record.after_finding(self, technique: Technique, effort: Effort) -> Recor
   @after(effort.outcome_of_finding(technique)).with_find(effort)
 }
 
+// The player may have studied the position before its clock started, so speed shows nothing. A
+// quick find leaves no outcome, and no find sets a best time.
+pub fn Record.after_studied_finding(self, technique: Technique, effort: Effort) -> Record {
+  outcome = effort.outcome_of_finding(technique)
+  if outcome == :quick { @with_untimed_find() } else { @after(outcome).with_untimed_find() }
+}
+
 // Counts a find, and leaves the outcomes alone. The time only counts toward the best if there was
 // no help.
 pub fn Record.with_find(self, effort: Effort) -> Record {
   claim result.recent == @recent
   claim result.finds == min(@finds + 1, u32.max_value())
 
-  var record = copy self
-  record.finds = @finds.saturating_add(1)
+  var record = @with_untimed_find()
   if not effort.has_struggled() {
     record.best_seconds = min(effort.seconds, @best_seconds else effort.seconds)
   }
@@ -87,13 +93,14 @@ pub fn Record.with_find(self, effort: Effort) -> Record {
   record
 }
 
+fn Record.with_untimed_find(self) -> Record { Record { ..self, finds: @finds.saturating_add(1) } }
+
 // Whatever came before, a miss earns more practice than any find, even one that had help.
 pub proof fn a_miss_outweighs_any_find(record: Record, technique: Technique, effort: Effort) {
   claim record.after_finding(technique, effort).tickets() < record.after(:missed).tickets()
 }
 
-// Whatever came before, a slow find earns more practice than a quick one, and a miss more than
-// either.
+// Whatever came before, a slow find earns more practice than a quick one.
 pub proof fn trouble_earns_practice(
   record: Record,
   technique: Technique,
@@ -103,7 +110,6 @@ pub proof fn trouble_earns_practice(
   require not fast.has_struggled() and fast.seconds <= technique.par_seconds < slow.seconds
   claim record.after_finding(technique, fast).tickets()
     < record.after_finding(technique, slow).tickets()
-  claim record.after_finding(technique, slow).tickets() < record.after(:missed).tickets()
 }
 
 // Overlooking a technique, or needing help with it, earns more practice than a quick find.
