@@ -11,3 +11,5 @@ test "cells see each other just when they share a house" (a: Cell, b: Cell) {
   is_shared = all_houses().any(house => house.cells().has(a) and house.cells().has(b))
   expect a.sees(b) == (is_shared and a != b)
 }
+
+test "a cell is read back from its name" (cell: Cell) { expect Cell.parse(cell.name()) == cell }

@@ -1,6 +1,6 @@
 // Reads a list of marks that a player has typed, such as "23r5c3, 7R6C3".
 import unicode
-import ./geometry { Cell, Mark, Nine, one_to_nine }
+import ./geometry { Cell, Mark, one_to_nine }
 
 pub fn words_in(list: Str) -> List<Text> {
   unicode.words(list.replace(",", " ")).map(word => Text(word))
@@ -38,9 +38,8 @@ pub fn marks_named(word: Str) -> List<Mark>? {
 
   if word.size < 5 { return none }
   digits = word.bytes[..word.size - 4]
-  ['r' | 'R', row, 'c' | 'C', column] = word.bytes[word.size - 4..] else return none
+  cell = try Cell.parse(word.bytes[word.size - 4..].lower_ascii())
   if not digits.all(byte => byte is '1'..='9') { return none }
-  cell = Cell { row: try Nine.of(Int(row) - '0'), column: try Nine.of(Int(column) - '0') }
   one_to_nine.filter(digit => digits.has(u8('0' + digit))).map(digit => Mark { cell, digit })
 }
 

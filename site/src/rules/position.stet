@@ -1,4 +1,4 @@
-import ./geometry { Cell, Digit, Mark, Nine, all_cells }
+import ./geometry { Cell, Digit, Mark, all_cells }
 import ./grid { Grid, a_single_is_the_answer }
 import ./pattern { Pattern }
 import ./solution { Solution }
@@ -139,9 +139,8 @@ pub fn Position.parse(text: Str) -> Position? {
 }
 
 fn parse_mark(word: Str) -> Mark? {
-  [digit, 'r', row, 'c', column] = word.bytes else return none
-  cell = Cell { row: try Nine.of(Int(row) - '0'), column: try Nine.of(Int(column) - '0') }
-  Mark { cell, digit: try Digit.of(Int(digit) - '0') }
+  digit = try word.bytes.first()
+  Mark { cell: try Cell.parse(word.bytes[1..]), digit: try Digit.of(Int(digit) - '0') }
 }
 
 fn parse_letter(letter: u8) -> (Ink, Digit)? {
