@@ -8,14 +8,16 @@ import ./solution { Solution }
 pub type Entry = accepted(Position) | refused(Problem)
 
 // Only the first that applies is reported.
-pub type Problem =
+pub type Problem = in_puzzle(PuzzleProblem) | in_list(ListProblem)
+
+pub type PuzzleProblem =
   | stray(Char)
   | miscounted(Int)
   | repeated(Digit, Cell, Cell)
   | no_solution
   | many_solutions
-  | malformed(Text)
-  | true_digit(Mark)
+
+pub type ListProblem = malformed(Text) | true_digit(Mark)
 
 fn is_ignored(letter: Char) -> Bool { letter.is_space() or letter is '|' | '-' | '+' }
 
@@ -52,10 +54,15 @@ spec fn has_repeat(clues: [Digit?]) -> Bool {
   }
 }
 
-// Whether this is wrong with the clues, and nothing that comes before it is.
-spec fn Problem.is_first_in(self, clues: [Digit?]) -> Bool {
-  match self {
-    :stray(_) | :malformed(_) | :true_digit(_) => false
+spec fn first_stray(text: Str) -> Char? {
+  text.chars.list().first_where(letter => is_stray(letter))
+}
+
+// Whether this is wrong with the puzzle, and nothing that comes before it is.
+spec fn PuzzleProblem.is_first_in(self, text: Str) -> Bool {
+  clues = clues_in(text)
+  (self is :stray(_) or first_stray(text) is none) and match self {
+    :stray(letter) => first_stray(text) == letter
     :miscounted(count) => count == clues.size and count != 81
     :repeated(digit, first, second) => is_repeated(clues, digit, first, second)
     :no_solution => clues.size == 81
@@ -94,10 +101,9 @@ fn apply_list(position: Position, words: [Text]) -> Entry {
     == (are_in_form and every mark: Mark { not loses_true_digit(position, words, mark) })
 
   claim if result is :refused(problem) {
-    match problem {
+    problem is :in_list(found) and match found {
       :malformed(word) => words.first_where(it => not is_in_form(it)) == word
       :true_digit(mark) => are_in_form and loses_true_digit(position, words, mark)
-      else => false
     }
   }
 
@@ -113,7 +119,7 @@ fn apply_list(position: Position, words: [Text]) -> Entry {
   claim if result is :accepted(thinned) { thinned.grid().leads_to(position.solution) }
 
   if words.first_where(word => marks_named(word) is none) is some(word) {
-    return :refused(:malformed(word))
+    return :refused(:in_list(:malformed(word)))
   }
 
   grid = position.grid()
@@ -121,40 +127,33 @@ fn apply_list(position: Position, words: [Text]) -> Entry {
 
   // Without its true digit, a cell could never be filled in.
   if penciled.first_where(mark => position.solution.has(mark)) is some(mark) {
-    return :refused(:true_digit(mark))
+    return :refused(:in_list(:true_digit(mark)))
   }
 
   :accepted(position.without(penciled))
 }
 
 fn read_puzzle(text: Str) -> Entry {
-  spec stray = text.chars.list().first_where(letter => is_stray(letter))
-  claim (result is :accepted(_)) == (stray is none and has_one_solution(clues_in(text)))
-  claim result
-    == if stray is some(letter) { Entry.refused(:stray(letter)) } else { entry_of(clues_in(text)) }
-
-  if text.chars.list().first_where(letter => is_stray(letter)) is some(letter) {
-    return :refused(:stray(letter))
-  }
-
-  entry_of(clues_in(text))
-}
-
-fn entry_of(clues: [Digit?]) -> Entry {
-  claim (result is :accepted(_)) == has_one_solution(clues)
-  claim if result is :refused(problem) { problem.is_first_in(clues) }
+  spec typed = clues_in(text)
+  claim (result is :accepted(_)) == (first_stray(text) is none and has_one_solution(typed))
+  claim if result is :refused(problem) { problem is :in_puzzle(found) and found.is_first_in(text) }
 
   // The puzzle is just as it was typed, with every mark that its digits allow.
   claim if result is :accepted(position) {
     position.grid().is_fully_marked()
-      and every cell: Cell { position.grid().digit_at(cell) == clues[cell.index()] }
+      and every cell: Cell { position.grid().digit_at(cell) == typed[cell.index()] }
   }
 
-  if clues.size != 81 { return :refused(:miscounted(clues.size)) }
-  if find_repeat(clues) is some(problem) { return :refused(problem) }
+  if text.chars.list().first_where(letter => is_stray(letter)) is some(letter) {
+    return :refused(:in_puzzle(:stray(letter)))
+  }
+
+  clues = clues_in(text)
+  if clues.size != 81 { return :refused(:in_puzzle(:miscounted(clues.size))) }
+  if find_repeat(clues) is some(problem) { return :refused(:in_puzzle(problem)) }
   solutions = solutions_of(clues)
-  if solutions.is_empty() { return :refused(:no_solution) }
-  if solutions.size > 1 { return :refused(:many_solutions) }
+  if solutions.is_empty() { return :refused(:in_puzzle(:no_solution)) }
+  if solutions.size > 1 { return :refused(:in_puzzle(:many_solutions)) }
   :accepted(Position(solutions[0], cell => if clues[cell.index()] is none {
     Ink.blank
   } else {
@@ -162,7 +161,7 @@ fn entry_of(clues: [Digit?]) -> Entry {
   }))
 }
 
-fn find_repeat(clues: [Digit?]) -> Problem? {
+fn find_repeat(clues: [Digit?]) -> PuzzleProblem? {
   proved require clues.size == 81
   claim if result is some(problem) {
     problem is :repeated(digit, first, second) and is_repeated(clues, digit, first, second)
@@ -183,7 +182,7 @@ fn find_repeat(clues: [Digit?]) -> Problem? {
     digit = clues[first.index()] else continue
     second =
       cells.first_where(other => first.sees(other) and clues[other.index()] == digit) else continue
-    return Problem.repeated(digit, first, second)
+    return PuzzleProblem.repeated(digit, first, second)
   }
 
   none

@@ -1,7 +1,7 @@
 import ./helpers { cell, mark, puzzle_a, solved }
 
-fn problem(text: Str) -> Problem? {
-  if read_puzzle(text) is :refused(found) { found } else { none }
+fn problem(text: Str) -> PuzzleProblem? {
+  if read_puzzle(text) is :refused(:in_puzzle(found)) { found } else { none }
 }
 
 test "a puzzle is read as it's typed, whatever its layout" {
@@ -11,33 +11,33 @@ test "a puzzle is read as it's typed, whatever its layout" {
   expect read_puzzle(rows.join("\r\n+---+\n")) == :accepted(position)
 }
 
-test "a grid that's already full is accepted" { expect problem(solved) is none }
+test "a grid that's already full is accepted" { expect read_puzzle(solved) is :accepted(_) }
 
 test "a puzzle is refused for the first problem that it has" {
-  expect problem("x" + puzzle_a[1..]) == Problem.stray('x')
-  expect problem("99é,x") == Problem.stray('é') and problem("５") == Problem.stray('５')
-  expect problem(puzzle_a[..80]) == Problem.miscounted(80)
-  expect problem("9" + puzzle_a) == Problem.miscounted(82)
-    and problem(" -") == Problem.miscounted(0)
-  expect problem("9" + puzzle_a[1..]) == Problem.repeated(9, cell("r1c1"), cell("r1c3"))
-  expect problem(".4" + puzzle_a[2..]) == Problem.no_solution
-  expect problem(".".repeat(81)) == Problem.many_solutions
+  expect problem("x" + puzzle_a[1..]) == PuzzleProblem.stray('x')
+  expect problem("99é,x") == PuzzleProblem.stray('é') and problem("５") == PuzzleProblem.stray('５')
+  expect problem(puzzle_a[..80]) == PuzzleProblem.miscounted(80)
+  expect problem("9" + puzzle_a) == PuzzleProblem.miscounted(82)
+    and problem(" -") == PuzzleProblem.miscounted(0)
+  expect problem("9" + puzzle_a[1..]) == PuzzleProblem.repeated(9, cell("r1c1"), cell("r1c3"))
+  expect problem(".4" + puzzle_a[2..]) == PuzzleProblem.no_solution
+  expect problem(".".repeat(81)) == PuzzleProblem.many_solutions
 }
 
 test "a digit can be repeated in a row, a column or a box" {
   other = cell(each("r1c9", "r9c1", "r3c3"))
   text = ("7".pad_end(other.index(), fill: '.') + "7").pad_end(81, fill: '.')
-  expect problem(text) == Problem.repeated(7, cell("r1c1"), other)
+  expect problem(text) == PuzzleProblem.repeated(7, cell("r1c1"), other)
 }
 
 test "two solutions are one too many" {
   // The 1s and 3s of rows 4 and 5 could be swapped in columns 6 and 9.
   expect problem(solved.replace("859761423426853791", "85976.42.42685.79."))
-    == Problem.many_solutions
+    == PuzzleProblem.many_solutions
 }
 
-fn list_problem(list: Str) -> Problem? {
-  if read_entry(puzzle_a, list) is :refused(found) { found } else { none }
+fn list_problem(list: Str) -> ListProblem? {
+  if read_entry(puzzle_a, list) is :refused(:in_list(found)) { found } else { none }
 }
 
 test "a puzzle starts without just the listed marks, and only keeps note of each once" {
@@ -58,14 +58,15 @@ test "a puzzle's own problem comes before its list's" {
 }
 
 test "a list is refused for its first malformed word, and then for its first true digit" {
-  expect list_problem("2r5c3 R6c3 x") == Problem.malformed("R6c3")
-  expect list_problem("4r1c1 x") == Problem.malformed("x")
-  expect list_problem("2r5c3 9r1c3 358r1c9 4r1c1") == Problem.true_digit(mark(8, "r1c9"))
+  expect list_problem("2r5c3 R6c3 x") == ListProblem.malformed("R6c3")
+  expect list_problem("4r1c1 x") == ListProblem.malformed("x")
+  expect list_problem("2r5c3 9r1c3 358r1c9 4r1c1") == ListProblem.true_digit(mark(8, "r1c9"))
 }
 
 test "no empty cell's true digit can be listed, even where a single would fill it" {
   :accepted(position) = read_puzzle(puzzle_a) else panic("refused")
   empty = each(position.cells_in(:blank))
   digit = position.solution.at(empty)
-  expect list_problem("{digit}{empty.name()}") == Problem.true_digit(Mark { cell: empty, digit })
+  expect list_problem("{digit}{empty.name()}")
+    == ListProblem.true_digit(Mark { cell: empty, digit })
 }

@@ -11,7 +11,6 @@ import ./sheet { Preview }
 pub view EntryBox() {
   var typed = Typed {}
   var problem: Problem? = none
-  live is_list_refused = @problem is some(:malformed(_) | :true_digit(_))
 
   // If the player comes back by the page's address, this visit and its open box are dropped.
   task save_on_leaving {
@@ -54,7 +53,7 @@ pub view EntryBox() {
             id="entry-puzzle"
             aria-label="Puzzle"
             aria-describedby="entry-help"
-            aria-invalid={@problem is not none and not @is_list_refused}
+            aria-invalid={@problem is some(:in_puzzle(_))}
             inputmode="numeric"
             autocomplete="off"
             spellcheck="false"
@@ -75,7 +74,7 @@ pub view EntryBox() {
           id="entry-list"
           class="erasures"
           aria-describedby="list-help"
-          aria-invalid={@is_list_refused}
+          aria-invalid={@problem is some(:in_list(_))}
           autocapitalize="none"
           autocomplete="off"
           autocorrect="off"

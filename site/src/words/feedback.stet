@@ -1,5 +1,5 @@
 // What's said about an answer, or a puzzle.
-import ../rules/entry { Problem }
+import ../rules/entry { ListProblem, Problem, PuzzleProblem }
 import ../rules/geometry { Mark }
 import ../rules/judge { Flaw }
 import ../rules/record { Effort }
@@ -36,12 +36,24 @@ expect digits_written(1) == "Wrote 1 digit."
 
 pub fn complaint(problem: Problem) -> Text {
   match problem {
+    :in_puzzle(found) => puzzle_complaint(found)
+    :in_list(found) => list_complaint(found)
+  }
+}
+
+fn puzzle_complaint(problem: PuzzleProblem) -> Text {
+  match problem {
     :stray(letter) => "A puzzle can't have {letter_name(letter)}. Use 1 to 9, and 0 or a dot."
     :miscounted(count) => "That has {count.with_noun("cell")}, and a puzzle needs 81."
     :repeated(digit, first, second) =>
       "The digit {digit} is repeated, in {first.name()} and {second.name()}."
     :no_solution => "That puzzle has no solution."
     :many_solutions => "That puzzle has more than one solution."
+  }
+}
+
+fn list_complaint(problem: ListProblem) -> Text {
+  match problem {
     :malformed(word) =>
       "“{excerpt(word)}” isn't digits and then a cell, as in 23r5c3.{oddity_in(word)}"
     :true_digit(mark) => "You can't erase {mark_name(mark)}, because it's that cell's true answer."
