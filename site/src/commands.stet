@@ -28,7 +28,7 @@ pub fn hear(event: KeyEvent) {
 }
 
 pub fn keep_going() {
-  if session.round.ending is none { return }
+  if session.play.ending is none { return }
   session.keep_going()
   if session.question is not none { cursor.focus() }
 }

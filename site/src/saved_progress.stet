@@ -1,7 +1,7 @@
 // The player's progress, which is kept in the browser and shared by its tabs.
 import storage
+import ./rules/play { Play }
 import ./rules/progress { Progress }
-import ./rules/round { Round }
 import ./rules/technique { Technique }
 import ./slots
 
@@ -29,17 +29,17 @@ pub fn draw_technique() -> Technique {
   if @is_newcomer { :naked_pair } else { @so_far.holder_of(Random.below(@so_far.total_tickets())) }
 }
 
-pub fn add_find(intended: Technique, used: Technique, round: Round) {
-  @saved.change(it => if round.is_studied {
-    it.add_studied_find(used, round.effort)
+pub fn add_find(intended: Technique, used: Technique, play: Play) {
+  @saved.change(it => if play.is_studied {
+    it.add_studied_find(used, play.effort)
   } else {
-    it.add_find(intended, used, round.effort, round.drilled)
+    it.add_find(intended, used, play.effort, play.drilled)
   })
 }
 
-pub fn add_miss(intended: Technique, round: Round) {
+pub fn add_miss(intended: Technique, play: Play) {
   if @saved.is_unreadable { @kept_notice.set(true) }
-  @saved.change(it => if round.is_studied {
+  @saved.change(it => if play.is_studied {
     it.add_studied_miss(intended)
   } else {
     it.add_miss(intended)

@@ -1,10 +1,11 @@
-// A drill, an unfinished exercise and any studied position outlast a reload. Each tab has its own.
+// A tab's round is its stage, and how the play there stands. A drill, an unfinished exercise and any
+// studied position outlast a reload. Each tab has its own.
 import json { Json }
 import storage
 import ./dealer
+import ./rules/play { Ending, Play }
 import ./rules/position { Position }
 import ./rules/record { Effort }
-import ./rules/round { Ending, Round }
 import ./rules/stage as stages { Stage }
 import ./rules/step { SavedStep }
 import ./rules/technique { Technique }
@@ -27,50 +28,53 @@ SavedEnding is Json
 
 live slot = storage.slot("round", SavedRound {}, area: :session)
 
-pub fn save(round: Round) {
+pub fn save(stage: Stage, play: Play) {
   earlier = copy @slot.value
-  whole = SavedRound.of(round)
-  outlasts_reload = round.ending is none or round.is_studied
-  @slot.set(if outlasts_reload { whole } else { SavedRound { drilled: round.drilled } })
+  round = SavedRound.of(stage, play)
+  outlasts_reload = play.ending is none or play.is_studied
+  @slot.set(if outlasts_reload { round } else { SavedRound { drilled: play.drilled } })
 
   // If storage is full, a reload mustn't go back to a step that's been recorded or left behind.
-  has_moved_on = whole.position != earlier.position or whole.ending != earlier.ending
+  has_moved_on = round.position != earlier.position or round.ending != earlier.ending
   if @slot.has_failed and has_moved_on { erase() }
 }
 
 // If there's no saved position that can be used, this deals one.
-pub fn resume() -> Round {
-  saved = @slot.value
-  stage = saved.usable_stage() else Stage.exercise(dealer.deal(saved.drilled))
+pub fn resume_stage() -> Stage {
+  @slot.value.usable_stage() else Stage.exercise(dealer.deal(@slot.value.drilled))
+}
 
-  // Only the drill goes for a position other than the one that was saved.
-  play = if stage.position().text() == saved.position { saved } else { SavedRound {} }
-  Round {
-    drilled: saved.drilled,
-    stage,
-    effort: play.effort,
-    is_studied: play.is_studied,
-    has_free_hint: play.has_free_hint else dealer.gives_free_hint(saved.drilled),
-    ending: play.ending_at(stage),
+pub fn resume_play(stage: Stage) -> Play {
+  drilled = @slot.value.drilled
+
+  // If the saved position was replaced, only the drill carries over to the new one.
+  is_same = stage.position().text() == @slot.value.position
+  round = if is_same { @slot.value } else { SavedRound {} }
+  Play {
+    drilled,
+    effort: round.effort,
+    is_studied: round.is_studied,
+    has_free_hint: round.has_free_hint else dealer.gives_free_hint(drilled),
+    ending: round.ending_at(stage),
   }
 }
 
 pub fn erase() { slots.erase_with_copies(:session, "round") }
 
-fn SavedRound.of(round: Round) -> SavedRound {
+fn SavedRound.of(stage: Stage, play: Play) -> SavedRound {
   SavedRound {
-    drilled: round.drilled,
-    position: round.stage.position().text(),
-    effort: round.effort,
-    has_free_hint: round.has_free_hint,
-    is_studied: round.is_studied,
-    ending: SavedEnding.of(round),
+    drilled: play.drilled,
+    position: stage.position().text(),
+    effort: play.effort,
+    has_free_hint: play.has_free_hint,
+    is_studied: play.is_studied,
+    ending: SavedEnding.of(stage, play),
   }
 }
 
-fn SavedEnding.of(round: Round) -> SavedEnding? {
-  ending = try round.ending
-  :exercise(exercise) = round.stage else return none
+fn SavedEnding.of(stage: Stage, play: Play) -> SavedEnding? {
+  ending = try play.ending
+  :exercise(exercise) = stage else return none
   SavedEnding {
     was_found: ending.was_found,
     answer: ending.answer.saved(exercise),

@@ -441,7 +441,7 @@ fn random_move(edit rng: random.Rng) -> Move {
   moves[rng.below(moves.size)]
 }
 
-fn play(moves: [Move]) {
+fn play_sitting(moves: [Move]) {
   tab = open_on(many_ways)
   var ledger = Ledger {}
   for move in moves {
@@ -455,13 +455,13 @@ fn play(moves: [Move]) {
 test "through a random sitting, what's saved agrees with a plain ledger" {
   set_time_limit(120s)
   var rng = random.new(each(0..4))
-  play(List.filled_by(16, _ => random_move(edit rng)))
+  play_sitting(List.filled_by(16, _ => random_move(edit rng)))
 }
 
 test "and so it does through a sitting that has every kind of move" {
   set_time_limit(120s)
   (easiest, hardest) = (Move.answer_rightly(false), Move.answer_rightly(true))
-  play([
+  play_sitting([
     :dawdle,
     :reload,
     hardest,
@@ -497,7 +497,7 @@ test "and so it does through a sitting that has every kind of move" {
 test "and through one that enters puzzles and keeps going" {
   set_time_limit(120s)
   (easiest, hardest) = (Move.answer_rightly(false), Move.answer_rightly(true))
-  play(
+  play_sitting(
     each(
       [
         :enter(true),

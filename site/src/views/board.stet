@@ -16,7 +16,7 @@ pub view Board() {
     class="board"
     class.erasing={session.question is not none and session.sketch.part == :mark}
   >
-    if session.round.ending is some(ending) and session.round.stage is :exercise(exercise) {
+    if session.play.ending is some(ending) and session.stage is :exercise(exercise) {
       <Argument
         exercise={exercise}
         pattern={ending.shown.pattern}
@@ -33,7 +33,7 @@ pub view Board() {
 }
 
 view OpenSheet() {
-  live position = session.round.stage.position()
+  live position = session.stage.position()
 
   <Sheet position={@position} grid={session.grid}>
     view under() {

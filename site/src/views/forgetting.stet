@@ -43,7 +43,7 @@ fn offer_to_forget() {
 }
 
 fn forget_all() {
-  claim session.round.is_fresh_start()
+  claim session.play.is_fresh_start()
   claim typing.forget called
   claim never uses saved_progress.add_miss
   claim never uses saved_progress.add_find

@@ -19,20 +19,20 @@ pub view Practice() {
     </div>
     <div class="side">
       <section class="panel" aria-label="Your answer">
-        if session.round.drilled is some(technique) {
+        if session.play.drilled is some(technique) {
           <div class="drill">
             <span>"Drilling: {technique.title}"</span>
             <button class="link" on.click={session.drill(none)}>"Back to the mix"</button>
           </div>
         }
-        if session.round.stage is :exercise(exercise) {
-          if session.round.ending is some(ending) {
+        if session.stage is :exercise(exercise) {
+          if session.play.ending is some(ending) {
             <Review exercise={exercise} ending={ending}/>
           } else {
             <Question exercise={exercise}/>
           }
         } else {
-          <EndOfPuzzle is_solved={session.round.stage is :solved(_)}/>
+          <EndOfPuzzle is_solved={session.stage is :solved(_)}/>
         }
       </section>
       <Mix/>

@@ -69,7 +69,7 @@ pub view Question(exercise: Exercise) {
       if not session.is_place_told { <Reveal id="technique-hint"/> }
     }
   </div>
-  if session.round.is_studied {
+  if session.play.is_studied {
     <div id="puzzle-so-far" class="so-far">
       <p class="singles" role="status">{digits_written(session.fresh_cells.size)}</p>
       <button class="link" on.click={commands.leave()}>"Leave this puzzle"</button>

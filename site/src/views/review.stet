@@ -2,7 +2,7 @@
 import icons { Icon }
 import ../commands
 import ../rules/exercise { Exercise }
-import ../rules/round { Ending }
+import ../rules/play { Ending }
 import ../rules/step { Step, ways_forward }
 import ../session
 import ../words/explanation { conclusion, explain }
@@ -25,10 +25,10 @@ pub view Review(exercise: Exercise, ending: Ending) {
   </div>
   <div id="onward" class="onward">
     // Partway through a puzzle, Enter mustn't throw it away.
-    <NextButton is_main={not session.round.is_studied}/>
+    <NextButton is_main={not session.play.is_studied}/>
     <button
-      class.primary={session.round.is_studied}
-      autofocus={session.round.is_studied}
+      class.primary={session.play.is_studied}
+      autofocus={session.play.is_studied}
       on.click={commands.keep_going()}
     >
       "Keep going"
@@ -65,7 +65,7 @@ view Verdict(ending: Ending) {
   } else if ending.was_found {
     <p class="verdict found">
       <Icon name={icons.circle_check}/>
-      {praise(ending.answer.pattern.technique(), session.round.effort)}
+      {praise(ending.answer.pattern.technique(), session.play.effort)}
     </p>
   } else {
     <p class="verdict"><Icon name={icons.eye}/>"Here's the easiest way"</p>

@@ -1,12 +1,11 @@
 import ./record { Effort }
-import ./stage { Stage }
 import ./step { Step }
 import ./technique { Technique }
 
-// A position, and how its play stands.
-pub data Round {
+// How the play of a position stands. The position itself is kept apart, since no claim can be proved
+// of a page's var that holds an Exercise.
+pub data Play {
   drilled: Technique?,
-  stage: Stage,
   effort: Effort,
 
   // The position was entered or reached by Keep going, so the player may have seen it before.
@@ -18,7 +17,7 @@ pub data Round {
 }
 
 // There's no drill, time, hint or slip, and no puzzle that the player has seen.
-pub spec fn Round.is_fresh_start(self) -> Bool {
+pub spec fn Play.is_fresh_start(self) -> Bool {
   @drilled is none and @effort == Effort {} and @ending is none and not @is_studied
 }
 
