@@ -1,6 +1,6 @@
 import test_tabs { css, open_tab }
 import ./drawing/layout { center_of }
-import ./helpers { LoneVisit, fill_in, give_answer, heading, one_find, open_on, tap_cells }
+import ./helpers { LoneVisit, fill_in, give_answer, heading, one_quick_dot, open_on, tap_cells }
 import ./rules/geometry { all_cells }
 import ./rules/helpers as positions { exercise_of, hidden_eight_nine, many_ways }
 import ./visits { Visits }
@@ -160,7 +160,7 @@ test "its replacement doesn't inherit its clock, hints or slips" {
 }
 
 test "the first hint names the technique, and the second shows where it is" {
-  tab = open_on(hidden_eight_nine, progress: one_find)
+  tab = open_on(hidden_eight_nine, progress: one_quick_dot)
   expect tab.count(css(".hint")) == 0
   tab.click("Hint")
   expect tab.texts(css(".hint strong")) == ["Hidden pair."] and tab.count(css(".wash")) == 0

@@ -9,7 +9,7 @@ pub LoneVisit is Visits {
 }
 
 // The saved progress of a player who isn't a newcomer.
-pub const one_find = `{"records": [["pointing", {"recent": ["quick"]}]]}`
+pub const one_quick_dot = `{"records": [["pointing", {"recent": ["quick"]}]]}`
 
 // Opens the page as if it had been reloaded partway through this position.
 pub fn open_on(position: Str, progress: Str? = none) -> BrowserTab {
@@ -56,7 +56,8 @@ pub fn mix(tab: BrowserTab) -> Text { tab.texts(css(".chance:not(.joins)")).join
 
 pub const one_miss = `{"records": [["pointing", {"recent": ["missed"]}]]}`
 
-pub const too_hard = "None of the nine patterns applies here. This puzzle needs a harder one."
+pub const needs_a_harder_one =
+  "None of the nine patterns applies here. This puzzle needs a harder one."
 
 pub fn marks(tab: BrowserTab, cell: Str) -> Text {
   tab.name_of(css("#{cell}")).replace("{cell}, marked ", "")

@@ -1,6 +1,6 @@
 import test_tabs { BrowserTab, TabStorageArea, css, open_blank_tab, open_tab, wait }
 import ./helpers {
-  LoneVisit, enter_puzzle, forget_progress, give_answer, heading, one_find, one_miss, open_on,
+  LoneVisit, enter_puzzle, forget_progress, give_answer, heading, one_quick_dot, one_miss, open_on,
   outcomes,
 }
 import ./rules/helpers as positions { hidden_eight_nine, many_ways, puzzle_a, puzzle_b }
@@ -126,7 +126,7 @@ test "a player whose progress can't be read is told so, until they finish a posi
 
 test "only finishing or forgetting ends that notice, and nobody else sees it" {
   set_time_limit(120s)
-  text: Str? = each("not progress", one_find, none)
+  text: Str? = each("not progress", one_quick_dot, none)
   is_lost = text == "not progress"
   last_step = each("find", "give up", "forget")
   tab = open_on(many_ways, progress: text)

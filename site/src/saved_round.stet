@@ -1,5 +1,5 @@
-// A tab's round is its stage, and how the play there stands. A drill, an unfinished exercise and any
-// studied position outlast a reload. Each tab has its own.
+// A tab's round is its stage, and how the play there stands. A drill, an unfinished exercise and
+// any studied position outlast a reload. Each tab has its own.
 import json { Json }
 import storage
 import ./dealer

@@ -2,8 +2,8 @@ import json
 import random
 import test_tabs { BrowserTab, css, open_tab, wait }
 import ./helpers {
-  LoneVisit, enter_puzzle, fill_in, forget_progress, give_answer, heading, mix, one_find, open_on,
-  outcomes, start_drill, too_hard,
+  LoneVisit, enter_puzzle, fill_in, forget_progress, give_answer, heading, mix, one_quick_dot,
+  open_on, outcomes, start_drill, needs_a_harder_one,
 }
 import ./rules/helpers as positions { exercise_of, many_ways, puzzle_a, puzzle_b }
 import ./rules/progress { Progress }
@@ -144,7 +144,7 @@ test "a newcomer keeps the hint that they took when another tab finishes first" 
 
 test "forgetting the progress leaves another tab's position and hints as they are" {
   presses = each(0..=1)
-  (tab, other) = (open_on(many_ways, progress: one_find), open_on(many_ways))
+  (tab, other) = (open_on(many_ways, progress: one_quick_dot), open_on(many_ways))
   for _ in 0..presses { tab.click("Hint") }
   forget_progress(other)
   expect outcomes(tab, 1) == "Not tried yet"
@@ -153,7 +153,7 @@ test "forgetting the progress leaves another tab's position and hints as they ar
 }
 
 test "a hint that was taken before forgetting isn't a miss afterward" {
-  tab = open_on(many_ways, progress: one_find)
+  tab = open_on(many_ways, progress: one_quick_dot)
   tab.click("Hint")
   forget_progress(tab)
   expect tab.texts(css(".hint strong")) == ["Naked pair."] and tab.count(css(".drill")) == 0
@@ -162,7 +162,7 @@ test "a hint that was taken before forgetting isn't a miss afterward" {
 }
 
 test "declining to forget keeps the position and its hint" {
-  tab = open_on(many_ways, progress: one_find)
+  tab = open_on(many_ways, progress: one_quick_dot)
   tab.click("Hint")
   earlier = tab.screen()
   for label in ["Patterns", "Forget my progress", "Cancel", "Practice"] { tab.click(label) }
@@ -176,12 +176,12 @@ fn told(tab: BrowserTab) -> (List<Text>, Int, Bool) {
 
 test "only taking a hint changes what's been told about an open position" {
   set_time_limit(120s)
-  (progress, replacement) = each(("\{}", one_find), (one_find, "\{}"))
+  (progress, replacement) = each(("\{}", one_quick_dot), (one_quick_dot, "\{}"))
   (is_drill, presses) = (each(false, true), each(0..=2))
   tab = open_on(many_ways, progress: progress)
   if is_drill { start_drill(tab, "Claiming") }
   for _ in 0..presses { tab.press("h") }
-  free_hints = if is_drill or progress != one_find { 1 } else { 0 }
+  free_hints = if is_drill or progress != one_quick_dot { 1 } else { 0 }
   expect tab.count(css(".hint")) == min(free_hints + presses, 2)
 
   earlier = told(tab)
@@ -194,7 +194,7 @@ test "only taking a hint changes what's been told about an open position" {
   tab.click("Show me")
   tab.store(:local, "progress", replacement)
   tab.click("Next position")
-  expect tab.count(css(".hint")) == if is_drill or replacement != one_find { 1 } else { 0 }
+  expect tab.count(css(".hint")) == if is_drill or replacement != one_quick_dot { 1 } else { 0 }
 }
 
 // Asking where something is moves a test to Chromium.
@@ -301,7 +301,7 @@ fn make_move(tab: BrowserTab, move: Move, edit ledger: Ledger) {
     tab.press("k")
     ledger.start_next()
     ledger.is_studied = true
-    ledger.is_over = tab.is_visible("Solved.") or tab.is_visible(too_hard)
+    ledger.is_over = tab.is_visible("Solved.") or tab.is_visible(needs_a_harder_one)
     return
   }
 

@@ -1,4 +1,4 @@
-import ./helpers { cells, exercise_of, hidden_eight_nine, many_ways, solved }
+import ./helpers { beyond_the_nine, cells, exercise_of, hidden_eight_nine, many_ways, solved }
 
 test "an exercise is filed under the easiest technique that applies" {
   exercise = exercise_of(many_ways)
@@ -12,9 +12,8 @@ test "a position where a digit can just be written in isn't an exercise" {
 }
 
 test "nor is one that's too hard for every technique" {
-  too_hard = "1fbhe7d9ce3da2ifg8gh96dc5badg53ab9hfi1ce8fgd26bhgi4ace3efdghb1ib4Aicehf7hi7bfa3ed"
-  expect Position.parse(too_hard)?.grid().has_single() == false
-  expect Exercise.parse(too_hard) is none
+  expect Position.parse(beyond_the_nine)?.grid().has_single() == false
+  expect Exercise.parse(beyond_the_nine) is none
 }
 
 test "nor is one that's finished" {

@@ -28,6 +28,10 @@ pub const many_ways =
 pub const hidden_eight_nine =
   "72eA96dH3dfc2H5iGai8aCG4e2fcgbIDha6e1I65B38D7e4hFAgbcif3d8eAg9bhai7f2ced2eg43If18"
 
+// No single is waiting here, and no technique applies.
+pub const beyond_the_nine =
+  "1fbhe7d9ce3da2ifg8gh96dc5badg53ab9hfi1ce8fgd26bhgi4ace3efdghb1ib4Aicehf7hi7bfa3ed"
+
 pub const solved =
   "534678912672195348198342567859761423426853791713924856961537284287419635345286179"
 

@@ -2,8 +2,8 @@ import ./record { Effort }
 import ./step { Step }
 import ./technique { Technique }
 
-// How the play of a position stands. The position itself is kept apart, since no claim can be proved
-// of a page's var that holds an Exercise.
+// How the play of a position stands. The position itself is kept apart, since no claim can be
+// proved of a page's var that holds an Exercise.
 pub data Play {
   drilled: Technique?,
   effort: Effort,

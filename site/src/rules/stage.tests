@@ -1,4 +1,4 @@
-import ./helpers { cell, exercise_of, many_ways, solved }
+import ./helpers { beyond_the_nine, cell, exercise_of, many_ways, solved }
 
 fn start(text: Str) -> Stage {
   Stage.start(Position.parse(text) else panic("not a position"))
@@ -16,8 +16,7 @@ test "a grid that's already full is solved, with nothing written" {
 }
 
 test "a puzzle that's too hard for every technique is left as it is" {
-  text = "1fbhe7d9ce3da2ifg8gh96dc5badg53ab9hfi1ce8fgd26bhgi4ace3efdghb1ib4Aicehf7hi7bfa3ed"
-  expect start(text) is :too_hard(position) and position.text() == text
+  expect start(beyond_the_nine) is :too_hard(position) and position.text() == beyond_the_nine
 }
 
 test "the next exercise is filed by the marks that are left" {

@@ -1,5 +1,5 @@
 import test_tabs { css }
-import ../helpers { LoneVisit, fill_in, heading, one_find, open_on, outcomes }
+import ../helpers { LoneVisit, fill_in, heading, one_quick_dot, open_on, outcomes }
 import ../rules/helpers as positions { many_ways }
 import ../visits { Visits }
 
@@ -67,7 +67,7 @@ test "apart from moving, a key that's held does no more than when it went down" 
   earlier_keys = each("", "9 up up up", "9 up up up space up", "9 up up up space up space c")
 
   // This player isn't a newcomer, so there's a second hint that a repeat could take.
-  tab = open_on(many_ways, progress: one_find)
+  tab = open_on(many_ways, progress: one_quick_dot)
   tab.focus(css("#r9c4"))
   for earlier in earlier_keys.words() { tab.press(earlier) }
   tab.key_down(key)
@@ -77,7 +77,7 @@ test "apart from moving, a key that's held does no more than when it went down" 
 }
 
 test "Enter taps cells and takes them back, and C checks" {
-  tab = open_on(many_ways, progress: one_find)
+  tab = open_on(many_ways, progress: one_quick_dot)
   tab.press_in(css("#r9c4"), "9")
   tab.press_in(css("#r5c4"), "enter")
   tab.press_in(css("#r6c4"), "enter")

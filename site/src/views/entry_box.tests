@@ -2,7 +2,7 @@ import random
 import test_tabs { BrowserTab, css, open_tab, wait }
 import ../helpers {
   LoneVisit, enter_puzzle, expect_written, fill_in, forget_progress, give_answer, heading, marks,
-  one_miss, open_on, outcomes, start_drill, too_hard,
+  one_miss, open_on, outcomes, start_drill, needs_a_harder_one,
 }
 import ../rules/helpers as positions { many_ways, puzzle_a, puzzle_b }
 import ../visits { Visits }
@@ -112,7 +112,7 @@ test "a puzzle may end at once, which records nothing and outlasts a reload" {
     (
       "8..........36......7..9.2...5...7.......457.....1...3...1....68..85...1..9....4..",
       0,
-      too_hard,
+      needs_a_harder_one,
     ),
   )
 
@@ -179,7 +179,7 @@ test "a list needs no argument from the nine, and both boxes start empty each ti
   tab = open_on(many_ways, progress: one_miss)
   enter_puzzle(tab, puzzle_b, erased: "5r7c2 5r7c5")
   expect_written(tab, 19)
-  expect tab.is_visible(too_hard) and tab.count(css(".digit")) == 81 - 31
+  expect tab.is_visible(needs_a_harder_one) and tab.count(css(".digit")) == 81 - 31
   tab.click("Enter a puzzle")
   expect tab.value("Puzzle") == "" and tab.value(list_box) == ""
   expect tab.has_text(css(".entry"), "23r5c3")

@@ -1,8 +1,8 @@
 // These need a layout, so they run in Chromium.
 import test_tabs { BrowserTab, css, open_blank_tab, wait }
 import ../helpers {
-  LoneVisit, enter_puzzle, expect_written, fill_in, give_answer, marks, one_find, start_drill,
-  tap_cells, too_hard,
+  LoneVisit, enter_puzzle, expect_written, fill_in, give_answer, marks, one_quick_dot, start_drill,
+  tap_cells, needs_a_harder_one,
 }
 import ../rules/geometry { all_cells }
 import ../rules/helpers as positions { banked, many_ways, puzzle_a, puzzle_b }
@@ -11,11 +11,12 @@ import ../visits { Visits }
 
 with test_tabs, Visits = LoneVisit {}
 
-const sizes = [(390, 664), (667, 375), (844, 390)]
+const phone_sizes = [(390, 664), (667, 375), (844, 390)]
 
-data Phone { tab: BrowserTab, width: Int, height: Int }
+// A tab, and the size of the phone's screen or the window that it's in.
+data Viewport { tab: BrowserTab, width: Int, height: Int }
 
-fn open_phone(size: (Int, Int), progress: Str, round: Str, has_touch: Bool = true) -> Phone {
+fn open_viewport(size: (Int, Int), progress: Str, round: Str, has_touch: Bool = true) -> Viewport {
   tab = open_blank_tab()
   if has_touch { tab.add_touch_screen() }
   tab.resize(size.0, size.1)
@@ -23,10 +24,10 @@ fn open_phone(size: (Int, Int), progress: Str, round: Str, has_touch: Bool = tru
   tab.visit("/")
   tab.store(:session, "round", round, is_heard: false)
   tab.reload()
-  Phone { tab, width: size.0, height: size.1 }
+  Viewport { tab, width: size.0, height: size.1 }
 }
 
-fn Phone.expect_on_screen(self, boxes: [test_tabs.BoundingBox]) {
+fn Viewport.expect_on_screen(self, boxes: [test_tabs.BoundingBox]) {
   for box in boxes {
     expect 0.0 <= box.x.round() and (box.x + box.width).round() <= F64(@width)
     expect 0.0 <= box.y.round() and (box.y + box.height).round() <= F64(@height)
@@ -34,7 +35,7 @@ fn Phone.expect_on_screen(self, boxes: [test_tabs.BoundingBox]) {
 }
 
 // Each match has to be wholly on the screen, along with the whole grid, and not over it.
-fn Phone.expect_in_sight(self, target: Str) {
+fn Viewport.expect_in_sight(self, target: Str) {
   grid = @tab.bounding_box(css(".paper"))
   boxes = @tab.bounding_boxes(target)
   @expect_on_screen(boxes + [grid])
@@ -45,7 +46,7 @@ fn Phone.expect_in_sight(self, target: Str) {
 }
 
 // A test's tap would scroll to its target, which the player mustn't have to.
-fn Phone.press(self, label: Str) {
+fn Viewport.press(self, label: Str) {
   @expect_in_sight(label)
   @tab.tap(label)
 }
@@ -53,7 +54,7 @@ fn Phone.press(self, label: Str) {
 test "on a phone, the digit buttons, the advice and each hint come in sight, with the whole grid" {
   set_time_limit(120s)
   round = "\{\"position\": \"{many_ways}\"}"
-  phone = open_phone(each(sizes), one_find, round, has_touch: each(true, false))
+  phone = open_viewport(each(phone_sizes), one_quick_dot, round, has_touch: each(true, false))
   phone.tab.tap(css("#r9c4"))
   expect phone.tab.count(css(".picker button")) == 5
   phone.expect_in_sight(css(".picker button"))
@@ -72,12 +73,12 @@ test "on a phone, the digit buttons, the advice and each hint come in sight, wit
 // Swordfish has the longest hint, and too many cells get the longest advice.
 test "so do the longest of them, whatever else the page has to show" {
   set_time_limit(120s)
-  (size, is_drill) = (each(sizes), each(false, true))
+  (size, is_drill) = (each(phone_sizes), each(false, true))
   exercise = banked(:swordfish)[0]
   drilled = if is_drill { `"swordfish"` } else { "null" }
   round = "\{\"position\": \"{exercise.position.text()}\", \"drilled\": {drilled}, "
     + "\"has_free_hint\": {is_drill}}"
-  phone = open_phone(size, "not progress", round)
+  phone = open_viewport(size, "not progress", round)
   phone.expect_in_sight(css(".unreadable, .hint"))
 
   empty_cells = all_cells().filter(cell => exercise.grid.digit_at(cell) is none)
@@ -101,13 +102,13 @@ test "so do the longest of them, whatever else the page has to show" {
 
 test "so does the free hint, for a newcomer who's told of their loss and when a drill starts" {
   set_time_limit(120s)
-  size = each(sizes)
+  size = each(phone_sizes)
   tab = open_blank_tab()
   tab.add_touch_screen()
   tab.resize(size.0, size.1)
   tab.store(:local, "progress", "not progress")
   tab.visit("/")
-  phone = Phone { tab, width: size.0, height: size.1 }
+  phone = Viewport { tab, width: size.0, height: size.1 }
   phone.expect_in_sight(css(".unreadable, .hint"))
   start_drill(tab, "Swordfish")
   phone.expect_in_sight(css(".hint", showing: "Swordfish."))
@@ -115,7 +116,7 @@ test "so does the free hint, for a newcomer who's told of their loss and when a 
 
 test "each reply comes in sight even if the page had been scrolled away" {
   set_time_limit(120s)
-  phone = open_phone(each(sizes), one_find, "\{\"position\": \"{many_ways}\"}")
+  phone = open_viewport(each(phone_sizes), one_quick_dot, "\{\"position\": \"{many_ways}\"}")
   tab = phone.tab
   tab.focus(css("#r9c4"))
   steps = [
@@ -140,7 +141,7 @@ test "each reply comes in sight even if the page had been scrolled away" {
   phone.expect_in_sight("Check")
 }
 
-fn Phone.start(self, text: Str) {
+fn Viewport.start(self, text: Str) {
   @tab.type("Puzzle", text)
   @expect_on_screen(@tab.bounding_boxes(css(".entry :is(textarea, button, .preview)")))
   @tab.tap("Start")
@@ -148,7 +149,7 @@ fn Phone.start(self, text: Str) {
 
 test "on a phone, a puzzle can be typed and its refusal read without scrolling" {
   set_time_limit(120s)
-  phone = open_phone(each(sizes), one_find, "\{}")
+  phone = open_viewport(each(phone_sizes), one_quick_dot, "\{}")
   phone.press("Enter a puzzle")
   for text in ["1 2 3 | 4 5 6 | 7 8 9\n".repeat(9), "…\n".repeat(40)] {
     phone.start(text)
@@ -160,7 +161,7 @@ test "on a phone, a puzzle can be typed and its refusal read without scrolling" 
 
 test "and so can a list, with letters, however long the word that's refused" {
   set_time_limit(120s)
-  phone = open_phone(each(sizes), one_find, "\{}")
+  phone = open_viewport(each(phone_sizes), one_quick_dot, "\{}")
   tab = phone.tab
   phone.press("Enter a puzzle")
   tab.paste("Puzzle", puzzle_a)
@@ -185,8 +186,8 @@ test "and so can a list, with letters, however long the word that's refused" {
 
 test "Keep going and each reply to it come in sight, with the whole grid" {
   set_time_limit(120s)
-  (puzzle, steps, ending) = each((puzzle_a, 2, "Solved."), (puzzle_b, 1, too_hard))
-  phone = open_phone(each(sizes), "not progress", "\{}")
+  (puzzle, steps, ending) = each((puzzle_a, 2, "Solved."), (puzzle_b, 1, needs_a_harder_one))
+  phone = open_viewport(each(phone_sizes), "not progress", "\{}")
   phone.press("Enter a puzzle")
   phone.start(puzzle)
   for _ in 0..steps {
@@ -204,7 +205,7 @@ test "Keep going and each reply to it come in sight, with the whole grid" {
 test "so do they after the longest explanation, in a drill, with the page scrolled away" {
   set_time_limit(120s)
   round = "\{\"position\": \"{many_ways}\", \"drilled\": \"pointing\"}"
-  phone = open_phone(each(sizes), one_find, round)
+  phone = open_viewport(each(phone_sizes), one_quick_dot, round)
   give_answer(phone.tab, 7, "r1c2", "r2c4 r2c8 r6c4 r6c8 r8c2 r8c4 r8c8")
   phone.expect_in_sight("Keep going")
   phone.tab.scroll_by(css(".panel"), 0.0, 500.0)
@@ -223,7 +224,7 @@ test "in a narrow window, the whole grid is in sight at first, and with each rep
   tab = open_blank_tab()
   tab.resize(width, height)
   tab.visit("/")
-  window = Phone { tab, width, height }
+  window = Viewport { tab, width, height }
   window.expect_in_sight(css(".hint"))
   enter_puzzle(tab, puzzle_a)
   window.expect_in_sight(css(".singles"))
@@ -256,7 +257,7 @@ test "the panel is below the grid or beside it, and only a short window hides it
     ((820, 741), true, true),
   )
 
-  tab = open_phone(size, "\{}", "\{}").tab
+  tab = open_viewport(size, "\{}", "\{}").tab
   enter_puzzle(tab, puzzle_a)
   (grid, panel) = (tab.bounding_box(css(".paper")), tab.bounding_box(css(".panel")))
   expect (panel.x >= grid.x + grid.width) == is_beside
@@ -267,13 +268,13 @@ test "the panel is below the grid or beside it, and only a short window hides it
 test "the grid is no smaller than it's been, on a phone or a laptop" {
   (size, least) =
     each(((390, 664), 332.0), ((667, 375), 332.0), ((844, 390), 347.0), ((1280, 800), 664.0))
-  tab = open_phone(size, one_find, "\{}").tab
+  tab = open_viewport(size, one_quick_dot, "\{}").tab
   expect tab.bounding_box(css(".paper")).width.round() >= least
 }
 
 test "on a phone, typing that was lost to Escape or to Next position can be brought back" {
   set_time_limit(120s)
-  phone = open_phone(each(sizes), "\{}", "\{}")
+  phone = open_viewport(each(phone_sizes), "\{}", "\{}")
   (tab, offer, list_box) = (phone.tab, "Bring back what I typed", "Marks already erased")
   tab.click("Enter a puzzle")
   expect not tab.is_visible(offer)

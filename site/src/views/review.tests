@@ -1,7 +1,7 @@
 import test_tabs { BrowserTab, css, open_tab, wait }
 import ../helpers {
   LoneVisit, enter_puzzle, expect_written, fill_in, give_answer, heading, marks, mix, one_miss,
-  open_on, outcomes, start_drill, too_hard,
+  open_on, outcomes, start_drill, needs_a_harder_one,
 }
 import ../rules/helpers as positions { many_ways, puzzle_a, puzzle_b }
 import ../visits { Visits }
@@ -225,7 +225,7 @@ test "a newcomer who misses a hard step is still a newcomer" {
   expect tab.stored(:local, "progress") == `{"records":[]}`
   tab.click("Keep going")
   expect_written(tab, 0)
-  expect tab.is_visible(too_hard) and tab.count(css(".digit")) == 81 - 31
+  expect tab.is_visible(needs_a_harder_one) and tab.count(css(".digit")) == 81 - 31
   expect tab.count(css(".mark")) >= 2 * 31 and not marks(tab, "r7c2").contains("5")
   expect_to_outlast_reload(tab)
   tab.click("Next position")
@@ -266,7 +266,7 @@ test "two tabs each have their own puzzle, and both add to the progress" {
   give_answer(second, 5, "r7c2", "r6c2 r6c5 r8c2 r8c5")
   for tab in [first, second] { tab.click("Keep going") }
   for tab in [first, second] { tab.reload() }
-  expect marks(first, "r6c3") == "5 8" and second.is_visible(too_hard)
+  expect marks(first, "r6c3") == "5 8" and second.is_visible(needs_a_harder_one)
   expect outcomes(second, 4) == "Missed" and tally(first, "x_wing") == "1 find"
 }
 
@@ -284,7 +284,7 @@ test "neither a double click nor a held Enter on Keep going skips the ending" {
     tab.key_up("enter")
   }
 
-  expect tab.is_visible(too_hard)
+  expect tab.is_visible(needs_a_harder_one)
 }
 
 fn expect_main_button(tab: BrowserTab, label: Str) {
