@@ -1,8 +1,12 @@
 import test_tabs { css, open_tab }
 import ./drawing/layout { center_of }
-import ./helpers { LoneVisit, fill_in, give_answer, heading, one_quick_dot, open_on, tap_cells }
+import ./helpers {
+  LoneVisit, PlantedRound, fill_in, give_answer, heading, one_quick_dot, open_on, reload_on,
+  tap_cells,
+}
 import ./rules/geometry { all_cells }
 import ./rules/helpers as positions { exercise_of, hidden_eight_nine, many_ways }
+import ./rules/record { Effort }
 import ./visits { Visits }
 
 with test_tabs, Visits = LoneVisit {}
@@ -144,17 +148,16 @@ test "a reload keeps an open exercise, but not one that's over" {
   expect tab.texts(css(".digit")) != digits
 }
 
-test "a saved position that's damaged is replaced" {
-  tab = open_on("3" + many_ways[1..])
+test "a saved position that's damaged or missing is replaced" {
+  tab = open_tab("/")
+  reload_on(tab, each(PlantedRound { position: "3" + many_ways[1..] }, PlantedRound {}))
   expect heading(tab) == "Which pencil mark can go?"
 }
 
 test "its replacement doesn't inherit its clock, hints or slips" {
   tab = open_tab("/")
-  effort = `{"seconds": 500, "slips": 1, "hints": 1}`
-  round = "\{\"position\": \"3{many_ways[1..]}\", \"effort\": {effort}}"
-  tab.store(:session, "round", round, is_heard: false)
-  tab.reload()
+  effort = Effort { seconds: 500, slips: 1, hints: 1 }
+  reload_on(tab, PlantedRound { position: "3" + many_ways[1..], effort })
   expect tab.is_enabled("Hint")
   expect tab.stored(:session, "round")?.contains("500") == false
 }

@@ -1,20 +1,18 @@
 import test_tabs { BrowserTab, TabStorageArea, css, open_blank_tab, open_tab, wait }
 import ./helpers {
-  LoneVisit, enter_puzzle, forget_progress, give_answer, heading, one_quick_dot, one_miss, open_on,
-  outcomes,
+  LoneVisit, enter_puzzle, forget_progress, give_answer, heading, mix, one_miss, one_quick_dot,
+  open_on, outcomes,
 }
 import ./rules/helpers as positions { hidden_eight_nine, many_ways, puzzle_a, puzzle_b }
 import ./visits { Visits }
 
 with test_tabs, Visits = LoneVisit {}
 
-fn chances(tab: BrowserTab) -> Text { tab.texts(css(".chance"))[..4].join(" ") }
-
 fn verdict(tab: BrowserTab) -> Text { tab.texts(css(".verdict"))[0] }
 
 test "a newcomer's mix is the four easiest techniques" {
   tab = open_tab("/")
-  expect chances(tab) == "25% 25% 25% 25%"
+  expect mix(tab) == "25% 25% 25% 25%"
   expect tab.texts(css(".joins"))[..2] == ["joins after 3 more finds", "joins after 6 more finds"]
   tab.click("Show me")
   expect heading(tab) == "Naked pair"
@@ -25,7 +23,7 @@ test "a miss makes its technique likelier, and is remembered" {
   tab.click("Show me")
   tab.reload()
   expect outcomes(tab, 4) == "Missed"
-  expect chances(tab) == "21% 21% 21% 38%"
+  expect mix(tab) == "21% 21% 21% 38%"
   expect tab.attribute(css(".mix li:nth-child(4) .bar span"), "style")?.contains("38%") == true
 }
 
@@ -34,7 +32,7 @@ test "a quick find makes its technique less likely" {
   wait(42.5s)
   give_answer(tab, 9, "r9c4", "r5c4 r6c4")
   expect verdict(tab) == "Right, in 0:42"
-  expect chances(tab) == "22% 26% 26% 26%"
+  expect mix(tab) == "22% 26% 26% 26%"
   expect tab.texts(css(".joins"))[0] == "joins after 2 more finds"
 }
 
@@ -45,7 +43,7 @@ test "a slow find makes it likelier, and a reload doesn't reset the clock" {
   wait(25.5s)
   give_answer(tab, 9, "r9c4", "r5c4 r6c4")
   expect verdict(tab) == "Right, in 1:05, where par is 1:00"
-  expect chances(tab) == "31% 23% 23% 23%"
+  expect mix(tab) == "31% 23% 23% 23%"
 }
 
 test "the clock stops while the page is hidden, and once the exercise is over" {
@@ -96,9 +94,9 @@ test "progress that's damaged is set aside, and play goes on" {
 
   tab = open_on(hidden_eight_nine)
   tab.store(:local, "progress", damaged)
-  expect chances(tab) == "25% 25% 25% 25%" and is_told_of_loss(tab)
+  expect mix(tab) == "25% 25% 25% 25%" and is_told_of_loss(tab)
   tab.click("Show me")
-  expect chances(tab) == "21% 21% 21% 38%"
+  expect mix(tab) == "21% 21% 21% 38%"
   expect tab.stored(:local, "progress.unread") == damaged
 }
 
@@ -281,7 +279,7 @@ test "the positions that are served follow the mix" {
   tab = open_tab("/")
   lopsided = saved_progress("claiming", "pointing naked_pair hidden_pair")
   tab.store(:local, "progress", lopsided)
-  expect chances(tab) == "3% 91% 3% 3%"
+  expect mix(tab) == "3% 91% 3% 3%"
   expect served(tab, lopsided, 10).count(title => title == "Claiming") >= 6
 }
 

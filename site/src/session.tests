@@ -2,8 +2,8 @@ import json
 import random
 import test_tabs { BrowserTab, css, open_tab, wait }
 import ./helpers {
-  LoneVisit, enter_puzzle, fill_in, forget_progress, give_answer, heading, mix, one_quick_dot,
-  open_on, outcomes, start_drill, needs_a_harder_one,
+  LoneVisit, enter_puzzle, fill_in, forget_progress, give_answer, heading, hold_enter_on, mix,
+  needs_a_harder_one, one_miss, one_quick_dot, open_on, outcomes, start_drill, use_real_layout,
 }
 import ./rules/helpers as positions { exercise_of, many_ways, puzzle_a, puzzle_b }
 import ./rules/progress { Progress }
@@ -101,7 +101,7 @@ test "quick finds in a drill count as finds, and wipe out no misses" {
 }
 
 test "a quick find in a drill brings its technique into the mix, and a slow one gets a dot" {
-  tab = open_on(many_ways, progress: `{"records": [["pointing", {"recent": ["missed"]}]]}`)
+  tab = open_on(many_ways, progress: one_miss)
   start_drill(tab, "X-wing")
   find_intended(tab, 20)
   expect tab.count(css(".mix li:nth-child(7) .dot:not([data-tip])")) == 5
@@ -197,9 +197,6 @@ test "only taking a hint changes what's been told about an open position" {
   expect tab.count(css(".hint")) == if is_drill or replacement != one_quick_dot { 1 } else { 0 }
 }
 
-// Asking where something is moves a test to Chromium.
-fn use_real_layout(tab: BrowserTab) { _ = tab.bounding_box(css(".panel")) }
-
 // One panel replaces the other under the pointer, so a second click may land on something new.
 test "a double click on Show me or Next position does just the one thing" {
   tab = open_on(many_ways)
@@ -221,10 +218,7 @@ test "a double click on Check doesn't skip the explanation" {
 test "holding Enter down on Check doesn't skip it either" {
   tab = open_on(many_ways)
   fill_in(tab, 9, "r9c4", "r5c4 r6c4")
-  tab.focus("Check")
-  tab.key_down("enter")
-  tab.key_repeat("enter")
-  tab.key_up("enter")
+  hold_enter_on(tab, "Check")
   expect heading(tab) == "Pointing"
 }
 

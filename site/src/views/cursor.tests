@@ -1,5 +1,5 @@
 import test_tabs { css }
-import ../helpers { LoneVisit, fill_in, heading, one_quick_dot, open_on, outcomes }
+import ../helpers { LoneVisit, fill_in, heading, hold_enter_on, one_quick_dot, open_on, outcomes }
 import ../rules/helpers as positions { many_ways }
 import ../visits { Visits }
 
@@ -51,10 +51,7 @@ test "the shortcuts hint, clear and check, but don't skip an open exercise" {
 test "holding Enter on a cell taps it, and doesn't go on to check half an answer" {
   tab = open_on(many_ways)
   tab.press_in(css("#r9c4"), "9")
-  tab.focus(css("#r5c4"))
-  tab.key_down("enter")
-  tab.key_repeat("enter")
-  tab.key_up("enter")
+  hold_enter_on(tab, css("#r5c4"))
   expect tab.texts(css(".given")) == ["the 9 in r9c4", "r5c4"]
   expect tab.count(css(".refusal")) == 0
   tab.press("c")

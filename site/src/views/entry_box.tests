@@ -2,7 +2,7 @@ import random
 import test_tabs { BrowserTab, css, open_tab, wait }
 import ../helpers {
   LoneVisit, enter_puzzle, expect_written, fill_in, forget_progress, give_answer, heading, marks,
-  one_miss, open_on, outcomes, start_drill, needs_a_harder_one,
+  needs_a_harder_one, one_miss, open_on, open_puzzle_a, outcomes, start_drill,
 }
 import ../rules/helpers as positions { many_ways, puzzle_a, puzzle_b }
 import ../visits { Visits }
@@ -30,33 +30,6 @@ test "the preview follows the typing" {
   expect tab.texts(css(".preview .digit[x='90'][y='90']")) == ["7"]
   tab.type("Puzzle", "5".repeat(90))
   expect tab.count(css(".preview .digit")) == 81
-}
-
-test "each refusal keeps the text, and refusing and canceling change nothing else" {
-  tab = open_on(many_ways, progress: one_miss)
-  start_drill(tab, "Claiming")
-  tab.click("Hint")
-  wait(7.5s)
-  earlier = (tab.screen(), tab.stored(:session, "round"), tab.stored(:local, "progress"))
-  tab.click("Enter a puzzle")
-  refusals = [
-    ("x" + puzzle_a[1..], "A puzzle can't have “x”. Use 1 to 9, and 0 or a dot."),
-    (Text(puzzle_a[..80]), "That has 80 cells, and a puzzle needs 81."),
-    ("9" + puzzle_a[1..], "The digit 9 is repeated, in r1c1 and r1c3."),
-    (".4" + puzzle_a[2..], "That puzzle has no solution."),
-    (".".repeat(81), "That puzzle has more than one solution."),
-  ]
-
-  for (text, said) in refusals {
-    tab.type("Puzzle", text)
-    expect tab.count(css(".problem")) == 0
-    tab.click("Start")
-    expect tab.texts(css(".problem")) == [said] and tab.value("Puzzle") == text
-    wait(1m)
-  }
-
-  tab.click("Cancel")
-  expect (tab.screen(), tab.stored(:session, "round"), tab.stored(:local, "progress")) == earlier
 }
 
 test "the shortcuts are off and the clock stops, but only while the box is open" {
@@ -130,14 +103,8 @@ test "a puzzle may end at once, which records nothing and outlasts a reload" {
 
 const list_box = "Marks already erased"
 
-fn open_a_without(list: Str) -> BrowserTab {
-  tab = open_on(many_ways, progress: one_miss)
-  enter_puzzle(tab, puzzle_a, erased: list)
-  tab
-}
-
 test "a mark that's listed twice, or that wouldn't be penciled in, is no mistake" {
-  tab = open_a_without("2r5c3,2R5C3, 9r5c3 1r1c3")
+  tab = open_puzzle_a(erased: "2r5c3,2R5C3, 9r5c3 1r1c3")
   expect_written(tab, 16)
   expect tab.name_of(css("#r1c3")) == "r1c3, filled with 9"
   expect marks(tab, "r5c3") == "3 5 8" and marks(tab, "r6c3") == "3 5 7 8"
@@ -146,11 +113,11 @@ test "a mark that's listed twice, or that wouldn't be penciled in, is no mistake
 }
 
 test "a list of only commas and spaces leaves every mark" {
-  expect marks(open_a_without(" , ,, "), "r5c3") == "2 3 5 8"
+  expect marks(open_puzzle_a(erased: " , ,, "), "r5c3") == "2 3 5 8"
 }
 
 test "a listed mark doesn't come back, through a reload or Keep going" {
-  tab = open_a_without("4r3c5")
+  tab = open_puzzle_a(erased: "4r3c5")
   tab.reload()
   expect marks(tab, "r3c5") == "1 3"
   give_answer(tab, 2, "r5c3", "r5c3 r6c3")
@@ -160,7 +127,7 @@ test "a listed mark doesn't come back, through a reload or Keep going" {
 }
 
 test "nor does it if storage was too full to save it over the same puzzle" {
-  tab = open_a_without("")
+  tab = open_puzzle_a()
   tab.set_storage_full(true)
   enter_puzzle(tab, puzzle_a, erased: "4r3c5")
   expect marks(tab, "r3c5") == "1 3" and tab.is_visible("Leave this puzzle")
@@ -169,7 +136,7 @@ test "nor does it if storage was too full to save it over the same puzzle" {
 }
 
 test "a list may leave only singles, which earns nothing" {
-  tab = open_a_without("5r6c5")
+  tab = open_puzzle_a(erased: "5r6c5")
   expect_written(tab, 57)
   expect heading(tab) == "Solved." and tab.texts(css(".digit"))[..9].join("") == "419672358"
   expect tab.stored(:local, "progress") == one_miss and tab.is_focused("Next position")
@@ -198,7 +165,12 @@ test "a refusal keeps both texts, goes once either is edited, and changes nothin
   earlier = (tab.screen(), tab.stored(:session, "round"), tab.stored(:local, "progress"))
   tab.click("Enter a puzzle")
   form = "isn't digits and then a cell, as in 23r5c3."
-  refusals: List<(Str, Str, Text)> = [
+  refusals: List<(Text, Str, Text)> = [
+    ("x" + puzzle_a[1..], "", "A puzzle can't have “x”. Use 1 to 9, and 0 or a dot."),
+    (puzzle_a[..80], "", "That has 80 cells, and a puzzle needs 81."),
+    ("9" + puzzle_a[1..], "", "The digit 9 is repeated, in r1c1 and r1c3."),
+    (".4" + puzzle_a[2..], "", "That puzzle has no solution."),
+    (".".repeat(81), "", "That puzzle has more than one solution."),
     (puzzle_a, "2r5c3 r6c3 x", "“r6c3” {form}"),
     (puzzle_a, "0r5c3", "“0r5c3” {form}"),
     (puzzle_a, "2r5c10", "“2r5c10” {form}"),
@@ -212,7 +184,8 @@ test "a refusal keeps both texts, goes once either is edited, and changes nothin
   ]
 
   for (text, list, said) in refusals {
-    for (box, typed) in [(list_box, list), ("Puzzle", text)] {
+    for (box, typed) in [(list_box, list), ("Puzzle", text[..])] {
+      if typed.is_empty() { continue }
       tab.type(box, typed)
       expect tab.count(css(".problem, [aria-invalid='true']")) == 0
       tab.click("Start")
@@ -232,7 +205,7 @@ test "a refusal keeps both texts, goes once either is edited, and changes nothin
 
 test "a refused word that looks right is told by its first character beyond ASCII" {
   (word, number) = each(("2r5c3\u{200b}", "U+200B"), ("2r5\u{441}3", "U+0441"))
-  expect open_a_without(word).has_text(css(".problem"), number)
+  expect open_puzzle_a(erased: word).has_text(css(".problem"), number)
 }
 
 test "a byte order mark is refused in the puzzle, but is white space in the list" {
@@ -304,14 +277,14 @@ test "however the box closes, what it last closed with can be brought back, unti
 }
 
 test "bringing the texts back ends a refusal of the empty boxes" {
-  tab = open_a_without("4r3c5")
+  tab = open_puzzle_a(erased: "4r3c5")
   for label in ["Enter a puzzle", "Start"] { tab.click(label) }
   expect tab.is_visible("That has 0 cells, and a puzzle needs 81.")
   expect brought_back(tab) == (Text(puzzle_a), Text("4r3c5")) and tab.count(css(".problem")) == 0
 }
 
 test "each tab has its own texts to bring back, whatever another tab types or forgets" {
-  (tab, other) = (open_a_without("4r3c5"), open_tab("/"))
+  (tab, other) = (open_puzzle_a(erased: "4r3c5"), open_tab("/"))
   other.click("Enter a puzzle")
   expect brought_back(other) is none
   other.type("Puzzle", "123")
@@ -322,7 +295,7 @@ test "each tab has its own texts to bring back, whatever another tab types or fo
 }
 
 test "if storage is full, the latest texts still come back, and older ones never do" {
-  tab = open_a_without("4r3c5")
+  tab = open_puzzle_a(erased: "4r3c5")
   tab.set_storage_full(true)
   enter_puzzle(tab, puzzle_b)
   tab.click("Enter a puzzle")

@@ -1,12 +1,13 @@
 // These need a layout, so they run in Chromium.
 import test_tabs { BrowserTab, css, open_blank_tab, wait }
 import ../helpers {
-  LoneVisit, enter_puzzle, expect_written, fill_in, give_answer, marks, one_quick_dot, start_drill,
-  tap_cells, needs_a_harder_one,
+  LoneVisit, PlantedRound, enter_puzzle, expect_written, fill_in, give_answer, marks,
+  needs_a_harder_one, one_quick_dot, reload_on, start_drill, tap_cells,
 }
 import ../rules/geometry { all_cells }
 import ../rules/helpers as positions { banked, many_ways, puzzle_a, puzzle_b }
 import ../rules/step { intended_step }
+import ../rules/technique { Technique }
 import ../visits { Visits }
 
 with test_tabs, Visits = LoneVisit {}
@@ -16,14 +17,19 @@ const phone_sizes = [(390, 664), (667, 375), (844, 390)]
 // A tab, and the size of the phone's screen or the window that it's in.
 data Viewport { tab: BrowserTab, width: Int, height: Int }
 
-fn open_viewport(size: (Int, Int), progress: Str, round: Str, has_touch: Bool = true) -> Viewport {
+// This is the tab's first visit, unless there's a round to reload it on.
+fn open_viewport(
+  size: (Int, Int),
+  progress: Str? = none,
+  round: PlantedRound? = none,
+  has_touch: Bool = true,
+) -> Viewport {
   tab = open_blank_tab()
   if has_touch { tab.add_touch_screen() }
   tab.resize(size.0, size.1)
-  tab.store(:local, "progress", progress)
+  if progress is not none { tab.store(:local, "progress", progress) }
   tab.visit("/")
-  tab.store(:session, "round", round, is_heard: false)
-  tab.reload()
+  if round is some(planted) { reload_on(tab, planted) }
   Viewport { tab, width: size.0, height: size.1 }
 }
 
@@ -53,8 +59,13 @@ fn Viewport.press(self, label: Str) {
 
 test "on a phone, the digit buttons, the advice and each hint come in sight, with the whole grid" {
   set_time_limit(120s)
-  round = "\{\"position\": \"{many_ways}\"}"
-  phone = open_viewport(each(phone_sizes), one_quick_dot, round, has_touch: each(true, false))
+  round = PlantedRound { position: many_ways }
+  phone = open_viewport(
+    each(phone_sizes),
+    progress: one_quick_dot,
+    round: round,
+    has_touch: each(true, false),
+  )
   phone.tab.tap(css("#r9c4"))
   expect phone.tab.count(css(".picker button")) == 5
   phone.expect_in_sight(css(".picker button"))
@@ -75,10 +86,9 @@ test "so do the longest of them, whatever else the page has to show" {
   set_time_limit(120s)
   (size, is_drill) = (each(phone_sizes), each(false, true))
   exercise = banked(:swordfish)[0]
-  drilled = if is_drill { `"swordfish"` } else { "null" }
-  round = "\{\"position\": \"{exercise.position.text()}\", \"drilled\": {drilled}, "
-    + "\"has_free_hint\": {is_drill}}"
-  phone = open_viewport(size, "not progress", round)
+  drilled: Technique? = if is_drill { :swordfish } else { none }
+  round = PlantedRound { position: exercise.position.text(), drilled, has_free_hint: is_drill }
+  phone = open_viewport(size, progress: "not progress", round: round)
   phone.expect_in_sight(css(".unreadable, .hint"))
 
   empty_cells = all_cells().filter(cell => exercise.grid.digit_at(cell) is none)
@@ -102,21 +112,16 @@ test "so do the longest of them, whatever else the page has to show" {
 
 test "so does the free hint, for a newcomer who's told of their loss and when a drill starts" {
   set_time_limit(120s)
-  size = each(phone_sizes)
-  tab = open_blank_tab()
-  tab.add_touch_screen()
-  tab.resize(size.0, size.1)
-  tab.store(:local, "progress", "not progress")
-  tab.visit("/")
-  phone = Viewport { tab, width: size.0, height: size.1 }
+  phone = open_viewport(each(phone_sizes), progress: "not progress")
   phone.expect_in_sight(css(".unreadable, .hint"))
-  start_drill(tab, "Swordfish")
+  start_drill(phone.tab, "Swordfish")
   phone.expect_in_sight(css(".hint", showing: "Swordfish."))
 }
 
 test "each reply comes in sight even if the page had been scrolled away" {
   set_time_limit(120s)
-  phone = open_viewport(each(phone_sizes), one_quick_dot, "\{\"position\": \"{many_ways}\"}")
+  round = PlantedRound { position: many_ways }
+  phone = open_viewport(each(phone_sizes), progress: one_quick_dot, round: round)
   tab = phone.tab
   tab.focus(css("#r9c4"))
   steps = [
@@ -149,7 +154,7 @@ fn Viewport.start(self, text: Str) {
 
 test "on a phone, a puzzle can be typed and its refusal read without scrolling" {
   set_time_limit(120s)
-  phone = open_viewport(each(phone_sizes), one_quick_dot, "\{}")
+  phone = open_viewport(each(phone_sizes), progress: one_quick_dot)
   phone.press("Enter a puzzle")
   for text in ["1 2 3 | 4 5 6 | 7 8 9\n".repeat(9), "…\n".repeat(40)] {
     phone.start(text)
@@ -161,7 +166,7 @@ test "on a phone, a puzzle can be typed and its refusal read without scrolling" 
 
 test "and so can a list, with letters, however long the word that's refused" {
   set_time_limit(120s)
-  phone = open_viewport(each(phone_sizes), one_quick_dot, "\{}")
+  phone = open_viewport(each(phone_sizes), progress: one_quick_dot)
   tab = phone.tab
   phone.press("Enter a puzzle")
   tab.paste("Puzzle", puzzle_a)
@@ -187,7 +192,7 @@ test "and so can a list, with letters, however long the word that's refused" {
 test "Keep going and each reply to it come in sight, with the whole grid" {
   set_time_limit(120s)
   (puzzle, steps, ending) = each((puzzle_a, 2, "Solved."), (puzzle_b, 1, needs_a_harder_one))
-  phone = open_viewport(each(phone_sizes), "not progress", "\{}")
+  phone = open_viewport(each(phone_sizes), progress: "not progress")
   phone.press("Enter a puzzle")
   phone.start(puzzle)
   for _ in 0..steps {
@@ -204,8 +209,8 @@ test "Keep going and each reply to it come in sight, with the whole grid" {
 
 test "so do they after the longest explanation, in a drill, with the page scrolled away" {
   set_time_limit(120s)
-  round = "\{\"position\": \"{many_ways}\", \"drilled\": \"pointing\"}"
-  phone = open_viewport(each(phone_sizes), one_quick_dot, round)
+  round = PlantedRound { position: many_ways, drilled: :pointing }
+  phone = open_viewport(each(phone_sizes), progress: one_quick_dot, round: round)
   give_answer(phone.tab, 7, "r1c2", "r2c4 r2c8 r6c4 r6c8 r8c2 r8c4 r8c8")
   phone.expect_in_sight("Keep going")
   phone.tab.scroll_by(css(".panel"), 0.0, 500.0)
@@ -220,11 +225,8 @@ test "so do they after the longest explanation, in a drill, with the page scroll
 
 test "in a narrow window, the whole grid is in sight at first, and with each reply" {
   set_time_limit(120s)
-  (width, height) = each((683, 650), (800, 600), (540, 720), (768, 950))
-  tab = open_blank_tab()
-  tab.resize(width, height)
-  tab.visit("/")
-  window = Viewport { tab, width, height }
+  window = open_viewport(each((683, 650), (800, 600), (540, 720), (768, 950)), has_touch: false)
+  tab = window.tab
   window.expect_in_sight(css(".hint"))
   enter_puzzle(tab, puzzle_a)
   window.expect_in_sight(css(".singles"))
@@ -257,7 +259,7 @@ test "the panel is below the grid or beside it, and only a short window hides it
     ((820, 741), true, true),
   )
 
-  tab = open_viewport(size, "\{}", "\{}").tab
+  tab = open_viewport(size).tab
   enter_puzzle(tab, puzzle_a)
   (grid, panel) = (tab.bounding_box(css(".paper")), tab.bounding_box(css(".panel")))
   expect (panel.x >= grid.x + grid.width) == is_beside
@@ -268,13 +270,13 @@ test "the panel is below the grid or beside it, and only a short window hides it
 test "the grid is no smaller than it's been, on a phone or a laptop" {
   (size, least) =
     each(((390, 664), 332.0), ((667, 375), 332.0), ((844, 390), 347.0), ((1280, 800), 664.0))
-  tab = open_viewport(size, one_quick_dot, "\{}").tab
+  tab = open_viewport(size, progress: one_quick_dot).tab
   expect tab.bounding_box(css(".paper")).width.round() >= least
 }
 
 test "on a phone, typing that was lost to Escape or to Next position can be brought back" {
   set_time_limit(120s)
-  phone = open_viewport(each(phone_sizes), "\{}", "\{}")
+  phone = open_viewport(each(phone_sizes))
   (tab, offer, list_box) = (phone.tab, "Bring back what I typed", "Marks already erased")
   tab.click("Enter a puzzle")
   expect not tab.is_visible(offer)

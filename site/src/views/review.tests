@@ -1,7 +1,8 @@
 import test_tabs { BrowserTab, css, open_tab, wait }
 import ../helpers {
-  LoneVisit, enter_puzzle, expect_written, fill_in, give_answer, heading, marks, mix, one_miss,
-  open_on, outcomes, start_drill, needs_a_harder_one,
+  LoneVisit, PlantedRound, enter_puzzle, expect_written, fill_in, give_answer, heading,
+  hold_enter_on, marks, mix, needs_a_harder_one, one_miss, open_on, open_puzzle_a, outcomes,
+  reload_on, start_drill, use_real_layout,
 }
 import ../rules/helpers as positions { many_ways, puzzle_a, puzzle_b }
 import ../visits { Visits }
@@ -10,9 +11,7 @@ with test_tabs, Visits = LoneVisit {}
 
 test "keeping going in a drill names no technique, and leaving goes back to the drill" {
   tab = open_on(many_ways, progress: one_miss)
-  round = "\{\"position\": \"{many_ways}\", \"drilled\": \"pointing\", \"has_free_hint\": true}"
-  tab.store(:session, "round", round, is_heard: false)
-  tab.reload()
+  reload_on(tab, PlantedRound { position: many_ways, drilled: :pointing, has_free_hint: true })
   wait(20.5s)
   give_answer(tab, 9, "r9c4", "r5c4 r6c4")
   tab.click("Keep going")
@@ -144,12 +143,6 @@ test "a round and progress that an earlier release saved still open" {
   expect tally(tab, "hidden_pair") == "1 find"
 }
 
-fn open_a() -> BrowserTab {
-  tab = open_on(many_ways, progress: one_miss)
-  enter_puzzle(tab, puzzle_a)
-  tab
-}
-
 fn tally(tab: BrowserTab, technique: Str) -> Text {
   tab.click("Patterns")
   said = tab.texts(css("#lesson-{technique} .tally"))[0]
@@ -160,7 +153,7 @@ fn tally(tab: BrowserTab, technique: Str) -> Text {
 fn dots(tab: BrowserTab) -> Int { tab.count(css(".dot[data-tip]")) }
 
 test "an entered puzzle is played to its end, and only its slow find gets a dot" {
-  tab = open_a()
+  tab = open_puzzle_a()
   wait(20.5s)
   give_answer(tab, 2, "r5c3", "r5c3 r6c3")
   expect heading(tab) == "Hidden pair" and tally(tab, "hidden_pair") == "1 find" and dots(tab) == 1
@@ -177,7 +170,7 @@ test "an entered puzzle is played to its end, and only its slow find gets a dot"
 }
 
 test "a step that's still to come is refused, and leaving is then a miss" {
-  tab = open_a()
+  tab = open_puzzle_a()
   give_answer(tab, 5, "r6c5", "r6c3 r6c4")
   expect tab.count(css(".refusal")) == 1 and marks(tab, "r6c3") == "3 5 7 8"
   tab.click("Leave this puzzle")
@@ -187,7 +180,7 @@ test "a step that's still to come is refused, and leaving is then a miss" {
 
 test "keeping going erases the marks of the argument that's drawn" {
   set_time_limit(120s)
-  tab = open_a()
+  tab = open_puzzle_a()
   give_answer(tab, 2, "r5c3", "r5c3 r6c3")
   tab.reload()
   expect tally(tab, "hidden_pair") == "1 find"
@@ -260,7 +253,7 @@ test "a puzzle alone isn't progress, but a helped find in it ends being a newcom
 }
 
 test "two tabs each have their own puzzle, and both add to the progress" {
-  (first, second) = (open_a(), open_tab("/"))
+  (first, second) = (open_puzzle_a(), open_tab("/"))
   enter_puzzle(second, puzzle_b)
   first.click("Show me")
   give_answer(second, 5, "r7c2", "r6c2 r6c5 r8c2 r8c5")
@@ -274,15 +267,8 @@ test "neither a double click nor a held Enter on Keep going skips the ending" {
   tab = open_tab("/")
   enter_puzzle(tab, puzzle_b)
   tab.click("Show me")
-  _ = tab.bounding_box(css(".panel"))  // This moves the test to Chromium.
-  if each(false, true) {
-    tab.double_click("Keep going")
-  } else {
-    tab.focus("Keep going")
-    tab.key_down("enter")
-    tab.key_repeat("enter")
-    tab.key_up("enter")
-  }
+  use_real_layout(tab)
+  if each(false, true) { tab.double_click("Keep going") } else { hold_enter_on(tab, "Keep going") }
 
   expect tab.is_visible(needs_a_harder_one)
 }
@@ -292,7 +278,7 @@ fn expect_main_button(tab: BrowserTab, label: Str) {
 }
 
 test "Keep going is the main button after a step that was entered or reached, and only then" {
-  tab = if each(false, true) { open_a() } else { open_studied() }
+  tab = if each(false, true) { open_puzzle_a() } else { open_studied() }
   tab.click("Show me")
   expect_main_button(tab, "Keep going")
   tab.reload()
@@ -317,8 +303,7 @@ test "both buttons keep their places, whichever is the main one" {
 }
 
 test "a puzzle with listed marks is played to its end by Enter, and only its own step is a find" {
-  tab = open_on(many_ways, progress: one_miss)
-  enter_puzzle(tab, puzzle_a, erased: "23r5c3 37r6c3")
+  tab = open_puzzle_a(erased: "23r5c3 37r6c3")
   expect_written(tab, 16)
   expect marks(tab, "r5c3") == "5 8" and marks(tab, "r6c3") == "5 8"
   expect tab.stored(:local, "progress") == one_miss
@@ -338,13 +323,10 @@ test "a puzzle with listed marks is played to its end by Enter, and only its own
 }
 
 test "holding Enter down on Check doesn't go on to keep going" {
-  tab = open_a()
+  tab = open_puzzle_a()
   fill_in(tab, 2, "r5c3", "r5c3 r6c3")
-  _ = tab.bounding_box(css(".panel"))  // This moves the test to Chromium.
-  tab.focus("Check")
-  tab.key_down("enter")
-  tab.key_repeat("enter")
-  tab.key_up("enter")
+  use_real_layout(tab)
+  hold_enter_on(tab, "Check")
   expect heading(tab) == "Hidden pair"
   expect_main_button(tab, "Keep going")
 }
