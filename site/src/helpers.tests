@@ -1,7 +1,10 @@
 // What the page's tests share. The positions and puzzles are in rules/helpers.tests.
 import json { Json }
-import test_tabs { BrowserTab, css, open_tab }
-import ./rules/helpers as positions { many_ways, puzzle_a }
+import test_tabs { BrowserTab, css, open_tab, wait }
+import ./rules/exercise { Exercise }
+import ./rules/helpers as positions { exercise_of, many_ways, puzzle_a }
+import ./rules/judge { Answer }
+import ./rules/pattern { Pattern }
 import ./rules/record { Effort }
 import ./rules/technique { Technique }
 import ./visits { Visits }
@@ -16,6 +19,9 @@ pub LoneVisit is Visits {
 // Saved progress, for a player who isn't a newcomer.
 pub const one_quick_dot = `{"records": [["pointing", {"recent": ["quick"]}]]}`
 pub const one_miss = `{"records": [["pointing", {"recent": ["missed"]}]]}`
+
+pub const five_misses =
+  `{"records": [["pointing", {"recent": ["missed", "missed", "missed", "missed", "missed"]}]]}`
 
 // A saved round, with just the fields that are given. It isn't the page's own type, so that a
 // change to that one which stops old rounds from opening is noticed.
@@ -71,6 +77,32 @@ pub fn fill_in(tab: BrowserTab, digit: Int, cell: Str, reason: Str) {
 pub fn give_answer(tab: BrowserTab, digit: Int, cell: Str, reason: Str) {
   fill_in(tab, digit, cell, reason)
   tab.click("Check")
+}
+
+// A dealt position is disguised, so a test learns it from what the tab has saved.
+pub fn current_exercise(tab: BrowserTab) -> Exercise {
+  round = json.try_decode<PlantedRound>(tab.stored(:session, "round") else "")
+  exercise_of(round?.position else panic("no round is saved"))
+}
+
+pub fn answer_for(pattern: Pattern, exercise: Exercise) -> Answer {
+  Answer { mark: pattern.erased(exercise.grid)[0], cells: pattern.cells(exercise.grid) }
+}
+
+// Gives this answer in place of whatever has been filled in.
+pub fn submit(tab: BrowserTab, answer: Answer) {
+  tab.click("Clear")
+  names = answer.cells.map(cell => cell.name()).join(" ")
+  fill_in(tab, answer.mark.digit, answer.mark.cell.name(), names)
+
+  // The button would be disabled if this answer had just been refused.
+  tab.press("c")
+}
+
+pub fn find_intended(tab: BrowserTab, seconds: Int) {
+  exercise = current_exercise(tab)
+  wait(1s * seconds + 0.5s)
+  submit(tab, answer_for(exercise.intended, exercise))
 }
 
 pub fn start_drill(tab: BrowserTab, title: Str) {
