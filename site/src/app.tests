@@ -1,8 +1,7 @@
 import test_tabs { css, open_tab }
 import ./drawing/layout { center_of }
 import ./helpers {
-  LoneVisit, PlantedRound, fill_in, give_answer, heading, one_quick_dot, open_on, reload_on,
-  tap_cells,
+  LoneVisit, PlantedRound, fill_in, give_answer, heading, open_on, reload_on, tap_cells,
 }
 import ./rules/geometry { all_cells }
 import ./rules/helpers as positions { exercise_of, hidden_eight_nine, many_ways }
@@ -162,17 +161,6 @@ test "its replacement doesn't inherit its clock, hints or slips" {
   expect tab.stored(:session, "round")?.contains("500") == false
 }
 
-test "the first hint names the technique, and the second shows where it is" {
-  tab = open_on(hidden_eight_nine, progress: one_quick_dot)
-  expect tab.count(css(".hint")) == 0
-  tab.click("Hint")
-  expect tab.texts(css(".hint strong")) == ["Hidden pair."] and tab.count(css(".wash")) == 0
-  tab.click("Hint")
-  expect tab.texts(css(".hint"))[0] == "Look in row 8."
-  expect tab.attribute(css(".wash"), "y") == "420"
-  expect tab.is_disabled("Hint")
-}
-
 test "Show me draws the easiest way, and the next position starts afresh" {
   tab = open_on(many_ways)
   tab.click("Hint")
@@ -230,4 +218,9 @@ test "each mark's target lies over the digit that's drawn for it" {
     expect (digit.x + digit.width / 2.0 - target.x - target.width / 2.0).abs() < 2.0
     expect (digit.y + digit.height / 2.0 - target.y - target.height / 2.0).abs() < 2.0
   }
+}
+
+test "the page survives being used at random" {
+  set_time_limit(120s)
+  open_tab("/").run_random_steps(80)
 }

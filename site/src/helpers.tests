@@ -143,3 +143,7 @@ pub fn enter_puzzle(tab: BrowserTab, text: Str, erased: Str = "") {
   if not erased.is_empty() { tab.type("Marks already erased", erased) }
   tab.click("Start")
 }
+
+pub fn expect_main_button(tab: BrowserTab, label: Str) {
+  expect tab.texts(css(".onward .primary")) == [Text(label)] and tab.is_focused(label)
+}

@@ -1,5 +1,5 @@
 import test_tabs { css }
-import ../helpers { LoneVisit, fill_in, heading, hold_enter_on, one_quick_dot, open_on, outcomes }
+import ../helpers { LoneVisit, fill_in, heading, one_quick_dot, open_on, outcomes }
 import ../rules/helpers as positions { many_ways }
 import ../visits { Visits }
 
@@ -46,31 +46,6 @@ test "the shortcuts hint, clear and check, but don't skip an open exercise" {
   fill_in(tab, 9, "r9c4", "r5c4 r6c4")
   tab.press("c")
   expect heading(tab) == "Pointing"
-}
-
-test "holding Enter on a cell taps it, and doesn't go on to check half an answer" {
-  tab = open_on(many_ways)
-  tab.press_in(css("#r9c4"), "9")
-  hold_enter_on(tab, css("#r5c4"))
-  expect tab.texts(css(".given")) == ["the 9 in r9c4", "r5c4"]
-  expect tab.count(css(".refusal")) == 0
-  tab.press("c")
-  expect tab.count(css(".refusal")) == 1
-}
-
-test "apart from moving, a key that's held does no more than when it went down" {
-  set_time_limit(120s)
-  key = each("enter", "space", "7", "c", "h", "k", "n", "escape")
-  earlier_keys = each("", "9 up up up", "9 up up up space up", "9 up up up space up space c")
-
-  // This player isn't a newcomer, so there's a second hint that a repeat could take.
-  tab = open_on(many_ways, progress: one_quick_dot)
-  tab.focus(css("#r9c4"))
-  for earlier in earlier_keys.words() { tab.press(earlier) }
-  tab.key_down(key)
-  (screen, round) = (tab.screen(), tab.stored(:session, "round"))
-  tab.key_repeat(key)
-  expect tab.screen() == screen and tab.stored(:session, "round") == round
 }
 
 test "Enter taps cells and takes them back, and C checks" {

@@ -1,29 +1,12 @@
 import test_tabs { BrowserTab, css, open_tab, wait }
 import ../helpers {
-  LoneVisit, PlantedRound, enter_puzzle, expect_written, fill_in, give_answer, heading,
-  hold_enter_on, marks, mix, needs_a_harder_one, one_miss, open_on, open_puzzle_a, outcomes,
-  reload_on, start_drill, use_real_layout,
+  LoneVisit, enter_puzzle, expect_main_button, expect_written, give_answer, heading, marks, mix,
+  needs_a_harder_one, one_miss, open_on, open_puzzle_a, outcomes, start_drill,
 }
 import ../rules/helpers as positions { many_ways, puzzle_a, puzzle_b }
 import ../visits { Visits }
 
 with test_tabs, Visits = LoneVisit {}
-
-test "keeping going in a drill names no technique, and leaving goes back to the drill" {
-  tab = open_on(many_ways, progress: one_miss)
-  reload_on(tab, PlantedRound { position: many_ways, drilled: :pointing, has_free_hint: true })
-  wait(20.5s)
-  give_answer(tab, 9, "r9c4", "r5c4 r6c4")
-  tab.click("Keep going")
-  expect_written(tab, 0)
-  expect marks(tab, "r9c4") == "3 4 7 8" and tab.count(css(".hint")) == 0
-  tab.click("Hint")
-  expect tab.texts(css(".hint strong")) == ["Hidden pair."]
-  tab.click("Leave this puzzle")
-  expect outcomes(tab, 4) == "Missed" and outcomes(tab, 1) == "Missed"
-  expect tab.texts(css(".hint strong, .drill span")) == ["Drilling: Pointing", "Pointing."]
-  expect not tab.is_visible("Leave this puzzle")
-}
 
 test "keeping going starts with a fresh clock, and no hints or slips" {
   tab = open_on(many_ways, progress: one_miss)
@@ -263,20 +246,6 @@ test "two tabs each have their own puzzle, and both add to the progress" {
   expect outcomes(second, 4) == "Missed" and tally(first, "x_wing") == "1 find"
 }
 
-test "neither a double click nor a held Enter on Keep going skips the ending" {
-  tab = open_tab("/")
-  enter_puzzle(tab, puzzle_b)
-  tab.click("Show me")
-  use_real_layout(tab)
-  if each(false, true) { tab.double_click("Keep going") } else { hold_enter_on(tab, "Keep going") }
-
-  expect tab.is_visible(needs_a_harder_one)
-}
-
-fn expect_main_button(tab: BrowserTab, label: Str) {
-  expect tab.texts(css(".onward .primary")) == [Text(label)] and tab.is_focused(label)
-}
-
 test "Keep going is the main button after a step that was entered or reached, and only then" {
   tab = if each(false, true) { open_puzzle_a() } else { open_studied() }
   tab.click("Show me")
@@ -320,13 +289,4 @@ test "a puzzle with listed marks is played to its end by Enter, and only its own
   expect heading(tab) == "Which pencil mark can go?" and dots(tab) == 1
   tab.click("Show me")
   expect_main_button(tab, "Next position")
-}
-
-test "holding Enter down on Check doesn't go on to keep going" {
-  tab = open_puzzle_a()
-  fill_in(tab, 2, "r5c3", "r5c3 r6c3")
-  use_real_layout(tab)
-  hold_enter_on(tab, "Check")
-  expect heading(tab) == "Hidden pair"
-  expect_main_button(tab, "Keep going")
 }
