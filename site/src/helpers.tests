@@ -147,3 +147,26 @@ pub fn enter_puzzle(tab: BrowserTab, text: Str, erased: Str = "") {
 pub fn expect_main_button(tab: BrowserTab, label: Str) {
   expect tab.texts(css(".onward .primary")) == [Text(label)] and tab.is_focused(label)
 }
+
+pub fn verdict(tab: BrowserTab) -> Text { tab.texts(css(".verdict"))[0] }
+
+pub fn tally(tab: BrowserTab, technique: Str) -> Text {
+  tab.click("Patterns")
+  said = tab.texts(css("#lesson-{technique} .tally"))[0]
+  tab.click("Practice")
+  said
+}
+
+pub fn dots(tab: BrowserTab) -> Int { tab.count(css(".dot[data-tip]")) }
+
+pub fn expect_to_outlast_reload(tab: BrowserTab) {
+  earlier =
+    (tab.screen(), tab.texts(css(".mark")), tab.count(css(".ring")), tab.stored(:local, "progress"))
+  tab.reload()
+  expect (
+    tab.screen(),
+    tab.texts(css(".mark")),
+    tab.count(css(".ring")),
+    tab.stored(:local, "progress"),
+  ) == earlier
+}

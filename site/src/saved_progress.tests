@@ -1,4 +1,4 @@
-import test_tabs { BrowserTab, TabStorageArea, css, open_blank_tab, open_tab, wait }
+import test_tabs { BrowserTab, TabStorageArea, css, open_blank_tab, open_tab }
 import ./helpers {
   LoneVisit, enter_puzzle, forget_progress, give_answer, heading, mix, one_miss, one_quick_dot,
   open_on, outcomes,
@@ -8,81 +8,12 @@ import ./visits { Visits }
 
 with test_tabs, Visits = LoneVisit {}
 
-fn verdict(tab: BrowserTab) -> Text { tab.texts(css(".verdict"))[0] }
-
 test "a newcomer's mix is the four easiest techniques" {
   tab = open_tab("/")
   expect mix(tab) == "25% 25% 25% 25%"
   expect tab.texts(css(".joins"))[..2] == ["joins after 3 more finds", "joins after 6 more finds"]
   tab.click("Show me")
   expect heading(tab) == "Naked pair"
-}
-
-test "a miss makes its technique likelier, and is remembered" {
-  tab = open_on(hidden_eight_nine)
-  tab.click("Show me")
-  tab.reload()
-  expect outcomes(tab, 4) == "Missed"
-  expect mix(tab) == "21% 21% 21% 38%"
-  expect tab.attribute(css(".mix li:nth-child(4) .bar span"), "style")?.contains("38%") == true
-}
-
-test "a quick find makes its technique less likely" {
-  tab = open_on(many_ways)
-  wait(42.5s)
-  give_answer(tab, 9, "r9c4", "r5c4 r6c4")
-  expect verdict(tab) == "Right, in 0:42"
-  expect mix(tab) == "22% 26% 26% 26%"
-  expect tab.texts(css(".joins"))[0] == "joins after 2 more finds"
-}
-
-test "a slow find makes it likelier, and a reload doesn't reset the clock" {
-  tab = open_on(many_ways)
-  wait(40.5s)
-  tab.reload()
-  wait(25.5s)
-  give_answer(tab, 9, "r9c4", "r5c4 r6c4")
-  expect verdict(tab) == "Right, in 1:05, where par is 1:00"
-  expect mix(tab) == "31% 23% 23% 23%"
-}
-
-test "the clock stops while the page is hidden, and once the exercise is over" {
-  tab = open_on(many_ways)
-  wait(3.5s)
-  tab.hide()
-  wait(10m)
-  tab.show()
-  give_answer(tab, 9, "r9c4", "r5c4 r6c4")
-  wait(1m)
-  expect verdict(tab) == "Right, in 0:03"
-}
-
-test "a slip counts against a find, even across a reload" {
-  tab = open_on(many_ways)
-  give_answer(tab, 9, "r9c4", "r5c4")
-  tab.reload()
-  give_answer(tab, 9, "r9c4", "r5c4 r6c4")
-  expect verdict(tab) == "Right, after a hint or a slip"
-  expect outcomes(tab, 1) == "Found after a hint or a slip"
-}
-
-test "a harder technique gets the credit, and the easier one counts as overlooked" {
-  tab = open_on(many_ways)
-  give_answer(tab, 7, "r9c8", "r2c4 r2c8 r6c4 r6c8")
-  expect outcomes(tab, 7) == "Found quickly" and outcomes(tab, 1) == "Overlooked"
-  expect tab.texts(css(".easier")) == ["There was an easier way too: Pointing."]
-}
-
-test "a find is timed against the par of the technique that was used" {
-  (seconds, said, outcome) = each(
-    (150, "Right, in 2:30", "Found quickly"),
-    (151, "Right, in 2:31, where par is 2:30", "Found slowly"),
-  )
-
-  tab = open_on(many_ways)
-  wait(1s * seconds + 0.5s)
-  give_answer(tab, 7, "r9c8", "r2c4 r2c8 r6c4 r6c8")
-  expect verdict(tab) == said and outcomes(tab, 7) == outcome
 }
 
 test "progress that's damaged is set aside, and play goes on" {

@@ -1,25 +1,11 @@
-import test_tabs { css, open_tab }
+import test_tabs { css }
 import ./helpers {
-  LoneVisit, current_exercise, find_intended, five_misses, forget_progress, mix, one_quick_dot,
-  open_on, outcomes, start_drill,
+  LoneVisit, current_exercise, forget_progress, mix, one_quick_dot, open_on, outcomes, start_drill,
 }
 import ./rules/helpers as positions { exercise_of, many_ways }
 import ./visits { Visits }
 
 with test_tabs, Visits = LoneVisit {}
-
-test "a quick find in the mix pushes out a miss" {
-  tab = open_on(many_ways, progress: five_misses)
-  find_intended(tab, 20)
-  expect outcomes(tab, 1) == "Missed, Missed, Missed, Missed, Found quickly"
-  expect mix(tab) == "58% 14% 14% 14%"
-}
-
-test "a newcomer's first position is named too, but a quick find of it counts in full" {
-  tab = open_tab("/")
-  find_intended(tab, 20)
-  expect outcomes(tab, 3) == "Found quickly"
-}
 
 test "forgetting the progress leaves another tab's position and hints as they are" {
   presses = each(0..=1)

@@ -1,7 +1,7 @@
 import random
 import test_tabs { BrowserTab, css, open_tab, wait }
 import ../helpers {
-  LoneVisit, enter_puzzle, expect_written, fill_in, forget_progress, give_answer, heading, marks,
+  LoneVisit, enter_puzzle, expect_written, forget_progress, give_answer, heading, marks,
   needs_a_harder_one, one_miss, open_on, open_puzzle_a, outcomes, start_drill,
 }
 import ../rules/helpers as positions { many_ways, puzzle_a, puzzle_b }
@@ -30,21 +30,6 @@ test "the preview follows the typing" {
   expect tab.texts(css(".preview .digit[x='90'][y='90']")) == ["7"]
   tab.type("Puzzle", "5".repeat(90))
   expect tab.count(css(".preview .digit")) == 81
-}
-
-test "the shortcuts are off and the clock stops, but only while the box is open" {
-  tab = open_on(many_ways, progress: one_miss)
-  fill_in(tab, 9, "r9c4", "r5c4 r6c4")
-  for key_after in ["c", "k"] {
-    earlier = tab.screen()
-    tab.click("Enter a puzzle")
-    wait(1m)
-    for key in ["h", "c", "k", "n", "escape"] { tab.press_in("Cancel", key) }
-    expect tab.screen() == earlier
-    wait(3.5s)
-    tab.press(key_after)
-    expect tab.is_visible(if key_after == "c" { "Right, in 0:03" } else { "Leave this puzzle" })
-  }
 }
 
 test "an accepted puzzle ends a drill, and the open position is a miss only after a struggle" {

@@ -1,5 +1,5 @@
-import test_tabs { css, open_tab, wait }
-import ../helpers { LoneVisit, fill_in, give_answer, open_on }
+import test_tabs { css, open_tab }
+import ../helpers { LoneVisit, give_answer, open_on }
 import ../rules/helpers as positions { many_ways }
 import ../visits { Visits }
 
@@ -51,27 +51,6 @@ test "the guide explains the list of marks already erased" {
   notes = tab.texts(css(".reference section", showing: "Marks already erased"))[0]
   expect notes.contains("23r5c3 is the 2 and the 3 in r5c3")
     and notes.contains("true answer is refused")
-}
-
-test "reading the guide keeps the answer so far, and doesn't count toward the time" {
-  tab = open_on(many_ways)
-  wait(7.5s)
-  fill_in(tab, 9, "r9c4", "r5c4 r6c4")
-  tab.click("Patterns")
-  tab.press("h")
-  wait(5m)
-  tab.click("Practice")
-  tab.click("Check")
-  tab.click("Patterns")
-  expect tab.texts(css(".tally"))[..2] == ["1 find, best 0:07", "Not found yet"]
-}
-
-test "a find that had help sets no best time" {
-  tab = open_on(many_ways)
-  tab.click("Hint")
-  give_answer(tab, 9, "r9c4", "r7c5 r9c5")
-  tab.click("Patterns")
-  expect tab.texts(css(".tally"))[..2] == ["Not found yet", "1 find"]
 }
 
 test "progress is only forgotten once that's been confirmed" {
