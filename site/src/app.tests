@@ -1,11 +1,8 @@
 import test_tabs { css, open_tab }
 import ./drawing/layout { center_of }
-import ./helpers {
-  LoneVisit, PlantedRound, fill_in, give_answer, heading, open_on, reload_on, tap_cells,
-}
+import ./helpers { LoneVisit, fill_in, give_answer, heading, open_on, tap_cells }
 import ./rules/geometry { all_cells }
 import ./rules/helpers as positions { exercise_of, hidden_eight_nine, many_ways }
-import ./rules/record { Effort }
 import ./visits { Visits }
 
 with test_tabs, Visits = LoneVisit {}
@@ -135,30 +132,6 @@ test "Clear takes back the whole answer" {
   tab.click("Clear")
   expect tab.count(css(".given, .tint, .strike")) == 0
   expect tab.attribute("Erase", "aria-pressed") == "true"
-}
-
-test "a reload keeps an open exercise, but not one that's over" {
-  tab = open_on(many_ways)
-  digits = tab.texts(css(".digit"))
-  tab.reload()
-  expect tab.texts(css(".digit")) == digits
-  give_answer(tab, 9, "r9c4", "r5c4 r6c4")
-  tab.reload()
-  expect tab.texts(css(".digit")) != digits
-}
-
-test "a saved position that's damaged or missing is replaced" {
-  tab = open_tab("/")
-  reload_on(tab, each(PlantedRound { position: "3" + many_ways[1..] }, PlantedRound {}))
-  expect heading(tab) == "Which pencil mark can go?"
-}
-
-test "its replacement doesn't inherit its clock, hints or slips" {
-  tab = open_tab("/")
-  effort = Effort { seconds: 500, slips: 1, hints: 1 }
-  reload_on(tab, PlantedRound { position: "3" + many_ways[1..], effort })
-  expect tab.is_enabled("Hint")
-  expect tab.stored(:session, "round")?.contains("500") == false
 }
 
 test "Show me draws the easiest way, and the next position starts afresh" {

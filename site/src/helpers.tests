@@ -1,6 +1,6 @@
 // What the page's tests share. The positions and puzzles are in rules/helpers.tests.
 import json { Json }
-import test_tabs { BrowserTab, css, open_tab, wait }
+import test_tabs { BrowserTab, css, open_blank_tab, open_tab, wait }
 import ./rules/exercise { Exercise }
 import ./rules/helpers as positions { exercise_of, many_ways, puzzle_a }
 import ./rules/judge { Answer }
@@ -15,6 +15,13 @@ pub data LoneVisit {}
 pub LoneVisit is Visits {
   fn displace(self, _earlier: Str, _name: Str) {}
 }
+
+pub const list_box = "Marks already erased"
+
+pub const needs_a_harder_one =
+  "None of the nine patterns applies here. This puzzle needs a harder one."
+
+// Opening the page.
 
 // Saved progress, for a player who isn't a newcomer.
 pub const one_quick_dot = `{"records": [["pointing", {"recent": ["quick"]}]]}`
@@ -54,15 +61,24 @@ pub fn open_puzzle_a(erased: Str = "") -> BrowserTab {
   tab
 }
 
+pub fn open_studied() -> BrowserTab {
+  tab = open_on(many_ways)
+  tab.click("Show me")
+  tab.click("Keep going")
+  tab
+}
+
+pub fn open_unreadable() -> BrowserTab {
+  tab = open_blank_tab()
+  tab.store(:local, "progress", "not progress")
+  tab.visit("/")
+  tab
+}
+
 // Asking where something is moves a test to Chromium.
 pub fn use_real_layout(tab: BrowserTab) { _ = tab.bounding_box(css(".panel")) }
 
-pub fn hold_enter_on(tab: BrowserTab, target: Str) {
-  tab.focus(target)
-  tab.key_down("enter")
-  tab.key_repeat("enter")
-  tab.key_up("enter")
-}
+// Playing.
 
 pub fn tap_cells(tab: BrowserTab, names: Str) {
   for name in names.words() { tab.press_in(css("#{name}"), "space") }
@@ -77,12 +93,6 @@ pub fn fill_in(tab: BrowserTab, digit: Int, cell: Str, reason: Str) {
 pub fn give_answer(tab: BrowserTab, digit: Int, cell: Str, reason: Str) {
   fill_in(tab, digit, cell, reason)
   tab.click("Check")
-}
-
-// A dealt position is disguised, so a test learns it from what the tab has saved.
-pub fn current_exercise(tab: BrowserTab) -> Exercise {
-  round = json.try_decode<PlantedRound>(tab.stored(:session, "round") else "")
-  exercise_of(round?.position else panic("no round is saved"))
 }
 
 pub fn answer_for(pattern: Pattern, exercise: Exercise) -> Answer {
@@ -105,36 +115,16 @@ pub fn find_intended(tab: BrowserTab, seconds: Int) {
   submit(tab, answer_for(exercise.intended, exercise))
 }
 
+pub fn hold_enter_on(tab: BrowserTab, target: Str) {
+  tab.focus(target)
+  tab.key_down("enter")
+  tab.key_repeat("enter")
+  tab.key_up("enter")
+}
+
 pub fn start_drill(tab: BrowserTab, title: Str) {
   tab.click("Patterns")
   tab.click("Drill {title}")
-}
-
-pub fn forget_progress(tab: BrowserTab) {
-  for label in ["Patterns", "Forget my progress", "Forget it", "Practice"] { tab.click(label) }
-}
-
-pub fn heading(tab: BrowserTab) -> Text { tab.texts(css(".panel h2"))[0] }
-
-// The recent outcomes of the technique in this row of the mix.
-pub fn outcomes(tab: BrowserTab, row: Int) -> Text {
-  tab.name_of(css(".mix li:nth-child({row}) .dots"))
-}
-
-// The chances of the techniques that have joined the mix, from the easiest.
-pub fn mix(tab: BrowserTab) -> Text { tab.texts(css(".chance:not(.joins)")).join(" ") }
-
-pub const needs_a_harder_one =
-  "None of the nine patterns applies here. This puzzle needs a harder one."
-
-pub fn marks(tab: BrowserTab, cell: Str) -> Text {
-  tab.name_of(css("#{cell}")).replace("{cell}, marked ", "")
-}
-
-// The page says that it wrote this many digits, and rings as many.
-pub fn expect_written(tab: BrowserTab, count: Int) {
-  said = if count == 0 { Text("no") } else { "{count}" }
-  expect tab.texts(css(".singles")) == ["Wrote {said} digits."] and tab.count(css(".ring")) == count
 }
 
 pub fn enter_puzzle(tab: BrowserTab, text: Str, erased: Str = "") {
@@ -144,11 +134,35 @@ pub fn enter_puzzle(tab: BrowserTab, text: Str, erased: Str = "") {
   tab.click("Start")
 }
 
-pub fn expect_main_button(tab: BrowserTab, label: Str) {
-  expect tab.texts(css(".onward .primary")) == [Text(label)] and tab.is_focused(label)
+pub fn forget_progress(tab: BrowserTab) {
+  for label in ["Patterns", "Forget my progress", "Forget it", "Practice"] { tab.click(label) }
 }
 
+// Reading the page back.
+
+// A dealt position is disguised, so a test learns it from what the tab has saved.
+pub fn current_exercise(tab: BrowserTab) -> Exercise {
+  round = json.try_decode<PlantedRound>(tab.stored(:session, "round") else "")
+  exercise_of(round?.position else panic("no round is saved"))
+}
+
+pub fn heading(tab: BrowserTab) -> Text { tab.texts(css(".panel h2"))[0] }
+
 pub fn verdict(tab: BrowserTab) -> Text { tab.texts(css(".verdict"))[0] }
+
+pub fn marks(tab: BrowserTab, cell: Str) -> Text {
+  tab.name_of(css("#{cell}")).replace("{cell}, marked ", "")
+}
+
+// The recent outcomes of the technique in this row of the mix.
+pub fn outcomes(tab: BrowserTab, row: Int) -> Text {
+  tab.name_of(css(".mix li:nth-child({row}) .dots"))
+}
+
+pub fn dots(tab: BrowserTab) -> Int { tab.count(css(".dot[data-tip]")) }
+
+// The chances of the techniques that have joined the mix, from the easiest.
+pub fn mix(tab: BrowserTab) -> Text { tab.texts(css(".chance:not(.joins)")).join(" ") }
 
 pub fn tally(tab: BrowserTab, technique: Str) -> Text {
   tab.click("Patterns")
@@ -157,7 +171,19 @@ pub fn tally(tab: BrowserTab, technique: Str) -> Text {
   said
 }
 
-pub fn dots(tab: BrowserTab) -> Int { tab.count(css(".dot[data-tip]")) }
+pub fn is_told_of_loss(tab: BrowserTab) -> Bool {
+  tab.is_visible("Your saved progress couldn't be read, so you're starting afresh.")
+}
+
+// The page says that it wrote this many digits, and rings as many.
+pub fn expect_written(tab: BrowserTab, count: Int) {
+  said = if count == 0 { Text("no") } else { "{count}" }
+  expect tab.texts(css(".singles")) == ["Wrote {said} digits."] and tab.count(css(".ring")) == count
+}
+
+pub fn expect_main_button(tab: BrowserTab, label: Str) {
+  expect tab.texts(css(".onward .primary")) == [Text(label)] and tab.is_focused(label)
+}
 
 pub fn expect_to_outlast_reload(tab: BrowserTab) {
   earlier =

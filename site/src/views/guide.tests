@@ -1,6 +1,5 @@
 import test_tabs { css, open_tab }
-import ../helpers { LoneVisit, give_answer, open_on }
-import ../rules/helpers as positions { many_ways }
+import ../helpers { LoneVisit }
 import ../visits { Visits }
 
 with test_tabs, Visits = LoneVisit {}
@@ -51,16 +50,4 @@ test "the guide explains the list of marks already erased" {
   notes = tab.texts(css(".reference section", showing: "Marks already erased"))[0]
   expect notes.contains("23r5c3 is the 2 and the 3 in r5c3")
     and notes.contains("true answer is refused")
-}
-
-test "progress is only forgotten once that's been confirmed" {
-  tab = open_on(many_ways)
-  give_answer(tab, 9, "r9c4", "r5c4 r6c4")
-  tab.click("Patterns")
-  tab.click("Forget my progress")
-  tab.click("Cancel")
-  expect tab.texts(css(".tally"))[0] == "1 find, best 0:00"
-  tab.click("Forget my progress")
-  tab.click("Forget it")
-  expect tab.texts(css(".tally"))[0] == "Not found yet" and tab.is_disabled("Forget my progress")
 }

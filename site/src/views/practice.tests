@@ -1,7 +1,7 @@
 // These need a layout, so they run in Chromium.
 import test_tabs { BrowserTab, css, open_blank_tab, wait }
 import ../helpers {
-  LoneVisit, PlantedRound, enter_puzzle, expect_written, fill_in, give_answer, marks,
+  LoneVisit, PlantedRound, enter_puzzle, expect_written, fill_in, give_answer, list_box, marks,
   needs_a_harder_one, one_quick_dot, reload_on, start_drill, tap_cells,
 }
 import ../rules/geometry { all_cells }
@@ -170,11 +170,11 @@ test "and so can a list, with letters, however long the word that's refused" {
   tab = phone.tab
   phone.press("Enter a puzzle")
   tab.paste("Puzzle", puzzle_a)
-  expect tab.attribute("Marks already erased", "inputmode") is none
+  expect tab.attribute(list_box, "inputmode") is none
   (accented, widest) = ("x".repeat(30) + "é", "W".repeat(30) + "﷽")
   for list in ["4r1c1", "W".repeat(50), "﷽".repeat(50), accented, widest, "x".repeat(100_000)] {
-    tab.type("Marks already erased", "")
-    tab.paste("Marks already erased", list)
+    tab.type(list_box, "")
+    tab.paste(list_box, list)
     tab.tap("Start")
     boxes = tab.bounding_boxes(css(".entry :is(textarea, label, .help, button, .problem)"))
     expect boxes.size == 8 and not tab.overflows_horizontally(css(".problem"))
@@ -277,7 +277,7 @@ test "the grid is no smaller than it's been, on a phone or a laptop" {
 test "on a phone, typing that was lost to Escape or to Next position can be brought back" {
   set_time_limit(120s)
   phone = open_viewport(each(phone_sizes))
-  (tab, offer, list_box) = (phone.tab, "Bring back what I typed", "Marks already erased")
+  (tab, offer) = (phone.tab, "Bring back what I typed")
   tab.click("Enter a puzzle")
   expect not tab.is_visible(offer)
   tab.type("Puzzle", puzzle_a[..60])
