@@ -11,8 +11,8 @@
 
    The views' own sheets come after this one. Nesting a rule in `body` makes it outrank theirs. */
 
-/* The room that the grid leaves for everything else. Each was chosen for one of the windows in
-   which README.md gives the grid's size. If the header or the panel grows, these have to grow too. */
+/* The room that the grid leaves for everything else. Each goes with one of the windows in which
+   README.md gives the grid's size. If the header or the panel grows, these have to grow too. */
 .practice {
   /* Wide: the header and the Highlight buttons. It leaves the grid 664 in a window 800 tall. */
   --wide-room: 8.5rem;

@@ -1,8 +1,10 @@
 import test_tabs { css, open_tab }
 import ./drawing/layout { center_of }
-import ./helpers { LoneVisit, fill_in, give_answer, heading, open_on, tap_cells }
+import ./helpers {
+  LoneVisit, enter_puzzle, expect_written, fill_in, give_answer, heading, marks, open_on, tap_cells,
+}
 import ./rules/geometry { all_cells }
-import ./rules/helpers as positions { exercise_of, hidden_eight_nine, many_ways }
+import ./rules/helpers as positions { exercise_of, hidden_eight_nine, many_ways, puzzle_a }
 import ./visits { Visits }
 
 with test_tabs, Visits = LoneVisit {}
@@ -74,6 +76,23 @@ test "a mouse can choose a mark directly, and after that its clicks are for cell
   tab.click(css("#r5c4 .digit-2"))
   tab.click(css("#r6c4"))
   expect tab.texts(css(".given")) == ["the 9 in r9c4", "r5c4 and r6c4"]
+}
+
+test "README.md's first puzzle plays as it's shown there" {
+  tab = open_tab("/")
+  enter_puzzle(tab, puzzle_a)
+  expect_written(tab, 16)
+  for target in ["#r5c3 .digit-2", "#r5c3", "#r6c3"] { tab.click(css(target)) }
+  tab.click("Check")
+  expect heading(tab) == "Hidden pair"
+  tab.click("Keep going")
+  expect marks(tab, "r5c3") == "5 8" and marks(tab, "r6c3") == "5 8"
+  for target in ["#r6c5 .digit-5", "#r6c3", "#r6c4"] { tab.click(css(target)) }
+  tab.click("Check")
+  expect heading(tab) == "Naked pair"
+  tab.click("Keep going")
+  expect_written(tab, 41)
+  expect heading(tab) == "Solved."
 }
 
 test "a finger that lands on a mark opens its cell instead" {
