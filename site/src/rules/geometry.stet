@@ -29,9 +29,9 @@ pub fn Cell.box(self) -> Nine { (@row - 1) / 3 * 3 + (@column - 1) / 3 + 1 }
 
 pub fn Cell.name(self) -> Text { "r{@row}c{@column}" }
 
-// Reads a name such as "r4c7", just as `name` writes it.
+// Reads a name such as "r4c7", in either case.
 pub fn Cell.parse(name: [u8]) -> Cell? {
-  ['r', row, 'c', column] = name else return none
+  ['r' | 'R', row, 'c' | 'C', column] = name else return none
   Cell { row: try Nine.of(Int(row) - '0'), column: try Nine.of(Int(column) - '0') }
 }
 

@@ -38,7 +38,7 @@ pub fn marks_named(word: Str) -> List<Mark>? {
 
   if word.size < 5 { return none }
   digits = word.bytes[..word.size - 4]
-  cell = try Cell.parse(word.bytes[word.size - 4..].lower_ascii())
+  cell = try Cell.parse(word.bytes[word.size - 4..])
   if not digits.all(byte => byte is '1'..='9') { return none }
   one_to_nine.filter(digit => digits.has(u8('0' + digit))).map(digit => Mark { cell, digit })
 }

@@ -139,6 +139,8 @@ pub fn Position.parse(text: Str) -> Position? {
 }
 
 fn parse_mark(word: Str) -> Mark? {
+  // A player may type a cell in capitals, but the page never saves one so.
+  if word.has('R') or word.has('C') { return none }
   digit = try word.bytes.first()
   Mark { cell: try Cell.parse(word.bytes[1..]), digit: try Digit.of(Int(digit) - '0') }
 }

@@ -30,6 +30,6 @@ test "an argument's marks all go, and stay gone when the position is read back" 
 
 test "text that erases a true digit, or something that isn't a mark, is refused" {
   expect Position.parse("{sample} 2r1c4") is not none
-  word = each("6r1c4", "0r1c4", "2r0c4", "2r1c", "2r1c44", "2R1C4", "23r1c4", "r1c4")
+  word = each("6r1c4", "0r1c4", "2r0c4", "2r1c", "2r1c44", "2R1c4", "2r1C4", "23r1c4", "r1c4")
   expect Position.parse("{sample} {word}") is none
 }
